@@ -1,0 +1,3 @@
+# Room by Room Heat Sheet
+
+Finds the lowest water temperature that keeps every room of a house warm.

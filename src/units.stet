@@ -1,0 +1,35 @@
+// The quantities that describe a house. They're exact decimals, so heat adds up without rounding.
+// The ranges are far wider than any house needs, and only keep out what can't be physically meant.
+
+pub type Celsius = Decimal(1)
+pub type AirTemperature = Celsius where -60 <= it <= 60
+
+pub type CubicMeters = Decimal(1)
+pub type Volume = CubicMeters where 0.1 <= it <= 10_000
+
+pub type PerHour = Decimal(2)
+pub type AirChanges = PerHour where 0 <= it <= 50
+
+pub type Percent = Int where 0 <= it <= 100
+
+// An area times a U-value times a temperature difference is a whole number of these.
+pub type Microwatts = Int
+
+pub const microwatts_per_watt = 1_000_000
+
+// Halves round away from zero, so both sides of a wall show the same number.
+pub fn whole_watts(heat: Microwatts) -> Int {
+  heat.sign() * ((heat.abs() + microwatts_per_watt / 2) / microwatts_per_watt)
+}
+
+expect whole_watts(1_499_999) == 1 and whole_watts(1_500_000) == 2
+expect whole_watts(-1_499_999) == -1 and whole_watts(-1_500_000) == -2
+
+pub fn watts_text(heat: Microwatts) -> Text { "{whole_watts(heat)} W" }
+
+// Formats a decimal without the zeros at its end.
+pub fn short<D: Decimal>(value: D) -> Text { value.text().without_trailing_zeros() }
+
+pub fn degrees_text(temperature: Celsius) -> Text { "{short(temperature)} °C" }
+
+expect degrees_text(-10) == "-10 °C" and degrees_text(19.5) == "19.5 °C"
