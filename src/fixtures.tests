@@ -1,8 +1,26 @@
 // Small parts of houses, for the tests of other modules.
-import ./house { Id, Room, Ventilation }
-import ./units { AirChanges, AirTemperature }
+import ./house { Beyond, House, Id, Room, Surface, Ventilation, Window }
+import ./units { AirChanges, AirTemperature, Area, UValue }
 
 // A room of 50 m³.
 pub fn room(id: Id, name: Str, temperature: AirTemperature, air_changes: AirChanges = 0) -> Room {
   Room { id, name, temperature, volume: 50, ventilation: Ventilation { air_changes } }
+}
+
+pub fn wall(id: Id, room_id: Id, beyond: Beyond, area: Area, u_value: UValue) -> Surface {
+  Surface { id, name: "Wall", room: room_id, beyond, area, u_value }
+}
+
+pub fn window(id: Id, area: Area, u_value: UValue) -> Window {
+  Window { id, name: "Window", area, u_value }
+}
+
+pub fn house_of(rooms: [Room], surfaces: [Surface]) -> House {
+  var home = House.new()
+  for each_room in rooms { home.put_room(each_room) }
+  for surface in surfaces {
+    home.put_surface(surface) catch e { panic("{e.message}") }
+  }
+
+  home
 }

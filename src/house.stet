@@ -1,11 +1,15 @@
 // A house as its owner describes it.
-import ./units { AirChanges, AirTemperature, Percent, Volume }
+import ./units { AirChanges, AirTemperature, Area, Percent, UValue, Volume }
 
 // Identifies a room or another part of the house, whatever it's renamed to.
 pub type Id = distinct Int
 
 // The cold day that the house has to cope with.
-pub data Conditions { outside: AirTemperature = -10 }
+pub data Conditions {
+  outside: AirTemperature = -10,
+  ground: AirTemperature = 9,
+  neighbors: AirTemperature = 15,
+}
 
 pub data Ventilation { air_changes: AirChanges, recovery: Percent = 0 }
 
@@ -17,8 +21,45 @@ pub data Room {
   ventilation: Ventilation,
 }
 
-pub type House { pub conditions: Conditions, pub readonly rooms: List<Room> }
+pub type Beyond = outside | ground | neighbors | unheated(AirTemperature) | room(Id)
+
+// A window or a door.
+pub data Window { id: Id, name: Text, area: Area, u_value: UValue }
+
+// A wall, a floor or a roof. One that's between two rooms is stored once, under either of them.
+pub data Surface {
+  id: Id,
+  name: Text,
+  room: Id,
+  beyond: Beyond,
+  area: Area,  // This includes the windows.
+  u_value: UValue,
+  windows: List<Window> = [],
+}
+
+// Returns what's on the other side, or none if the surface doesn't touch this room.
+pub fn Surface.seen_from(self, room: Id) -> Beyond? {
+  if @room == room { @beyond } else if @beyond == :room(room) { :room(@room) } else { none }
+}
+
+// Returns the area that the windows leave, in hundredths of a square meter.
+pub fn Surface.solid_area(self) -> Int { @area.units - @windows.sum(window => window.area.units) }
+
+pub table Problem | message: Str {
+  too_much_window | "The windows would be larger than their wall."
+  no_such_room    | "A surface belongs to a room that isn't there."
+  faces_itself    | "A surface has the same room on both sides."
+}
+
+pub type House {
+  pub conditions: Conditions,
+  pub readonly rooms: List<Room>,
+  pub readonly surfaces: List<Surface>,
+}
   claim has_unique_ids(@rooms)
+  claim every surface in @surfaces { is_placed(surface, @rooms) }
+  // No wall has more window than wall.
+  claim every surface in @surfaces { windows_fit(surface) }
 
 pub spec fn has_unique_ids(rooms: [Room]) -> Bool {
   every i in 0..rooms.size {
@@ -26,7 +67,35 @@ pub spec fn has_unique_ids(rooms: [Room]) -> Bool {
   }
 }
 
-pub fn House.new() -> House { House { conditions: Conditions {}, rooms: [] } }
+pub spec fn has_room(rooms: [Room], id: Id) -> Bool {
+  any room in rooms { room.id == id }
+}
+
+// The surface is in one of these rooms, and any room beyond it is another of them.
+pub spec fn is_placed(surface: Surface, rooms: [Room]) -> Bool {
+  has_room(rooms, surface.room)
+    and if surface.beyond is :room(other) { other != surface.room and has_room(rooms, other) }
+}
+
+pub spec fn windows_fit(surface: Surface) -> Bool {
+  surface.windows.sum(window => window.area.units) <= surface.area.units
+}
+
+pub fn House.new() -> House { House { conditions: Conditions {}, rooms: [], surfaces: [] } }
+
+pub fn House.room(self, id: Id) -> read Room {
+  @rooms.first_where(room => room.id == id) else panic("that id is one of this house's rooms")
+}
+
+pub fn House.temperature_of(self, beyond: Beyond) -> AirTemperature {
+  match beyond {
+    :outside => @conditions.outside
+    :ground => @conditions.ground
+    :neighbors => @conditions.neighbors
+    :unheated(temperature) => temperature
+    :room(id) => @room(id).temperature
+  }
+}
 
 // Replaces the room that has this id, or adds it if there's none.
 pub fn House.put_room(edit self, take room: Room) {
@@ -34,5 +103,25 @@ pub fn House.put_room(edit self, take room: Room) {
     @rooms[at] = room
   } else {
     @rooms.push(room)
+  }
+}
+
+// Replaces the surface that has this id, or adds it if there's none.
+pub fn House.put_surface(edit self, take surface: Surface) {
+  claim succeeds == (is_placed(surface, @rooms) and windows_fit(surface))
+  claim if succeeds { @surfaces.has(surface) } else { self == old self }
+
+  if not @rooms.any(room => room.id == surface.room) { fail Problem.no_such_room }
+  if surface.beyond is :room(other) {
+    if other == surface.room { fail Problem.faces_itself }
+    if not @rooms.any(room => room.id == other) { fail Problem.no_such_room }
+  }
+
+  if surface.solid_area() < 0 { fail Problem.too_much_window }
+
+  if @surfaces.find_where(other => other.id == surface.id) is some(at) {
+    @surfaces[at] = surface
+  } else {
+    @surfaces.push(surface)
   }
 }

@@ -1,5 +1,9 @@
-import ./fixtures { room }
+import ./fixtures { house_of, room, wall, window }
 import ./units { watts_text }
+
+fn losses(home: House) -> List<Text> {
+  home.rooms.map(each_room => watts_text(room_loss(home, each_room)))
+}
 
 test "ventilation costs 0.34 W for each m³ an hour and each degree" {
   var study = room(1, "Study", 20, air_changes: 0.5)
@@ -11,4 +15,29 @@ test "ventilation costs 0.34 W for each m³ an hour and each degree" {
 
 test "air that's warmer than the room is a gain" {
   expect watts_text(ventilation_loss(room(1, "Cellar", 10, air_changes: 1), 12)) == "-34 W"
+}
+
+test "each surface loses to what lies beyond it" {
+  study = room(1, "Study", 20)
+  expect losses(house_of([study], [wall(2, 1, :outside, 10, 0.5)])) == ["150 W"]
+  expect losses(house_of([study], [wall(2, 1, :ground, 10, 0.5)])) == ["55 W"]
+  expect losses(house_of([study], [wall(2, 1, :neighbors, 10, 0.5)])) == ["25 W"]
+  expect losses(house_of([study], [wall(2, 1, :unheated(2), 10, 0.5)])) == ["90 W"]
+}
+
+test "a window takes the place of its part of the wall" {
+  front = Surface {
+    ..wall(2, 1, :outside, 10, 0.5),
+    windows: [window(3, 3, 2.8), window(4, 1, 1.1)],
+  }
+
+  // (6 × 0.5 + 3 × 2.8 + 1 × 1.1) × 30
+  expect losses(house_of([room(1, "Study", 20)], [front])) == ["375 W"]
+}
+
+test "a shared wall and its door warm the cooler room, whichever room it's stored under" {
+  rooms = [room(1, "Study", 20), room(2, "Hall", 15), room(3, "Attic", 10)]
+  (near, far): (house.Id, house.Id) = each((1, 2), (2, 1))
+  shared_wall = Surface { ..wall(4, near, :room(far), 10, 2), windows: [window(5, 2, 3)] }
+  expect losses(house_of(rooms, [shared_wall])) == ["110 W", "-110 W", "0 W"]
 }

@@ -4,6 +4,13 @@
 pub type Celsius = Decimal(1)
 pub type AirTemperature = Celsius where -60 <= it <= 60
 
+pub type SquareMeters = Decimal(2)
+pub type Area = SquareMeters where 0.01 <= it <= 1000
+
+// Watts for each square meter and each degree of difference.
+pub type Transmittance = Decimal(3)
+pub type UValue = Transmittance where 0.001 <= it <= 20
+
 pub type CubicMeters = Decimal(1)
 pub type Volume = CubicMeters where 0.1 <= it <= 10_000
 
