@@ -1,5 +1,7 @@
 // How much heat leaves each room on the cold day. A gain is a negative loss.
-import ./house { House, Room, Surface, Window, windows_fit }
+part proofs/loss
+
+import ./house { House, Id, Room, Surface, Window, has_room, has_unique_ids, windows_fit }
 import ./units { Celsius, Microwatts }
 
 // It takes 0.34 Wh to warm a cubic meter of air by one degree.
@@ -18,11 +20,7 @@ pub fn window_conductance(window: Window) -> Int { window.area.units * window.u_
 pub fn solid_conductance(surface: Surface) -> Int { surface.solid_area() * surface.u_value.units }
 
 fn conductance(surface: Surface) -> Int {
-  // Each window takes the place of its own area of wall.
-  claim result
-    == (surface.area.units - surface.windows.sum(window => window.area.units))
-        * surface.u_value.units
-      + surface.windows.sum(window => window.area.units * window.u_value.units)
+  claim result == exact_conductance(surface)
 
   // Heat never flows from the cold side to the warm one.
   claim if windows_fit(surface) { result >= 0 }
@@ -32,13 +30,87 @@ fn conductance(surface: Surface) -> Int {
 
 // Returns the heat that leaves this room through the surface and its windows.
 pub fn surface_loss(home: House, surface: Surface, room: Room) -> Microwatts {
+  claim if home.rooms.has(room) and home.surfaces.has(surface) {
+    result == share(home, surface, room.id)
+  }
+
   beyond = surface.seen_from(room.id) else return 0
   conductance(surface) * (room.temperature - home.temperature_of(beyond)).units
 }
 
 pub fn room_loss(home: House, room: Room) -> Microwatts {
+  claim if home.rooms.has(room) { result == exact_room_loss(home, room) }
+
+  var total = ventilation_loss(room, home.conditions.outside)
+  for at, surface in home.surfaces {
+    invariant if home.rooms.has(room) {
+      total
+        == ventilation_loss(room, home.conditions.outside)
+          + home.surfaces[..at].sum(done => share(home, done, room.id))
+    }
+
+    total += surface_loss(home, surface, room)
+  }
+
+  total
+}
+
+pub fn house_loss(home: House) -> Microwatts {
+  // The rooms' losses add up to just what leaves the house, so no heat is made or lost inside it.
+  claim result
+    == home.rooms.sum(room => ventilation_loss(room, home.conditions.outside))
+      + home.surfaces.sum(surface => escaping(home, surface))
+
+  proof inner_walls_cancel(home)
+  var total = 0
+  for at, room in home.rooms {
+    invariant total == home.rooms[..at].sum(done => exact_room_loss(home, done))
+
+    total += room_loss(home, room)
+  }
+
+  total
+}
+
+spec fn room_temperature(home: House, id: Id) -> Int {
+  if home.rooms.first_where(room => room.id == id) is some(room) {
+    room.temperature.units
+  } else {
+    0
+  }
+}
+
+// The heat that passes from the room that a surface is stored under to whatever is beyond it.
+spec fn flow(home: House, surface: Surface) -> Int {
+  beyond = match surface.beyond {
+    :outside => home.conditions.outside.units
+    :ground => home.conditions.ground.units
+    :neighbors => home.conditions.neighbors.units
+    :unheated(temperature) => temperature.units
+    :room(id) => room_temperature(home, id)
+  }
+
+  exact_conductance(surface) * (room_temperature(home, surface.room) - beyond)
+}
+
+// Each window takes the place of its own area of wall.
+spec fn exact_conductance(surface: Surface) -> Int {
+  (surface.area.units - surface.windows.sum(window => window.area.units)) * surface.u_value.units
+    + surface.windows.sum(window => window.area.units * window.u_value.units)
+}
+
+spec fn share(home: House, surface: Surface, room: Id) -> Int {
+  if surface.room == room { return flow(home, surface) }
+  if surface.beyond == :room(room) { -flow(home, surface) } else { 0 }
+}
+
+spec fn escaping(home: House, surface: Surface) -> Int {
+  if surface.beyond is :room(_) { 0 } else { flow(home, surface) }
+}
+
+spec fn exact_room_loss(home: House, room: Room) -> Int {
   ventilation_loss(room, home.conditions.outside)
-    + home.surfaces.sum(surface => surface_loss(home, surface, room))
+    + home.surfaces.sum(surface => share(home, surface, room.id))
 }
 
 // What one room loses through a shared wall is exactly what the room beyond it gains, and no third
@@ -47,10 +119,12 @@ pub proof fn shared_wall_balances(home: House, wall: Surface, near: Room, far: R
   require home.surfaces.has(wall), home.rooms.has(near), home.rooms.has(far)
   require wall.room == near.id, wall.beyond == :room(far.id)
 
-  claim surface_loss(home, wall, near) == -surface_loss(home, wall, far)
-  claim surface_loss(home, wall, near)
-    == conductance(wall) * (near.temperature - far.temperature).units
+  claim if surface_loss(home, wall, near) returns lost
+      and surface_loss(home, wall, far) returns gained {
+    lost == -gained and lost == exact_conductance(wall) * (near.temperature - far.temperature).units
+  }
+
   claim every other in home.rooms {
-    other.id == near.id or other.id == far.id or surface_loss(home, wall, other) == 0
+    other.id == near.id or other.id == far.id or share(home, wall, other.id) == 0
   }
 }

@@ -41,3 +41,10 @@ test "a shared wall and its door warm the cooler room, whichever room it's store
   shared_wall = Surface { ..wall(4, near, :room(far), 10, 2), windows: [window(5, 2, 3)] }
   expect losses(house_of(rooms, [shared_wall])) == ["110 W", "-110 W", "0 W"]
 }
+
+test "a wall between rooms doesn't change what the house loses" {
+  rooms = [room(1, "Study", 20), room(2, "Hall", 15)]
+  front = wall(3, 1, :outside, 10, 0.5)
+  expect house_loss(house_of(rooms, [front])) == 150_000_000
+  expect house_loss(house_of(rooms, [front, wall(4, 2, :room(1), 7.77, 2.345)])) == 150_000_000
+}
