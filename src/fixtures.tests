@@ -1,6 +1,6 @@
 // Small parts of houses, for the tests of other modules.
-import ./house { Beyond, House, Id, Room, Surface, Ventilation, Window }
-import ./units { AirChanges, AirTemperature, Area, UValue }
+import ./house { Beyond, House, Id, Radiator, Rating, Room, Surface, Ventilation, Window }
+import ./units { AirChanges, AirTemperature, Area, RatedWatts, UValue }
 
 // A room of 50 m³.
 pub fn room(id: Id, name: Str, temperature: AirTemperature, air_changes: AirChanges = 0) -> Room {
@@ -13,6 +13,10 @@ pub fn wall(id: Id, room_id: Id, beyond: Beyond, area: Area, u_value: UValue) ->
 
 pub fn window(id: Id, area: Area, u_value: UValue) -> Window {
   Window { id, name: "Window", area, u_value }
+}
+
+pub fn radiator(id: Id, watts: RatedWatts) -> Radiator {
+  Radiator { id, name: "Radiator", rating: Rating { watts } }
 }
 
 pub fn house_of(rooms: [Room], surfaces: [Surface]) -> House {

@@ -1,17 +1,34 @@
 // A house as its owner describes it.
-import ./units { AirChanges, AirTemperature, Area, Percent, UValue, Volume }
+import ./units {
+  AirChanges, AirTemperature, Area, Exponent, Percent, RatedWatts, UValue, Volume, WaterDrop,
+  WaterTemperature,
+}
 
 // Identifies a room or another part of the house, whatever it's renamed to.
 pub type Id = distinct Int
 
-// The cold day that the house has to cope with.
+// `drop` is how much cooler the water is when it comes back.
+pub data Pump {
+  coolest: WaterTemperature = 20,
+  hottest: WaterTemperature = 55,
+  drop: WaterDrop = 5,
+} where coolest <= hottest, "the pump's coolest water is above its hottest"
+
+// The cold day that the house has to cope with, and the pump that has to heat it.
 pub data Conditions {
   outside: AirTemperature = -10,
   ground: AirTemperature = 9,
   neighbors: AirTemperature = 15,
+  pump: Pump = Pump {},
 }
 
 pub data Ventilation { air_changes: AirChanges, recovery: Percent = 0 }
+
+// As on a data sheet: the output with water from 75 to 65 °C in a room at 20 °C, and the exponent
+// of the curve that gives it at other temperatures.
+pub data Rating { watts: RatedWatts, exponent: Exponent = 1.3 }
+
+pub data Radiator { id: Id, name: Text, rating: Rating }
 
 pub data Room {
   id: Id,
@@ -19,6 +36,7 @@ pub data Room {
   temperature: AirTemperature,
   volume: Volume,
   ventilation: Ventilation,
+  radiators: List<Radiator> = [],
 }
 
 pub type Beyond = outside | ground | neighbors | unheated(AirTemperature) | room(Id)

@@ -4,6 +4,10 @@
 pub type Celsius = Decimal(1)
 pub type AirTemperature = Celsius where -60 <= it <= 60
 
+// Water is always in whole degrees.
+pub type WaterTemperature = Int where 0 <= it <= 100
+pub type WaterDrop = Int where 1 <= it <= 50
+
 pub type SquareMeters = Decimal(2)
 pub type Area = SquareMeters where 0.01 <= it <= 1000
 
@@ -18,6 +22,11 @@ pub type PerHour = Decimal(2)
 pub type AirChanges = PerHour where 0 <= it <= 50
 
 pub type Percent = Int where 0 <= it <= 100
+
+pub type RatedWatts = Int where 0 <= it <= 100_000
+
+pub type Power = Decimal(2)
+pub type Exponent = Power where 1 <= it <= 2
 
 // An area times a U-value times a temperature difference is a whole number of these.
 pub type Microwatts = Int

@@ -1,0 +1,34 @@
+// How much heat radiators give, by the curve of the standard EN 442.
+import ./house { Rating, Room }
+import ./units { AirTemperature, Microwatts, WaterDrop, WaterTemperature, microwatts_per_watt }
+
+// Returns how far the water is above the room on average, given how far it is at the inlet and at
+// the outlet. The plain average of those would promise too much from cool water.
+fn log_mean(at_inlet: F64, at_outlet: F64) -> F64 {
+  (at_inlet - at_outlet) / (at_inlet / at_outlet).ln()
+}
+
+pub fn radiator_output(
+  rating: Rating,
+  water: WaterTemperature,
+  drop: WaterDrop,
+  air: AirTemperature,
+) -> Microwatts {
+  claim result >= 0
+
+  // No heat is promised from water that would have to come back as cold as the room.
+  claim if 10 * (water - drop) <= air.units { result == 0 }
+
+  inlet_tenths = 10 * water - air.units
+  outlet_tenths = inlet_tenths - 10 * drop
+  if outlet_tenths <= 0 { return 0 }
+
+  of_rated =
+    log_mean(F64(inlet_tenths), F64(outlet_tenths)) / log_mean(750.0 - 200.0, 650.0 - 200.0)
+  heat = F64(rating.watts * microwatts_per_watt) * of_rated.pow(F64(rating.exponent))
+  heat.floor().to_int(0, Int.max_value()) else panic("the ranges keep an output finite")
+}
+
+pub fn room_output(room: Room, water: WaterTemperature, drop: WaterDrop) -> Microwatts {
+  room.radiators.sum(radiator => radiator_output(radiator.rating, water, drop, room.temperature))
+}
