@@ -108,7 +108,7 @@ spec fn escaping(home: House, surface: Surface) -> Int {
   if surface.beyond is :room(_) { 0 } else { flow(home, surface) }
 }
 
-spec fn exact_room_loss(home: House, room: Room) -> Int {
+pub spec fn exact_room_loss(home: House, room: Room) -> Int {
   ventilation_loss(room, home.conditions.outside)
     + home.surfaces.sum(surface => share(home, surface, room.id))
 }

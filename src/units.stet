@@ -4,8 +4,10 @@
 pub type Celsius = Decimal(1)
 pub type AirTemperature = Celsius where -60 <= it <= 60
 
+pub const boiling = 100
+
 // Water is always in whole degrees.
-pub type WaterTemperature = Int where 0 <= it <= 100
+pub type WaterTemperature = Int where 0 <= it <= boiling
 pub type WaterDrop = Int where 1 <= it <= 50
 
 pub type SquareMeters = Decimal(2)

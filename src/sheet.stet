@@ -1,0 +1,154 @@
+// Compares each room's loss with its radiators, to find the lowest water temperature that will do.
+import ./house { House, Pump, Room }
+import ./loss { house_loss, room_loss }
+import ./output { room_output }
+import ./units { Microwatts, WaterTemperature, boiling }
+
+pub data Row {
+  loss: Microwatts,
+  // What the radiators give at the recommended temperature, or at the pump's hottest if there's
+  // none.
+  output: Microwatts,
+  // The lowest water that would do for this room alone, even if it's too hot for the pump.
+  needs: WaterTemperature?,
+}
+
+pub data Sheet {
+  water: WaterTemperature?,
+  // The positions of the rooms that hold the temperature up, the worst first.
+  limits: List<Size>,
+  // One for each room, in the house's order.
+  rows: List<Row>,
+  loss: Microwatts,
+}
+
+spec fn is_warm(home: House, room: Room, water: WaterTemperature) -> Bool {
+  room_output(room, water, home.conditions.pump.drop) >= loss.exact_room_loss(home, room)
+}
+
+spec fn is_all_warm(home: House, water: WaterTemperature) -> Bool {
+  every room in home.rooms { is_warm(home, room, water) }
+}
+
+pub fn assess(home: House) -> Sheet {
+  spec pump = home.conditions.pump
+
+  // The pump can make the recommended water, and it keeps every room warm.
+  claim if result.water is some(water) {
+    pump.coolest <= water <= pump.hottest and is_all_warm(home, water)
+  }
+
+  // Nothing cooler would do. If there's no answer, nothing that the pump can make would.
+  claim every cooler in pump.coolest..(result.water else pump.hottest + 1) {
+    not is_all_warm(home, cooler)
+  }
+
+  // The rooms that are named are exactly those that are too cold one degree lower, or at the pump's
+  // hottest if there's no answer.
+  claim every at in result.limits { at < home.rooms.size }
+  claim if result.water == some(pump.coolest) {
+    result.limits.is_empty()
+  } else {
+    not result.limits.is_empty() and every at, room in home.rooms {
+      result.limits.has(at) == not is_warm(home, room, (result.water else pump.hottest + 1) - 1)
+    }
+  }
+
+  losses = room_losses(home)
+  water = lowest_water(home, losses)
+  shown_at = water else home.conditions.pump.hottest
+  rows = List.filled_by(
+    losses.size,
+    at => row_for(home.rooms[at], losses[at], home.conditions.pump, shown_at),
+  )
+  var limits = match water {
+    none => cold_rooms(home, losses, home.conditions.pump.hottest)
+    some(lowest) if lowest > home.conditions.pump.coolest => cold_rooms(home, losses, lowest - 1)
+    some(_) => []
+  }
+
+  limits.sort_by(at => rows[at].urgency())
+  Sheet { water, limits, rows, loss: house_loss(home) }
+}
+
+spec fn are_losses(home: House, losses: [Microwatts]) -> Bool {
+  losses.size == home.rooms.size
+    and every at, room in home.rooms { losses[at] == loss.exact_room_loss(home, room) }
+}
+
+fn room_losses(home: House) -> List<Microwatts> {
+  claim are_losses(home, result)
+
+  home.rooms.map(room => room_loss(home, room))
+}
+
+fn lowest_water(home: House, losses: [Microwatts]) -> WaterTemperature? {
+  proved require are_losses(home, losses)
+  claim if result is some(water) {
+    home.conditions.pump.coolest <= water <= home.conditions.pump.hottest
+      and is_all_warm(home, water)
+  }
+
+  claim every cooler in home.conditions.pump.coolest..(result
+      else home.conditions.pump.hottest + 1) {
+    not is_all_warm(home, cooler)
+  }
+
+  pump = home.conditions.pump
+  for water in pump.coolest..pump.hottest + 1 {
+    invariant every cooler in pump.coolest..water { not is_all_warm(home, cooler) }
+
+    if cold_rooms(home, losses, water).is_empty() { return water }
+  }
+
+  none
+}
+
+// Returns the positions of the rooms that this water leaves too cold.
+fn cold_rooms(home: House, losses: [Microwatts], water: WaterTemperature) -> List<Size> {
+  proved require are_losses(home, losses)
+  claim every at in result { at < home.rooms.size }
+  claim every at, room in home.rooms { result.has(at) == not is_warm(home, room, water) }
+  claim result.is_empty() == is_all_warm(home, water)
+
+  var cold = List<Size>()
+  for at, room in home.rooms {
+    invariant every found in cold { found < at }
+    invariant every done in 0..at { cold.has(done) == not is_warm(home, home.rooms[done], water) }
+
+    if room_output(room, water, home.conditions.pump.drop) < losses[at] { cold.push(at) }
+  }
+
+  cold
+}
+
+fn row_for(room: Room, heat_loss: Microwatts, pump: Pump, shown_at: WaterTemperature) -> Row {
+  Row {
+    loss: heat_loss,
+    output: room_output(room, shown_at, pump.drop),
+    needs: water_needed(room, heat_loss, pump),
+  }
+}
+
+fn water_needed(room: Room, heat_loss: Microwatts, pump: Pump) -> WaterTemperature? {
+  for water in pump.coolest..=boiling {
+    if room_output(room, water, pump.drop) >= heat_loss { return water }
+  }
+
+  none
+}
+
+// Sorts the room that needs the warmest water first. Among equals, that's the one whose radiators
+// cover the least of its loss.
+fn Row.urgency(self) -> (Int, F64) {
+  covered = if @loss > 0 { F64(@output) / F64(@loss) } else { F64.infinity() }
+  (-(@needs else boiling + 1), covered)
+}
+
+// Returns the position of the room that would be the limit if the present ones were dealt with.
+pub fn Sheet.next_limit(self) -> Size? {
+  List
+    .filled_by(@rows.size, at => Size(at))
+    .filter(at => not @limits.has(at) and @rows[at].loss > 0)
+    .min_by(at => @rows[at].urgency())
+}
