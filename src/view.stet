@@ -1,34 +1,33 @@
-// What the screen shows, and what each key does.
+// The whole screen: the answer at the top, a page below it, and the keys that work everywhere.
 import extra/term_ui as ui
+import extra/tui { Style }
 import ./app { App }
-import ./loss
-import ./units { degrees_text, watts_text }
-
-const room_columns = [
-  ui.TableColumn { title: "Room" },
-  ui.TableColumn { title: "Kept at", width: :fixed(8), align: :right },
-  ui.TableColumn { title: "Loses", width: :fixed(8), align: :right },
-]
+import ./rooms_page
+import ./widgets
+import ./words
 
 // This runs again after every key, so it changes the state only inside a handler.
 pub fn show(edit state: App) {
-  rooms = state.home.rooms
-  state.selected_room = ui.table_list(
-    "rooms",
-    room_columns,
-    rooms.size,
-    state.selected_room,
-    (row, column) => {
-      room = rooms[row]
-      cells = [
-        room.name,
-        degrees_text(room.temperature),
-        watts_text(loss.room_loss(state.home, room)),
-      ]
-      ui.label(cells[column], align: room_columns[column].align)
-    },
-  )
+  ui.column(padding: (1, 0), () => {
+    header(state)
+    ui.separator()
+    rooms_page.show(edit state)
+    ui.separator()
+    ui.key_help()
+  })
 
   if ui.is_pressed(:char('q'), help: "quit") { ui.quit() }
-  ui.key_help()
+}
+
+fn header(state: App) {
+  ui.row(gap: 2, () => {
+    ui.label("Room by Room Heat Sheet", style: Style { color: :cyan, bold: true })
+    ui.spacer()
+    ui.label(words.conditions_text(state.home.conditions), style: widgets.muted)
+  })
+
+  if state.home.rooms.is_empty() { return }
+  style = Style { bold: true, color: if state.result.water is none { :red } else { :green } }
+  ui.text(words.verdict(state.home, state.result), style: style)
+  ui.label(words.outlook(state.home, state.result))
 }

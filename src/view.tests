@@ -1,10 +1,48 @@
-import ./fixtures { room }
-import ./house { House }
+// A Session runs the view with no terminal.
+import ./fixtures { house_of, radiator, room }
+import ./house { House, Room }
 
-test "the table shows what each room loses" {
-  var home = House.new()
-  home.put_room(room(1, "Study", 20, air_changes: 0.5))
-  var state = App.new(home), session = ui.Session.new((80, 24))
-  frame = session.render((edit provider) => with ui.View = edit provider { show(edit state) })
-  expect ui.highlighted_text(frame).words().list().join(" ") == "Study 20 °C 255 W"
+type User { state: App, session: ui.Session }
+
+fn User.new(take home: House = House.new()) -> User {
+  User { state: App.new(home), session: ui.Session.new((80, 24)) }
+}
+
+fn User.render(edit self) -> tui.Frame {
+  edit state = @state
+  @session.render((edit provider) => with ui.View = edit provider { show(edit state) })
+}
+
+// Types the keys, and returns the screen with single spaces between its words.
+fn User.press(edit self, keys: Str) -> Text {
+  _ = @render()
+  @session.send_keys(keys, uses_alt: false)
+  @render().text().lines().map(line => line.words().list().join(" ")).join("\n")
+}
+
+test "the table sets each room's loss beside its radiators, and marks the limit" {
+  study = Room { ..room(1, "Study", 20, air_changes: 0.5), radiators: [radiator(2, 1000)] }
+  hall = Room { ..room(3, "Hall", 15, air_changes: 0.5), radiators: [radiator(4, 1000)] }
+  var user = User(house_of([study, hall], []))
+  screen = user.press("")
+  expect screen.contains("41 °C water keeps every room warm. Held up by Study.")
+  expect screen.contains("Next is Hall, at 33 °C.")
+  expect screen.contains("▶ Study 20 °C 255 W 274 W 19 W 41 °C")
+}
+
+test "it says why there's no answer" {
+  study = Room { ..room(1, "Study", 20, air_changes: 0.5), radiators: [radiator(2, 300)] }
+  var small = User(house_of([study], []))
+  expect small.press("")
+    .contains("None: the pump's 55 °C isn't enough for Study.\nStudy would need 67 °C.")
+
+  var bare =
+    User(house_of(List.filled_by(5, at => room(house.Id(at), "R{at}", 20, air_changes: 1)), []))
+  expect bare.press("").contains("isn't enough for R0, R1, R2 and 2 more.\nR0 has no radiator.")
+}
+
+test "an empty house has no answer, and offers the example" {
+  var user = User()
+  expect not user.press("").contains("keeps every room warm")
+  expect user.press("x").contains("Held up by Living room.")
 }

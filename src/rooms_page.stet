@@ -1,0 +1,72 @@
+// The table of all the rooms, which sets each one's loss beside its radiators.
+import extra/term_ui as ui
+import extra/tui { Run }
+import ./app { App }
+import ./house { House, Pump }
+import ./sheet { Row, Sheet }
+import ./units { degrees_text, watts_text, whole_watts }
+import ./widgets { cell, cell_table, number_column }
+import ./words
+
+const bar_width = 14
+
+pub fn show(edit state: App) {
+  if state.home.rooms.is_empty() { return welcome(edit state) }
+
+  shown_at = state.result.water else state.home.conditions.pump.hottest
+  output_title = "At {shown_at} °C"
+  columns = [
+    ui.TableColumn { title: "Room" },
+    number_column("Kept at", 7),
+    number_column("Loses", 8),
+    number_column(output_title, 9),
+    number_column("Spare", 8),
+    number_column("Needs", 7),
+    ui.TableColumn { title: "", width: :fixed(bar_width) },
+  ]
+  rows = List.filled_by(state.home.rooms.size, at => cells(state.home, state.result, at))
+  state.selected_room = cell_table("rooms", columns, rows, state.selected_room)
+  ui.label("The whole house loses {watts_text(state.result.loss)}.", style: widgets.muted)
+}
+
+fn welcome(edit state: App) {
+  ui.text("There are no rooms yet. Press x to look around an example row house.")
+  ui.spacer()
+  if ui.is_pressed(:char('x'), help: "example") { state.load_example() }
+}
+
+fn cells(home: House, result: Sheet, at: Size) -> List<Run> {
+  room = home.rooms[at]
+  row = result.rows[at]
+  alarm = if result.water is none { widgets.bad } else { widgets.tight }
+  is_limit = result.limits.has(at)
+  style = if is_limit { alarm } else { widgets.plain }
+  [
+    cell(if is_limit { "▶ {room.name}" } else { "  {room.name}" }, style),
+    cell(degrees_text(room.temperature), style),
+    cell(watts_text(row.loss), style),
+    cell(watts_text(row.output), style),
+    cell("{spare_watts(row)} W", style),
+    cell(words.needs_text(row), style),
+    cell(bar(row, home.conditions.pump), if is_limit { alarm } else { widgets.good }),
+  ]
+}
+
+// This agrees with the rounded columns beside it, except that a room that's just short never
+// shows 0.
+fn spare_watts(row: Row) -> Int {
+  spare = whole_watts(row.output) - whole_watts(row.loss)
+  if spare == 0 and row.output < row.loss { -1 } else { spare }
+}
+
+expect spare_watts(Row { loss: 100_200_000, output: 100_100_000, needs: none }) == -1
+
+// Shows how much of the pump's range the room needs.
+fn bar(row: Row, pump: Pump) -> Text {
+  if row.needs is some(water) and water <= pump.hottest {
+    filled = ((water - pump.coolest + 1) * bar_width).ceil_div(pump.hottest - pump.coolest + 1)
+    return "■".repeat(filled) + "·".repeat(bar_width - filled)
+  }
+
+  "■".repeat(bar_width - 1) + "!"
+}

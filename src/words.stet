@@ -1,0 +1,51 @@
+// How the results are put into words.
+import ./house { Conditions, House }
+import ./sheet { Row, Sheet }
+import ./units { WaterTemperature, boiling, degrees_text }
+
+// A longer list of rooms ends in "and 3 more".
+const max_named_rooms = 3
+
+pub fn water_text(water: WaterTemperature?) -> Text {
+  if water is some(degrees) { "{degrees} °C" } else { "none" }
+}
+
+pub fn needs_text(row: Row) -> Text {
+  if row.needs is some(degrees) { "{degrees} °C" } else { ">{boiling} °C" }
+}
+
+pub fn conditions_text(conditions: Conditions) -> Text {
+  "{degrees_text(conditions.outside)} outside, pump {conditions.pump.coolest}–{conditions.pump.hottest} °C"
+}
+
+pub fn limits_text(home: House, result: Sheet) -> Text {
+  if result.limits.is_empty() { return "the pump's minimum" }
+  var names = result.limits.first_items(max_named_rooms).map(at => home.rooms[at].name)
+  if result.limits.size > max_named_rooms {
+    names.push("{result.limits.size - max_named_rooms} more")
+  }
+
+  last = names.pop() else panic("there's a limit")
+  if names.is_empty() { last } else { "{names.join(", ")} and {last}" }
+}
+
+pub fn verdict(home: House, result: Sheet) -> Text {
+  if result.water is some(water) {
+    "{water} °C water keeps every room warm. Held up by {limits_text(home, result)}."
+  } else {
+    "None: the pump's {home.conditions.pump.hottest} °C isn't enough for {limits_text(home, result)}."
+  }
+}
+
+// Says what stands in the way of going lower, or of getting an answer at all.
+pub fn outlook(home: House, result: Sheet) -> Text {
+  worst = result.limits.first() else return ""
+  if result.water is none {
+    room = home.rooms[worst]
+    if room.radiators.is_empty() { return "{room.name} has no radiator." }
+    return "{room.name} would need {needs_text(result.rows[worst])}."
+  }
+
+  next = result.next_limit() else return ""
+  "Next is {home.rooms[next].name}, at {needs_text(result.rows[next])}."
+}
