@@ -1,10 +1,18 @@
 // The state of the interface, and what the user can do to it. This module knows nothing about the
 // screen or about files.
 import ./example
-import ./house { House }
+import ./house { House, Room }
 import ./sheet { Sheet, assess }
 
-pub type App { pub readonly home: House, pub readonly result: Sheet, pub selected_room: Size = 0 }
+pub type Page = rooms | room
+
+pub type App {
+  pub readonly home: House,
+  pub readonly result: Sheet,
+  pub page: Page = :rooms,
+  pub selected_room: Size = 0,
+  pub selected_part: Size = 0,
+}
 
 pub fn App.new(take home: House) -> App { App { result: assess(home), home } }
 
@@ -15,3 +23,13 @@ fn App.change(edit self, take home: House) {
 }
 
 pub fn App.load_example(edit self) { @change(example.row_house()) }
+
+pub fn App.room(self) -> Room { @home.rooms[@selected_room] }
+
+pub fn App.open_room(edit self) { (@page, @selected_part) = (:room, 0) }
+
+// Moves on to another room's page, going round at the ends.
+pub fn App.step_room(edit self, step: Int) {
+  @selected_room = (@selected_room + step).floor_mod(@home.rooms.size)
+  @open_room()
+}

@@ -1,7 +1,7 @@
 // How much heat leaves each room on the cold day. A gain is a negative loss.
 part proofs/loss
 
-import ./house { House, Id, Room, Surface, Window, has_room, has_unique_ids, windows_fit }
+import ./house { Beyond, House, Id, Room, Surface, Window, has_room, has_unique_ids, windows_fit }
 import ./units { Celsius, Microwatts }
 
 // It takes 0.34 Wh to warm a cubic meter of air by one degree.
@@ -28,6 +28,10 @@ fn conductance(surface: Surface) -> Int {
   solid_conductance(surface) + surface.windows.sum(window => window_conductance(window))
 }
 
+pub fn loss_to(home: House, room: Room, beyond: Beyond, through: Int) -> Microwatts {
+  through * (room.temperature - home.temperature_of(beyond)).units
+}
+
 // Returns the heat that leaves this room through the surface and its windows.
 pub fn surface_loss(home: House, surface: Surface, room: Room) -> Microwatts {
   claim if home.rooms.has(room) and home.surfaces.has(surface) {
@@ -35,7 +39,7 @@ pub fn surface_loss(home: House, surface: Surface, room: Room) -> Microwatts {
   }
 
   beyond = surface.seen_from(room.id) else return 0
-  conductance(surface) * (room.temperature - home.temperature_of(beyond)).units
+  loss_to(home, room, beyond, conductance(surface))
 }
 
 pub fn room_loss(home: House, room: Room) -> Microwatts {

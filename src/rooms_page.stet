@@ -13,8 +13,7 @@ const bar_width = 14
 pub fn show(edit state: App) {
   if state.home.rooms.is_empty() { return welcome(edit state) }
 
-  shown_at = state.result.water else state.home.conditions.pump.hottest
-  output_title = "At {shown_at} °C"
+  output_title = "At {state.result.shown_water(state.home)} °C"
   columns = [
     ui.TableColumn { title: "Room" },
     number_column("Kept at", 7),
@@ -27,6 +26,8 @@ pub fn show(edit state: App) {
   rows = List.filled_by(state.home.rooms.size, at => cells(state.home, state.result, at))
   state.selected_room = cell_table("rooms", columns, rows, state.selected_room)
   ui.label("The whole house loses {watts_text(state.result.loss)}.", style: widgets.muted)
+
+  if ui.is_pressed(:enter, help: "open") { state.open_room() }
 }
 
 fn welcome(edit state: App) {

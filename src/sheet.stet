@@ -152,3 +152,8 @@ pub fn Sheet.next_limit(self) -> Size? {
     .filter(at => not @limits.has(at) and @rows[at].loss > 0)
     .min_by(at => @rows[at].urgency())
 }
+
+// Returns the water temperature that the rows' outputs are for.
+pub fn Sheet.shown_water(self, home: House) -> WaterTemperature {
+  @water else home.conditions.pump.hottest
+}

@@ -2,6 +2,7 @@
 import extra/term_ui as ui
 import extra/tui { Style }
 import ./app { App }
+import ./room_page
 import ./rooms_page
 import ./widgets
 import ./words
@@ -11,7 +12,11 @@ pub fn show(edit state: App) {
   ui.column(padding: (1, 0), () => {
     header(state)
     ui.separator()
-    rooms_page.show(edit state)
+    match state.page {
+      :rooms => rooms_page.show(edit state)
+      :room => room_page.show(edit state)
+    }
+
     ui.separator()
     ui.key_help()
   })

@@ -2,6 +2,10 @@
 import ./fixtures { house_of, radiator, room }
 import ./house { House, Room }
 
+const right = "\x1b[C"
+const left = "\x1b[D"
+const escape = "\x1b"
+
 type User { state: App, session: ui.Session }
 
 fn User.new(take home: House = House.new()) -> User {
@@ -45,4 +49,23 @@ test "an empty house has no answer, and offers the example" {
   var user = User()
   expect not user.press("").contains("keeps every room warm")
   expect user.press("x").contains("Held up by Living room.")
+}
+
+test "a room's page shows each wall without its windows" {
+  var user = User()
+  screen = user.press("x\r")
+  expect screen.contains(
+    "Living room at 20 °C loses 2219 W, gets 2265 W at 53 °C, and needs 53 °C."
+  )
+  expect screen.contains("Front wall outside, -10 °C 4.20 0.55 69 W")
+  expect screen.contains("└ Front window in a wall of 9.4 m² 5.20 2.8 437 W")
+  expect screen.contains("Ventilation 78 m³, 0.6/h 477 W")
+  expect user.press(escape).contains("The whole house loses")
+}
+
+test "a shared wall is on both rooms' pages, as a loss and as a gain" {
+  var user = User()
+  expect user.press("x\r").contains("Hall wall Hall, 15 °C 11.20 2.2 123 W")
+  expect user.press(right + right).contains("Hall wall Living room, 20 °C 11.20 2.2 -123 W")
+  expect user.press(left.repeat(3)).contains("Bathroom at 22 °C")
 }

@@ -1,7 +1,7 @@
 // How the results are put into words.
-import ./house { Conditions, House }
+import ./house { Beyond, Conditions, House, Rating, Ventilation }
 import ./sheet { Row, Sheet }
-import ./units { WaterTemperature, boiling, degrees_text }
+import ./units { WaterTemperature, boiling, degrees_text, short }
 
 // A longer list of rooms ends in "and 3 more".
 const max_named_rooms = 3
@@ -16,6 +16,26 @@ pub fn needs_text(row: Row) -> Text {
 
 pub fn conditions_text(conditions: Conditions) -> Text {
   "{degrees_text(conditions.outside)} outside, pump {conditions.pump.coolest}–{conditions.pump.hottest} °C"
+}
+
+pub fn beyond_name(home: House, beyond: Beyond) -> Text {
+  match beyond {
+    :outside => "outside"
+    :ground => "the ground"
+    :neighbors => "the neighbors"
+    :unheated(_) => "unheated space"
+    :room(id) => home.room(id).name
+  }
+}
+
+pub fn ventilation_text(ventilation: Ventilation) -> Text {
+  changes = "{short(ventilation.air_changes)}/h"
+  if ventilation.recovery == 0 { changes } else { "{changes}, {ventilation.recovery}% back" }
+}
+
+pub fn rating_text(rating: Rating) -> Text {
+  if rating == Rating { watts: rating.watts } { return "{rating.watts} W" }
+  "{rating.watts} W, n {short(rating.exponent)}"
 }
 
 pub fn limits_text(home: House, result: Sheet) -> Text {

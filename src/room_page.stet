@@ -1,0 +1,89 @@
+// One room's walls, windows, ventilation and radiators, with the heat that passes through each.
+import extra/term_ui as ui
+import extra/tui { Run, Style }
+import ./app { App }
+import ./house { Beyond, House, Room, Surface }
+import ./loss
+import ./output { radiator_output }
+import ./parts { Part, parts_of }
+import ./units { Microwatts, SquareMeters, WaterTemperature, degrees_text, short, watts_text }
+import ./widgets { cell, cell_table, number_column }
+import ./words
+
+const columns = [
+  ui.TableColumn { title: "Part" },
+  ui.TableColumn { title: "Beyond it, or details", width: :fixed(27) },
+  number_column("m²", 6),
+  number_column("U", 5),
+  number_column("Loses", 7),
+  number_column("Gives", 7),
+]
+
+pub fn show(edit state: App) {
+  room = state.room()
+  row = state.result.rows[state.selected_room]
+  water = state.result.shown_water(state.home)
+  balance = "loses {watts_text(row.loss)}, gets {watts_text(row.output)} at {water} °C"
+  summary = " at {degrees_text(room.temperature)} {balance}, and needs {words.needs_text(row)}."
+  ui.styled_text([cell(room.name, Style { bold: true }), cell(summary)])
+
+  rows = parts_of(state.home, room).map(part => cells(state.home, room, part, water))
+  state.selected_part = cell_table("parts", columns, rows, state.selected_part)
+
+  if ui.is_pressed(:left) { state.step_room(-1) }
+  if ui.is_pressed(:right) { state.step_room(1) }
+  if ui.is_pressed(:escape, help: "back") { state.page = :rooms }
+}
+
+fn cells(home: House, room: Room, part: Part, water: WaterTemperature) -> List<Run> {
+  texts: List<Text> = match part {
+    :surface(surface) => [
+      surface.name,
+      beyond_text(home, far_side(surface, room)),
+      "{SquareMeters.units(surface.solid_area())}",
+      short(surface.u_value),
+      watts_text(loss_through(home, room, surface, loss.solid_conductance(surface))),
+      "",
+    ]
+    :window(surface, window) => [
+      "└ {window.name}",
+      "in a wall of {short(surface.area)} m²",
+      "{window.area}",
+      short(window.u_value),
+      watts_text(loss_through(home, room, surface, loss.window_conductance(window))),
+      "",
+    ]
+    :ventilation => [
+      "Ventilation",
+      "{short(room.volume)} m³, {words.ventilation_text(room.ventilation)}",
+      "",
+      "",
+      watts_text(loss.ventilation_loss(room, home.conditions.outside)),
+      "",
+    ]
+    :radiator(radiator) => [
+      radiator.name,
+      "rated {words.rating_text(radiator.rating)}",
+      "",
+      "",
+      "",
+      watts_text(
+        radiator_output(radiator.rating, water, home.conditions.pump.drop, room.temperature)
+      ),
+    ]
+  }
+
+  texts.map(text => cell(text))
+}
+
+fn far_side(surface: Surface, room: Room) -> Beyond {
+  surface.seen_from(room.id) else panic("a room's parts touch it")
+}
+
+fn loss_through(home: House, room: Room, surface: Surface, conductance: Int) -> Microwatts {
+  loss.loss_to(home, room, far_side(surface, room), conductance)
+}
+
+fn beyond_text(home: House, beyond: Beyond) -> Text {
+  "{words.beyond_name(home, beyond)}, {degrees_text(home.temperature_of(beyond))}"
+}
