@@ -1,5 +1,6 @@
 // The state of the interface, and what the user can do to it. This module knows nothing about the
 // screen or about files.
+import ./editing { Editor }
 import ./example
 import ./house { House, Room }
 import ./sheet { Sheet, assess }
@@ -12,6 +13,7 @@ pub type App {
   pub page: Page = :rooms,
   pub selected_room: Size = 0,
   pub selected_part: Size = 0,
+  pub editor: Editor? = none,
 }
 
 pub fn App.new(take home: House) -> App { App { result: assess(home), home } }
@@ -32,4 +34,21 @@ pub fn App.open_room(edit self) { (@page, @selected_part) = (:room, 0) }
 pub fn App.step_room(edit self, step: Int) {
   @selected_room = (@selected_room + step).floor_mod(@home.rooms.size)
   @open_room()
+}
+
+// Makes the change and closes the form, or leaves it open with the reason why not.
+pub fn App.accept_form(edit self) {
+  edit editor = @editor else return
+  changed = editor.applied_to(@home) catch refusal {
+    editor.refusal = refusal
+    return
+  }
+
+  if editor.subject is :room(id) {
+    @selected_room =
+      changed.rooms.find_where(room => room.id == id) else panic("it was just put there")
+  }
+
+  @editor = none
+  @change(changed)
 }

@@ -105,6 +105,29 @@ pub fn House.room(self, id: Id) -> read Room {
   @rooms.first_where(room => room.id == id) else panic("that id is one of this house's rooms")
 }
 
+// Returns the id of every room, radiator, surface and window.
+pub fn House.ids(self) -> List<Id> {
+  var ids = List<Id>()
+  for room in @rooms {
+    ids.push(room.id)
+    for radiator in room.radiators { ids.push(radiator.id) }
+  }
+
+  for surface in @surfaces {
+    ids.push(surface.id)
+    for window in surface.windows { ids.push(window.id) }
+  }
+
+  ids
+}
+
+pub fn House.unused_id(self) -> Id {
+  used = Set.of(@ids())
+  var id: Id = 1
+  while used.has(id) { id += 1 }
+  id
+}
+
 pub fn House.temperature_of(self, beyond: Beyond) -> AirTemperature {
   match beyond {
     :outside => @conditions.outside

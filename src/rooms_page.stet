@@ -2,6 +2,7 @@
 import extra/term_ui as ui
 import extra/tui { Run }
 import ./app { App }
+import ./editing
 import ./house { House, Pump }
 import ./sheet { Row, Sheet }
 import ./units { degrees_text, watts_text, whole_watts }
@@ -28,11 +29,22 @@ pub fn show(edit state: App) {
   ui.label("The whole house loses {watts_text(state.result.loss)}.", style: widgets.muted)
 
   if ui.is_pressed(:enter, help: "open") { state.open_room() }
+  add_room_key(edit state)
+  if ui.is_pressed(:char('e'), help: "edit") { state.editor = editing.edit_room(state.room()) }
+}
+
+fn add_room_key(edit state: App) {
+  if ui.is_pressed(:char('a'), help: "add room") {
+    state.editor = editing.new_room(state.home.unused_id())
+  }
 }
 
 fn welcome(edit state: App) {
-  ui.text("There are no rooms yet. Press x to look around an example row house.")
+  ui.text(
+    "There are no rooms yet. Press a to add your first, or x to look around an example row house."
+  )
   ui.spacer()
+  add_room_key(edit state)
   if ui.is_pressed(:char('x'), help: "example") { state.load_example() }
 }
 

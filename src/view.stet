@@ -2,6 +2,8 @@
 import extra/term_ui as ui
 import extra/tui { Style }
 import ./app { App }
+import ./editing
+import ./form_dialog
 import ./room_page
 import ./rooms_page
 import ./widgets
@@ -21,12 +23,17 @@ pub fn show(edit state: App) {
     ui.key_help()
   })
 
+  if ui.is_pressed(:char('c'), help: "cold day") {
+    state.editor = editing.edit_conditions(state.home.conditions)
+  }
+
   if ui.is_pressed(:char('q'), help: "quit") { ui.quit() }
+  form_dialog.show(edit state)
 }
 
 fn header(state: App) {
   ui.row(gap: 2, () => {
-    ui.label("Room by Room Heat Sheet", style: Style { color: :cyan, bold: true })
+    ui.label("Room by Room Heat Sheet", style: widgets.accent)
     ui.spacer()
     ui.label(words.conditions_text(state.home.conditions), style: widgets.muted)
   })

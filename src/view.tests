@@ -1,7 +1,9 @@
 // A Session runs the view with no terminal.
+import ./example
 import ./fixtures { house_of, radiator, room }
 import ./house { House, Room }
 
+const down = "\x1b[B"
 const right = "\x1b[C"
 const left = "\x1b[D"
 const escape = "\x1b"
@@ -68,4 +70,33 @@ test "a shared wall is on both rooms' pages, as a loss and as a gain" {
   expect user.press("x\r").contains("Hall wall Hall, 15 °C 11.20 2.2 123 W")
   expect user.press(right + right).contains("Hall wall Living room, 20 °C 11.20 2.2 -123 W")
   expect user.press(left.repeat(3)).contains("Bathroom at 22 °C")
+}
+
+test "a room is added, and Enter goes to the first field that's still needed" {
+  var user = User()
+  expect user.press("aquiet room\r").contains("Volume, m³: enter 0.1 to 10000, in tenths.")
+  expect user.press("4x5x2,5\r").contains("▶ quiet room 20 °C 255 W 0 W -255 W >100 °C")
+  expect not user.session.has_quit()
+}
+
+test "editing a room changes just what's typed" {
+  var user = User()
+  _ = user.press("x")
+  before = user.state.home.rooms[1]
+  _ = user.press("{down}e{down}19,5\r")
+  expect user.state.home.rooms[1] == Room { ..before, temperature: 19.5 }
+}
+
+test "a form that's refused or canceled changes nothing" {
+  var user = User()
+  expect user.press("xekitchen \r").contains("Another room has that name.")
+  expect user.press("{escape}c61\r").contains("Outside, °C: enter -60 to 60")
+  expect user.press("{escape}c\t\t\t56\r").contains("can't be below the coolest")
+  _ = user.press(escape)
+  expect user.state.editor is none and user.state.home == example.row_house()
+}
+
+test "a colder day is too much for the pump" {
+  var user = User()
+  expect user.press("xc-20\r").contains("None: the pump's 55 °C isn't enough")
 }

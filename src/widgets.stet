@@ -4,6 +4,7 @@ import extra/tui { Run, Style }
 
 pub const plain = Style {}
 pub const muted = Style { dim: true }
+pub const accent = Style { color: :cyan, bold: true }
 pub const good = Style { color: :green }
 pub const tight = Style { color: :yellow }
 pub const bad = Style { color: :red }
