@@ -1,8 +1,9 @@
 // The state of the interface, and what the user can do to it. This module knows nothing about the
 // screen or about files.
-import ./editing { Editor }
+import ./editing { Editor, Subject }
 import ./example
 import ./house { House, Room }
+import ./parts { Part, parts_of }
 import ./sheet { Sheet, assess }
 
 pub type Page = rooms | room
@@ -14,6 +15,8 @@ pub type App {
   pub selected_room: Size = 0,
   pub selected_part: Size = 0,
   pub editor: Editor? = none,
+  // A message that stays until the next key.
+  pub notice: Text = "",
 }
 
 pub fn App.new(take home: House) -> App { App { result: assess(home), home } }
@@ -27,6 +30,8 @@ fn App.change(edit self, take home: House) {
 pub fn App.load_example(edit self) { @change(example.row_house()) }
 
 pub fn App.room(self) -> Room { @home.rooms[@selected_room] }
+
+pub fn App.part(self) -> Part { parts_of(@home, @room())[@selected_part] }
 
 pub fn App.open_room(edit self) { (@page, @selected_part) = (:room, 0) }
 
@@ -44,11 +49,29 @@ pub fn App.accept_form(edit self) {
     return
   }
 
-  if editor.subject is :room(id) {
-    @selected_room =
-      changed.rooms.find_where(room => room.id == id) else panic("it was just put there")
-  }
-
+  subject = editor.subject
   @editor = none
   @change(changed)
+  @select(subject)
+}
+
+fn App.select(edit self, subject: Subject) {
+  match subject {
+    :conditions => {}
+    :room(id) => @selected_room =
+      @home.rooms.find_where(room => room.id == id) else panic("it was just put there")
+    :surface(id, _) | :window(id, _) | :radiator(id, _) => {
+      room = @room()
+      @selected_part = parts_of(@home, room).find_where(part => part.id(room) == id)
+        else panic("it was just put there")
+    }
+  }
+}
+
+pub fn App.add_window(edit self) {
+  match @part() {
+    :surface(surface) | :window(surface, _) =>
+      @editor = editing.new_window(surface, @home.unused_id())
+    :ventilation | :radiator(_) => @notice = "First select the wall that the window or door is in."
+  }
 }

@@ -1,11 +1,20 @@
 // The form for each thing in a house, and what filling it in does to the house.
 import unicode
-import ./form { Entry, Field, Form, Refusal }
-import ./house { Conditions, House, Id, Pump, Room, Ventilation }
+import ./form { Choice, Entry, Field, Form, Refusal }
+import ./house {
+  Beyond, Conditions, House, Id, Pump, Radiator, Rating, Room, Surface, Ventilation, Window,
+}
+import ./parts { Part }
 import ./units { short }
+import ./words
 
 // What a form is about. Something new already has its id.
-pub type Subject = conditions | room(Id)
+pub type Subject =
+  | conditions
+  | room(Id)
+  | surface(id: Id, room: Id)
+  | window(id: Id, surface: Id)
+  | radiator(id: Id, room: Id)
 
 pub data Editor { subject: Subject, form: Form, refusal: Refusal? = none }
 
@@ -44,12 +53,110 @@ fn ventilation_entries(ventilation: Ventilation) -> List<Entry> {
   [entry(:air_changes, short(ventilation.air_changes)), entry(:recovery, "{ventilation.recovery}")]
 }
 
+pub fn new_surface(home: House, room: Room, id: Id) -> Editor {
+  sizes = [entry(:wall_area), entry(:wall_u)]
+  surface_editor(home, room, id, "New wall, floor or roof", "Wall", :outside, sizes)
+}
+
+fn surface_editor(
+  home: House,
+  room: Room,
+  id: Id,
+  title: Str,
+  name: Str,
+  beyond: Beyond,
+  sizes: [Entry],
+) -> Editor {
+  unheated: units.AirTemperature = if beyond is :unheated(temperature) { temperature } else { 5 }
+  var places: List<Beyond> = [:outside, :ground, :neighbors, :unheated(unheated)]
+  for other in home.rooms {
+    if other.id != room.id { places.push(:room(other.id)) }
+  }
+
+  entries = [entry(:title, name), entry(:beyond), entry(:unheated, short(unheated))]
+  Editor {
+    subject: :surface(id, room.id),
+    form: Form {
+      title,
+      entries: entries[..] + sizes,
+      choices: places.map(place => Choice { beyond: place, name: words.beyond_name(home, place) }),
+      chosen: places.find(beyond) else panic("every place is listed"),
+    },
+  }
+}
+
+pub fn new_window(surface: Surface, id: Id) -> Editor {
+  entries = [entry(:title, "Window"), entry(:window_area), entry(:window_u)]
+  editor(:window(id, surface.id), "New window or door in {surface.name}", entries)
+}
+
+pub fn new_radiator(room: Room, id: Id) -> Editor {
+  entries = [
+    entry(:title, "Radiator"),
+    entry(:watts),
+    entry(:exponent, short(house.usual_exponent)),
+  ]
+  editor(:radiator(id, room.id), "New radiator", entries)
+}
+
+pub fn edit_part(home: House, room: Room, part: Part) -> Editor {
+  match part {
+    :surface(surface) => {
+      sizes = [entry(:wall_area, short(surface.area)), entry(:wall_u, short(surface.u_value))]
+      surface_editor(
+        home,
+        room,
+        surface.id,
+        "Edit the surface",
+        surface.name,
+        parts.far_side(surface, room),
+        sizes,
+      )
+    }
+    :window(surface, window) => editor(:window(window.id, surface.id), "Edit the window or door", [
+      entry(:title, window.name),
+      entry(:window_area, short(window.area)),
+      entry(:window_u, short(window.u_value)),
+    ])
+    :ventilation => edit_room(room)
+    :radiator(radiator) => {
+      entries = [entry(:title, radiator.name)]
+      editor(
+        :radiator(radiator.id, room.id),
+        "Edit the radiator",
+        entries[..] + rating_entries(radiator.rating),
+      )
+    }
+  }
+}
+
+fn rating_entries(rating: Rating) -> List<Entry> {
+  [entry(:watts, "{rating.watts}"), entry(:exponent, short(rating.exponent))]
+}
+
 // Returns the house as it would be with this form accepted. Fields are read from the top down, so a
 // refusal is for the first one that needs attention.
 pub fn Editor.applied_to(self, take home: House) -> House {
   match @subject {
     :conditions => home.conditions = read_conditions(@form)
     :room(id) => home.put_room(read_room(@form, home, id))
+    :surface(id, room) => put_surface(edit home, read_surface(@form, home, id, room), :wall_area)
+    :window(id, surface_id) => {
+      var surface = copy home.surface(surface_id)
+      surface.put_window(Window {
+        id,
+        name: @form.name(),
+        area: @form.area(:window_area),
+        u_value: @form.u_value(:window_u),
+      })
+
+      put_surface(edit home, surface, :window_area)
+    }
+    :radiator(id, room_id) => {
+      var room = copy home.room(room_id)
+      room.put_radiator(Radiator { id, name: @form.name(), rating: read_rating(@form) })
+      home.put_room(room)
+    }
   }
 
   home
@@ -95,4 +202,26 @@ fn read_room(filled: Form, home: House, id: Id) -> Room {
 
 fn read_ventilation(filled: Form) -> Ventilation {
   Ventilation { air_changes: filled.air_changes(), recovery: filled.recovery() }
+}
+
+fn read_surface(filled: Form, home: House, id: Id, room: Id) -> Surface {
+  Surface {
+    id,
+    name: filled.name(),
+    room,
+    beyond: filled.beyond(),
+    area: filled.area(:wall_area),
+    u_value: filled.u_value(:wall_u),
+    windows: home.surfaces.first_where(surface => surface.id == id)?.windows else [],
+  }
+}
+
+fn put_surface(edit home: House, take surface: Surface, blamed: Field) {
+  home.put_surface(surface) catch problem {
+    fail Refusal { field: blamed, message: problem.message }
+  }
+}
+
+fn read_rating(filled: Form) -> Rating {
+  Rating { watts: filled.watts(), exponent: filled.exponent() }
 }

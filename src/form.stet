@@ -1,26 +1,37 @@
 // What's being typed into a form, and the reading of each field as a value in its range.
 import unicode
+import ./house { Beyond }
 import ./numbers
 import ./units {
-  AirChanges, AirTemperature, Celsius, CubicMeters, PerHour, Percent, Volume, WaterDrop,
-  WaterTemperature,
+  AirChanges, AirTemperature, Area, Celsius, CubicMeters, Exponent, PerHour, Percent, Power,
+  RatedWatts, SquareMeters, UValue, Volume, WaterDrop, WaterTemperature,
 }
 
 const air = "-60 to 60, in tenths"
+const area = "0.01 to 1000, in hundredths"
+const u_values = "0.001 to 20, or an Rc value"
 const water = "a whole number from 0 to 100"
 
-pub table Field | label: Str              | allowed: Str                   | hint: Str {
-  title         | "Name"                  | "a name"                       | "Whatever you'll know it by."
-  temperature   | "Kept at, °C"           | air                            | "Often 20 to live in, 18 to sleep in and 22 for a bathroom."
-  volume        | "Volume, m³"            | "0.1 to 10000, in tenths"      | "You can multiply, as in 4 x 5 x 2.6."
-  air_changes   | "Air changes an hour"   | "0 to 50, in hundredths"       | "With drafts. Often 0.5, or 1 to 1.5 for a kitchen or bathroom."
-  recovery      | "Heat recovered, %"     | "a whole number from 0 to 100" | "0 unless the air passes through a heat recovery unit (WTW)."
-  outside       | "Outside, °C"           | air                            | "Your cold day. Dutch heating is usually designed for -10."
-  ground        | "Ground, °C"            | air                            | "The soil below a solid floor. Often about 9."
-  neighbors     | "Neighbors, °C"         | air                            | "Beyond a party wall. 15 allows for them being away."
-  coolest       | "Coolest water, °C"     | water                          | "The lowest that your pump can be set to."
-  hottest       | "Hottest water, °C"     | water                          | "The highest that your pump can make on the cold day."
-  drop          | "Returns cooler by, °C" | "a whole number from 1 to 50"  | "How much the water cools in the radiators. Often 5."
+pub table Field | label: Str              | allowed: Str {
+  title         | "Name"                  | "a name"
+  temperature   | "Kept at, °C"           | air
+  volume        | "Volume, m³"            | "0.1 to 10000, in tenths"
+  air_changes   | "Air changes an hour"   | "0 to 50, in hundredths"
+  recovery      | "Heat recovered, %"     | "a whole number from 0 to 100"
+  beyond        | "Beyond it"             | "what lies beyond it"
+  unheated      | "Which is at, °C"       | air
+  wall_area     | "Area, m²"              | area
+  wall_u        | "U-value, W/m²K"        | u_values
+  window_area   | "Area, m²"              | area
+  window_u      | "U-value, W/m²K"        | u_values
+  watts         | "Rated output, W"       | "a whole number from 0 to 100000"
+  exponent      | "Exponent n"            | "1 to 2, in hundredths"
+  outside       | "Outside, °C"           | air
+  ground        | "Ground, °C"            | air
+  neighbors     | "Neighbors, °C"         | air
+  coolest       | "Coolest water, °C"     | water
+  hottest       | "Hottest water, °C"     | water
+  drop          | "Returns cooler by, °C" | "a whole number from 1 to 50"
 }
 
 // While nothing is typed, the field keeps its `current` value.
@@ -28,7 +39,18 @@ pub data Entry { field: Field, current: Text = "", typed: Text = "" }
 
 pub data Refusal { field: Field, message: Text }
 
-pub data Form { title: Text, entries: List<Entry> }
+pub data Choice { beyond: Beyond, name: Text }
+
+// The field `beyond` isn't typed in, but chosen from `choices`.
+pub data Form { title: Text, entries: List<Entry>, choices: List<Choice> = [], chosen: Size = 0 }
+
+pub fn Form.step_choice(edit self, step: Int) {
+  @chosen = (@chosen + step).floor_mod(@choices.size)
+}
+
+pub fn Form.asks_for(self, field: Field) -> Bool {
+  field != :unheated or @choices[@chosen].beyond is :unheated(_)
+}
 
 fn Form.text(self, field: Field) -> Str {
   entry = @entries.first_where(other => other.field == field) else panic("the form has that field")
@@ -69,3 +91,28 @@ pub fn Form.water_temperature(self, field: Field) -> WaterTemperature {
 }
 
 pub fn Form.water_drop(self) -> WaterDrop { WaterDrop.of(@whole(:drop)) else fail invalid(:drop) }
+
+pub fn Form.beyond(self) -> Beyond {
+  if @asks_for(:unheated) {
+    :unheated(@air_temperature(:unheated))
+  } else {
+    @choices[@chosen].beyond
+  }
+}
+
+pub fn Form.area(self, field: Field) -> Area {
+  value = numbers.size<SquareMeters>(@text(field), 2) else fail invalid(field)
+  Area.of(value) else fail invalid(field)
+}
+
+pub fn Form.u_value(self, field: Field) -> UValue {
+  value = numbers.transmittance(@text(field)) else fail invalid(field)
+  UValue.of(value) else fail invalid(field)
+}
+
+pub fn Form.watts(self) -> RatedWatts { RatedWatts.of(@whole(:watts)) else fail invalid(:watts) }
+
+pub fn Form.exponent(self) -> Exponent {
+  value = numbers.decimal<Power>(@text(:exponent)) else fail invalid(:exponent)
+  Exponent.of(value) else fail invalid(:exponent)
+}

@@ -26,7 +26,9 @@ pub data Ventilation { air_changes: AirChanges, recovery: Percent = 0 }
 
 // As on a data sheet: the output with water from 75 to 65 °C in a room at 20 °C, and the exponent
 // of the curve that gives it at other temperatures.
-pub data Rating { watts: RatedWatts, exponent: Exponent = 1.3 }
+pub data Rating { watts: RatedWatts, exponent: Exponent = usual_exponent }
+
+pub const usual_exponent: Exponent = 1.3
 
 pub data Radiator { id: Id, name: Text, rating: Rating }
 
@@ -99,10 +101,33 @@ pub spec fn windows_fit(surface: Surface) -> Bool {
   surface.windows.sum(window => window.area.units) <= surface.area.units
 }
 
+// Replaces the window that has this id, or adds it if there's none.
+pub fn Surface.put_window(edit self, take window: Window) {
+  if @windows.find_where(other => other.id == window.id) is some(at) {
+    @windows[at] = window
+  } else {
+    @windows.push(window)
+  }
+}
+
+// Replaces the radiator that has this id, or adds it if there's none.
+pub fn Room.put_radiator(edit self, take radiator: Radiator) {
+  if @radiators.find_where(other => other.id == radiator.id) is some(at) {
+    @radiators[at] = radiator
+  } else {
+    @radiators.push(radiator)
+  }
+}
+
 pub fn House.new() -> House { House { conditions: Conditions {}, rooms: [], surfaces: [] } }
 
 pub fn House.room(self, id: Id) -> read Room {
   @rooms.first_where(room => room.id == id) else panic("that id is one of this house's rooms")
+}
+
+pub fn House.surface(self, id: Id) -> read Surface {
+  @surfaces.first_where(surface => surface.id == id)
+    else panic("that id is one of this house's surfaces")
 }
 
 // Returns the id of every room, radiator, surface and window.

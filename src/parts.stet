@@ -1,7 +1,17 @@
 // The things that a room's page lists, which are what can be edited, removed or upgraded.
-import ./house { House, Radiator, Room, Surface, Window }
+import ./house { Beyond, House, Id, Radiator, Room, Surface, Window }
 
 pub type Part = surface(Surface) | window(Surface, Window) | ventilation | radiator(Radiator)
+
+// A room's ventilation goes by the id of the room.
+pub fn Part.id(self, room: Room) -> Id {
+  match self {
+    :surface(surface) => surface.id
+    :window(_, window) => window.id
+    :ventilation => room.id
+    :radiator(radiator) => radiator.id
+  }
+}
 
 // A wall between two rooms is among the parts of both.
 pub fn parts_of(home: House, room: Room) -> List<Part> {
@@ -15,4 +25,8 @@ pub fn parts_of(home: House, room: Room) -> List<Part> {
   found.push(:ventilation)
   for radiator in room.radiators { found.push(:radiator(radiator)) }
   found
+}
+
+pub fn far_side(surface: Surface, room: Room) -> Beyond {
+  surface.seen_from(room.id) else panic("a room's parts touch it")
 }

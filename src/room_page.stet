@@ -2,10 +2,11 @@
 import extra/term_ui as ui
 import extra/tui { Run, Style }
 import ./app { App }
+import ./editing
 import ./house { Beyond, House, Room, Surface }
 import ./loss
 import ./output { radiator_output }
-import ./parts { Part, parts_of }
+import ./parts { Part, far_side, parts_of }
 import ./units { Microwatts, SquareMeters, WaterTemperature, degrees_text, short, watts_text }
 import ./widgets { cell, cell_table, number_column }
 import ./words
@@ -29,6 +30,23 @@ pub fn show(edit state: App) {
 
   rows = parts_of(state.home, room).map(part => cells(state.home, room, part, water))
   state.selected_part = cell_table("parts", columns, rows, state.selected_part)
+
+  keys(edit state)
+}
+
+fn keys(edit state: App) {
+  if ui.is_pressed(:char('w'), help: "wall") {
+    state.editor = editing.new_surface(state.home, state.room(), state.home.unused_id())
+  }
+
+  if ui.is_pressed(:char('g'), help: "glass") { state.add_window() }
+  if ui.is_pressed(:char('r'), help: "radiator") {
+    state.editor = editing.new_radiator(state.room(), state.home.unused_id())
+  }
+
+  if ui.is_pressed(:char('e'), help: "edit") or ui.is_pressed(:enter) {
+    state.editor = editing.edit_part(state.home, state.room(), state.part())
+  }
 
   if ui.is_pressed(:left) { state.step_room(-1) }
   if ui.is_pressed(:right) { state.step_room(1) }
@@ -74,10 +92,6 @@ fn cells(home: House, room: Room, part: Part, water: WaterTemperature) -> List<R
   }
 
   texts.map(text => cell(text))
-}
-
-fn far_side(surface: Surface, room: Room) -> Beyond {
-  surface.seen_from(room.id) else panic("a room's parts touch it")
 }
 
 fn loss_through(home: House, room: Room, surface: Surface, conductance: Int) -> Microwatts {

@@ -11,6 +11,11 @@ import ./words
 
 // This runs again after every key, so it changes the state only inside a handler.
 pub fn show(edit state: App) {
+  ui.intercept_keys(_ => {
+    state.notice.clear()
+    false
+  })
+
   ui.column(padding: (1, 0), () => {
     header(state)
     ui.separator()
@@ -19,6 +24,7 @@ pub fn show(edit state: App) {
       :room => room_page.show(edit state)
     }
 
+    if not state.notice.is_empty() { ui.text(state.notice, style: widgets.accent) }
     ui.separator()
     ui.key_help()
   })

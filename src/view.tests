@@ -100,3 +100,45 @@ test "a colder day is too much for the pump" {
   var user = User()
   expect user.press("xc-20\r").contains("None: the pump's 55 °C isn't enough")
 }
+
+test "a room is entered from nothing: a wall, a window in it and a radiator" {
+  var user = User()
+  _ = user.press("aStudy\t\t50\r\r")
+  expect user.press("g").contains("First select the wall")
+  expect not user.press("wFront\t\t4x2,5\t0,5\r").contains("First select")
+
+  screen = user.press("g\t2\t2.8\rr\t2000\r")
+  expect screen.contains(
+    "Front outside, -10 °C 8.00 0.5 120 W\n└ Window in a wall of 10 m² 2.00 2.8 168 W"
+  )
+  expect screen.contains("41 °C water keeps every room warm. Held up by Study.")
+}
+
+test "a window can't outgrow its wall, nor a wall shrink below its windows" {
+  var user = User()
+  expect user.press("x\rg\t4.21\t1\r").contains("The windows would be larger than their wall.")
+  expect user.press("{escape}e\t\t5.19\r").contains("The windows would be larger than their wall.")
+  expect user.state.home == example.row_house()
+}
+
+test "a shared wall that's edited from its other side is still one wall" {
+  var user = User()
+  expect user.press("x{down}{down}\re").contains("‹ Living room ›")
+  expect user.press("\t\t10\r").contains("Hall wall Living room, 20 °C 10.00 2.2 -110 W")
+  expect user.press(left + left).contains("Hall wall Hall, 15 °C 10.00 2.2 110 W")
+  expect user.state.home.surfaces.size == example.row_house().surfaces.size
+}
+
+test "only an unheated space asks for its temperature" {
+  var user = User()
+  expect not user.press("x\rwShed\t").contains("Which is at")
+  expect user.press(right.repeat(3)).contains("Which is at")
+  expect user.press("\t-2\t10\tRc 1.83\r").contains("Shed unheated space, -2 °C 10.00 0.5 110 W")
+}
+
+test "accepting a part's form as it opens changes nothing" {
+  var user = User()
+  _ = user.press("x\r")
+  for _ in 0..11 { _ = user.press("e\r{down}") }
+  expect user.state.editor is none and user.state.home == example.row_house()
+}

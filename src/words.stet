@@ -34,7 +34,7 @@ pub fn ventilation_text(ventilation: Ventilation) -> Text {
 }
 
 pub fn rating_text(rating: Rating) -> Text {
-  if rating == Rating { watts: rating.watts } { return "{rating.watts} W" }
+  if rating.exponent == house.usual_exponent { return "{rating.watts} W" }
   "{rating.watts} W, n {short(rating.exponent)}"
 }
 
