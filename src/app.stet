@@ -11,6 +11,9 @@ pub type Page = rooms | room
 pub type App {
   pub readonly home: House,
   pub readonly result: Sheet,
+  // The house before each change, the latest last. They're frozen since an App is copied at each
+  // key.
+  past: List<Frozen<House>> = [],
   pub page: Page = :rooms,
   pub selected_room: Size = 0,
   pub selected_part: Size = 0,
@@ -21,10 +24,26 @@ pub type App {
 
 pub fn App.new(take home: House) -> App { App { result: assess(home), home } }
 
-// Every change goes through here, so that the results are never stale.
 fn App.change(edit self, take home: House) {
+  if home == @home { return }
+  @past.push(Frozen.of(@home))
+  @set_home(home)
+}
+
+// Every change goes through here, so that the results are never stale.
+fn App.set_home(edit self, take home: House) {
   @result = assess(home)
   @home = home
+  if @selected_room >= @home.rooms.size {
+    @selected_room = max(@home.rooms.size - 1, 0)
+    @page = :rooms
+  }
+}
+
+pub fn App.undo(edit self) {
+  earlier = @past.pop() else return @notice.add("There's nothing to undo.")
+  @set_home(earlier.value)
+  @notice = "Undone."
 }
 
 pub fn App.load_example(edit self) { @change(example.row_house()) }
@@ -74,4 +93,37 @@ pub fn App.add_window(edit self) {
       @editor = editing.new_window(surface, @home.unused_id())
     :ventilation | :radiator(_) => @notice = "First select the wall that the window or door is in."
   }
+}
+
+pub fn App.remove_room(edit self) {
+  room = @room()
+  var changed = @home
+  changed.remove_room(room.id)
+  @removed(room.name, changed)
+}
+
+pub fn App.remove_part(edit self) {
+  var changed = @home
+  name = match @part() {
+    :surface(surface) => {
+      changed.remove_surface(surface.id)
+      surface.name
+    }
+    :window(surface, window) => {
+      changed.remove_window(surface.id, window.id)
+      window.name
+    }
+    :radiator(radiator) => {
+      changed.remove_radiator(@room().id, radiator.id)
+      radiator.name
+    }
+    :ventilation => return @notice.add("Every room has ventilation, but you can set it to 0.")
+  }
+
+  @removed(name, changed)
+}
+
+fn App.removed(edit self, name: Str, take changed: House) {
+  @notice = "Deleted {name}. Press u to undo."
+  @change(changed)
 }

@@ -191,3 +191,37 @@ pub fn House.put_surface(edit self, take surface: Surface) {
     @surfaces.push(surface)
   }
 }
+
+// A wall that the room shared stays with the other room, and then faces an unheated space that's as
+// warm as this room was. So the other room doesn't lose a wall, and its heat loss stays the same.
+pub fn House.remove_room(edit self, id: Id) {
+  vacated: Beyond = :unheated(@room(id).temperature)
+  rooms = @rooms.filter(room => room.id != id)
+  var surfaces = List<Surface>()
+  for surface in @surfaces {
+    invariant every kept in surfaces { is_placed(kept, rooms) and windows_fit(kept) }
+
+    match surface.seen_from(id) {
+      none => surfaces.push(surface)
+      some(:room(other)) => surfaces.push(Surface { ..surface, room: other, beyond: vacated })
+      some(_) => {}
+    }
+  }
+
+  (@rooms, @surfaces) = (rooms, surfaces)
+}
+
+pub fn House.remove_surface(edit self, id: Id) { @surfaces.retain(surface => surface.id != id) }
+
+// The window's area goes back to its wall.
+pub fn House.remove_window(edit self, surface_id: Id, id: Id) {
+  var surface = copy @surface(surface_id)
+  surface.windows.retain(window => window.id != id)
+  @put_surface(surface) catch _ { panic("the windows that are left still fit") }
+}
+
+pub fn House.remove_radiator(edit self, room_id: Id, id: Id) {
+  var room = copy @room(room_id)
+  room.radiators.retain(radiator => radiator.id != id)
+  @put_room(room)
+}

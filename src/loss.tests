@@ -1,3 +1,4 @@
+import ./example
 import ./fixtures { house_of, room, wall, window }
 import ./units { watts_text }
 
@@ -47,4 +48,12 @@ test "a wall between rooms doesn't change what the house loses" {
   front = wall(3, 1, :outside, 10, 0.5)
   expect house_loss(house_of(rooms, [front])) == 150_000_000
   expect house_loss(house_of(rooms, [front, wall(4, 2, :room(1), 7.77, 2.345)])) == 150_000_000
+}
+
+test "removing a room leaves every other room's loss as it was" {
+  before = example.row_house()
+  var after = copy before
+  after.remove_room(before.rooms[each(0..6)].id)
+  expect after.rooms.size == 5
+  for kept in after.rooms { expect room_loss(after, kept) == room_loss(before, kept) }
 }

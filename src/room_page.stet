@@ -48,6 +48,7 @@ fn keys(edit state: App) {
     state.editor = editing.edit_part(state.home, state.room(), state.part())
   }
 
+  if widgets.is_delete_pressed() { state.remove_part() }
   if ui.is_pressed(:left) { state.step_room(-1) }
   if ui.is_pressed(:right) { state.step_room(1) }
   if ui.is_pressed(:escape, help: "back") { state.page = :rooms }

@@ -31,6 +31,7 @@ pub fn show(edit state: App) {
   if ui.is_pressed(:enter, help: "open") { state.open_room() }
   add_room_key(edit state)
   if ui.is_pressed(:char('e'), help: "edit") { state.editor = editing.edit_room(state.room()) }
+  if widgets.is_delete_pressed() { state.remove_room() }
 }
 
 fn add_room_key(edit state: App) {

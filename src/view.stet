@@ -33,6 +33,7 @@ pub fn show(edit state: App) {
     state.editor = editing.edit_conditions(state.home.conditions)
   }
 
+  if ui.is_pressed(:char('u'), help: "undo") { state.undo() }
   if ui.is_pressed(:char('q'), help: "quit") { ui.quit() }
   form_dialog.show(edit state)
 }

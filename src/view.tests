@@ -2,6 +2,7 @@
 import ./example
 import ./fixtures { house_of, radiator, room }
 import ./house { House, Room }
+import ./sheet
 
 const down = "\x1b[B"
 const right = "\x1b[C"
@@ -141,4 +142,44 @@ test "accepting a part's form as it opens changes nothing" {
   _ = user.press("x\r")
   for _ in 0..11 { _ = user.press("e\r{down}") }
   expect user.state.editor is none and user.state.home == example.row_house()
+}
+
+test "a deleted window's area goes back to its wall" {
+  var user = User()
+  screen = user.press("x\r{down}d")
+  expect screen.contains("Front wall outside, -10 °C 9.40")
+    and screen.contains("Deleted Front window.")
+}
+
+test "a room's parts can all be deleted, apart from its ventilation" {
+  var user = User()
+  expect user.press("x\r" + "d".repeat(7)).contains("Every room has ventilation")
+  expect user.press("{down}d{down}d").contains("Living room has no radiator.")
+}
+
+test "undo takes back each change in turn" {
+  var user = User()
+  expect user.press("xdddddd").contains("There are no rooms yet.")
+  _ = user.press("uuuuuu")
+  expect user.state.home == example.row_house()
+  expect user.press("\ru").contains("There are no rooms yet.")
+  expect user.press("u").contains("There's nothing to undo.")
+}
+
+test "no keys or clicks crash the program, and the results are never stale" (choices: List<u8>) {
+  var user = User(example.row_house())
+  _ = user.render()
+  for choice in choices.first_items(60) {
+    events = user.session.active_events()
+    user.session.send_event(events[choice % events.size])
+    _ = user.render()
+    expect user.state.result == sheet.assess(user.state.home)
+  }
+}
+
+test "a screen of any size can be drawn" (columns: u8, rows: u8) {
+  var user = User(example.row_house())
+  user.session.resize((Int(columns), Int(rows)))
+  _ = user.press(each("", "\r", "\rw"))
+  expect not user.session.has_quit()
 }

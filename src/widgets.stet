@@ -22,3 +22,7 @@ pub fn cell_table(name: Str, columns: [ui.TableColumn], rows: [List<Run>], selec
     ui.label(run.text, style: run.style, align: columns[column].align)
   })
 }
+
+pub fn is_delete_pressed() -> Bool {
+  ui.is_pressed(:char('d'), help: "delete") or ui.is_pressed(:delete)
+}
