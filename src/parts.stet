@@ -30,3 +30,22 @@ pub fn parts_of(home: House, room: Room) -> List<Part> {
 pub fn far_side(surface: Surface, room: Room) -> Beyond {
   surface.seen_from(room.id) else panic("a room's parts touch it")
 }
+
+// Finds a part by its id. A wall between two rooms is found in the one that it's stored under.
+pub fn locate(home: House, id: Id) -> (Room, Part)? {
+  for room in home.rooms {
+    if room.id == id { return (room, :ventilation) }
+    if room.radiators.first_where(radiator => radiator.id == id) is some(radiator) {
+      return (room, :radiator(radiator))
+    }
+  }
+
+  for surface in home.surfaces {
+    if surface.id == id { return (home.room(surface.room), :surface(surface)) }
+    if surface.windows.first_where(window => window.id == id) is some(window) {
+      return (home.room(surface.room), :window(surface, window))
+    }
+  }
+
+  none
+}

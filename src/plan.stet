@@ -1,0 +1,102 @@
+// A house as it stands, and the upgrades that its owner is thinking about. Those are kept beside
+// the house, and only ever applied to a copy.
+import ./house { House, Id, Radiator, Rating, Room, Surface, Ventilation, Window }
+import ./parts
+import ./units { UValue }
+
+// What a part would be like after the upgrade.
+pub type Change = u_value(UValue) | rating(Rating) | ventilation(Ventilation)
+
+pub data Upgrade { part: Id, change: Change, is_ticked: Bool = true }
+
+pub type Plan { pub readonly home: House, pub readonly upgrades: List<Upgrade> = [] }
+  // Two upgrades of one part are alternatives, so they're never ticked together.
+  claim has_no_ticked_rivals(@upgrades)
+
+spec fn has_no_ticked_rivals(upgrades: [Upgrade]) -> Bool {
+  every i in 0..upgrades.size {
+    every j in 0..upgrades.size {
+      i == j
+        or upgrades[i].part != upgrades[j].part
+        or not upgrades[i].is_ticked
+        or not upgrades[j].is_ticked
+    }
+  }
+}
+
+pub fn Plan.new(take home: House) -> Plan { Plan { home } }
+
+// Upgrades of parts that are no longer there go with them.
+pub fn Plan.set_home(edit self, take home: House) {
+  ids = Set.of(home.ids())
+  @upgrades.retain(upgrade => ids.has(upgrade.part))
+  @home = home
+}
+
+// Replaces the upgrade at this position, or adds one at the end.
+pub fn Plan.put_upgrade(edit self, at: Size, upgrade: Upgrade) {
+  require at <= @upgrades.size
+
+  claim @home == old @home
+  claim @upgrades[at] == upgrade
+
+  if upgrade.is_ticked {
+    for edit other in @upgrades {
+      if other.part == upgrade.part { other.is_ticked = false }
+    }
+  }
+
+  if at < @upgrades.size { @upgrades[at] = upgrade } else { @upgrades.push(upgrade) }
+}
+
+pub fn Plan.toggle_upgrade(edit self, at: Size) {
+  require at < @upgrades.size
+
+  claim @home == old @home
+
+  @put_upgrade(at, Upgrade { ..@upgrades[at], is_ticked: not @upgrades[at].is_ticked })
+}
+
+pub fn Plan.remove_upgrade(edit self, at: Size) {
+  require at < @upgrades.size
+
+  claim @home == old @home
+
+  @upgrades.remove(at)
+}
+
+// Returns the house as it would be with the ticked upgrades.
+pub fn Plan.tried(self) -> House {
+  var home = @home
+  for upgrade in @upgrades {
+    if upgrade.is_ticked { home = upgrade.applied_to(home) }
+  }
+
+  home
+}
+
+pub fn Upgrade.applied_to(self, take home: House) -> House {
+  (found_in, part) = parts.locate(home, @part) else panic("a plan's upgrades are of its parts")
+  var room = found_in
+  match (part, @change) {
+    (:surface(surface), :u_value(u_value)) =>
+      put_same_size(edit home, Surface { ..surface, u_value })
+    (:window(surface, window), :u_value(u_value)) => {
+      var reglazed = surface
+      reglazed.put_window(Window { ..window, u_value })
+      put_same_size(edit home, reglazed)
+    }
+    (:radiator(radiator), :rating(rating)) => {
+      room.put_radiator(Radiator { ..radiator, rating })
+      home.put_room(room)
+    }
+    (:ventilation, :ventilation(ventilation)) => home.put_room(Room { ..room, ventilation })
+    else => panic("an upgrade suits its part")
+  }
+
+  home
+}
+
+fn put_same_size(edit home: House, take surface: Surface) {
+  home.put_surface(surface) catch _ { panic("an upgrade changes no area or room") }
+}

@@ -1,0 +1,73 @@
+import ./comparison { compare }
+import ./example
+import ./sheet { assess }
+
+// These are the ids of parts of the example house.
+const front_window: Id = 51
+const living_floor: Id = 23
+const towel_radiator: Id = 17
+const bedroom_air: Id = 4
+
+const better_glass = Upgrade { part: front_window, change: :u_value(1.2) }
+const triple_glass = Upgrade { part: front_window, change: :u_value(0.7) }
+const floor_insulation = Upgrade { part: living_floor, change: :u_value(0.25) }
+const larger_radiator = Upgrade { part: towel_radiator, change: :rating(Rating { watts: 2000 }) }
+
+const heat_recovery = Upgrade {
+  part: bedroom_air,
+  change: :ventilation(Ventilation { air_changes: 0.5, recovery: 80 }),
+}
+
+const candidates = [better_glass, triple_glass, floor_insulation, larger_radiator, heat_recovery]
+
+fn plan_with(upgrades: [Upgrade]) -> Plan {
+  var made = Plan.new(example.row_house())
+  for at, upgrade in upgrades { made.put_upgrade(at, upgrade) }
+  made
+}
+
+test "each kind of upgrade changes just its own part" {
+  before = example.row_house()
+  var expected = copy before
+  var front = before.surfaces[0], bedroom = before.rooms[3], bathroom = before.rooms[5]
+  front.windows[0].u_value = 1.2
+  bedroom.ventilation.recovery = 80
+  bathroom.radiators[0].rating.watts = 2000
+  expected.put_surface(front)
+  expected.put_surface(Surface { ..before.surfaces[2], u_value: 0.25 })
+  expected.put_room(bedroom)
+  expected.put_room(bathroom)
+  expect plan_with([better_glass, floor_insulation, larger_radiator, heat_recovery]).tried()
+    == expected
+}
+
+test "each upgrade passes the limit on to the next room" {
+  current = plan_with([better_glass, larger_radiator])
+  compared = compare(current)
+  expect compared.as_it_stands.water == 53 and compared.as_it_stands.limits == [0]
+  expect compared.trials[0].alone.water == 52 and compared.trials[0].alone.limits == [5]
+
+  // By itself, the bathroom's radiator doesn't help, since the living room is the limit.
+  expect compared.trials[1].alone.water == 53
+  expect compared.with_ticked().water == 51 and compared.with_ticked().limits[0] == 3
+}
+
+test "ticking an upgrade unticks the other for the same part" {
+  var current = plan_with([better_glass, floor_insulation, triple_glass])
+  expect current.upgrades.map(upgrade => upgrade.is_ticked) == [false, true, true]
+  current.toggle_upgrade(0)
+  expect current.upgrades.map(upgrade => upgrade.is_ticked) == [true, true, false]
+}
+
+test "an upgrade goes when its part does" {
+  var current = plan_with([better_glass, larger_radiator]), home = example.row_house()
+  home.remove_room(1)
+  current.set_home(home)
+  expect current.upgrades == [larger_radiator]
+}
+
+test "the last stacked trial is the house with all that's ticked" (picks: List<(u8, Bool)>) {
+  current = plan_with(picks.first_items(8)
+    .map(((pick, is_ticked)) => Upgrade { ..candidates[pick % candidates.size], is_ticked }))
+  expect compare(current).with_ticked() == assess(current.tried())
+}
