@@ -5,6 +5,7 @@ import ./house {
   Beyond, Conditions, House, Id, Pump, Radiator, Rating, Room, Surface, Ventilation, Window,
 }
 import ./parts { Part }
+import ./plan { Change, Plan, Upgrade }
 import ./units { short }
 import ./words
 
@@ -15,6 +16,7 @@ pub type Subject =
   | surface(id: Id, room: Id)
   | window(id: Id, surface: Id)
   | radiator(id: Id, room: Id)
+  | upgrade(at: Size, part: Id)
 
 pub data Editor { subject: Subject, form: Form, refusal: Refusal? = none }
 
@@ -134,9 +136,28 @@ fn rating_entries(rating: Rating) -> List<Entry> {
   [entry(:watts, "{rating.watts}"), entry(:exponent, short(rating.exponent))]
 }
 
-// Returns the house as it would be with this form accepted. Fields are read from the top down, so a
+pub fn new_upgrade(current: Plan, room: Room, part: Part) -> Editor {
+  upgrade_editor(current.upgrades.size, room, part, plan.unchanged(room, part))
+}
+
+fn upgrade_editor(at: Size, room: Room, part: Part, change: Change) -> Editor {
+  entries: List<Entry> = match change {
+    :u_value(u_value) => [entry(u_value_field(part), short(u_value))]
+    :rating(rating) => rating_entries(rating)
+    :ventilation(ventilation) => ventilation_entries(ventilation)
+  }
+
+  editor(:upgrade(at, part.id(room)), "Try an upgrade of {part.name()}", entries)
+}
+
+fn u_value_field(part: Part) -> Field {
+  if part is :window(_, _) { :window_u } else { :wall_u }
+}
+
+// Returns the plan as it would be with this form accepted. Fields are read from the top down, so a
 // refusal is for the first one that needs attention.
-pub fn Editor.applied_to(self, take home: House) -> House {
+pub fn Editor.applied_to(self, take current: Plan) -> Plan {
+  var home = current.home
   match @subject {
     :conditions => home.conditions = read_conditions(@form)
     :room(id) => home.put_room(read_room(@form, home, id))
@@ -157,9 +178,30 @@ pub fn Editor.applied_to(self, take home: House) -> House {
       room.put_radiator(Radiator { id, name: @form.name(), rating: read_rating(@form) })
       home.put_room(room)
     }
+    :upgrade(at, part) =>
+      current.put_upgrade(at, Upgrade { part, change: read_change(@form, current, part) })
   }
 
-  home
+  current.set_home(home)
+  current
+}
+
+fn read_change(filled: Form, current: Plan, id: Id) -> Change {
+  (room, part) = parts.locate(current.home, id) else panic("a form is about a part of the house")
+  change: Change = match part {
+    :surface(_) | :window(_, _) => :u_value(filled.u_value(u_value_field(part)))
+    :radiator(_) => :rating(read_rating(filled))
+    :ventilation => :ventilation(read_ventilation(filled))
+  }
+
+  if change == plan.unchanged(room, part) {
+    fail Refusal {
+      field: filled.entries[0].field,
+      message: "That's how it is now. Type a new value.",
+    }
+  }
+
+  change
 }
 
 fn read_conditions(filled: Form) -> Conditions {

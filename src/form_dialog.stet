@@ -1,11 +1,14 @@
 // The dialog in which a form is filled in.
 import extra/term_ui as ui
-import extra/tui { Style }
+import extra/tui { Run, Style }
 import ./app { App }
 import ./form { Field, Form }
-import ./widgets
+import ./sheet { assess }
+import ./widgets { cell }
+import ./words
 
 pub fn show(edit state: App) {
+  outcome = outcome_line(state)
   edit editor = state.editor else return
   title = editor.form.title
   var is_accepted = false, is_canceled = false
@@ -20,7 +23,7 @@ pub fn show(edit state: App) {
 
     ui.separator()
     ui.text(hint, style: widgets.muted)
-    ui.text(editor.refusal?.message else " ", style: widgets.bad)
+    ui.styled_text([outcome])
     ui.label("type to replace a value  ↑↓ field  enter accept  escape cancel", style: widgets.muted)
     if ui.is_pressed(:escape) { is_canceled = true }
   })
@@ -30,6 +33,26 @@ pub fn show(edit state: App) {
     state.accept_form()
     if state.editor?.refusal is some(refusal) { ui.focus(refusal.field.name) }
   }
+}
+
+// Says what an upgrade would do as it's typed, or why the form was refused.
+fn outcome_line(state: App) -> Run {
+  editor = state.editor else return cell(" ")
+  next = editor.applied_to(state.plan) catch refusal {
+    return if editor.refusal == some(refusal) {
+      cell(refusal.message, widgets.bad)
+    } else {
+      cell(" ")
+    }
+  }
+
+  if editor.subject is not :upgrade(_, _) { return cell(" ") }
+  tried = next.tried()
+  result = assess(tried)
+  cell(
+    "With this: {words.answer_text(result)}, held up by {words.limits_text(tried, result)}.",
+    widgets.good,
+  )
 }
 
 // Returns true at Enter.

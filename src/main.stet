@@ -8,6 +8,7 @@ import terminal
 import extra/term_ui as ui
 import ./app { App }
 import ./house { House }
+import ./plan { Plan }
 import ./view
 
 // Finds the lowest water temperature that keeps every room warm.
@@ -31,7 +32,7 @@ fn run_on_screen(edit app: App) -> ui.Ending {
 
 fn main() -> u8 {
   _ = cli.read<Options>("heatsheet") catch e { return cli.report(e) }
-  var app = App.new(House.new())
+  var app = App.new(Plan.new(House.new()))
   ending = run_on_screen(edit app) catch e {
     return io.report(1, "heatsheet: can't use the terminal: {e}")
   }

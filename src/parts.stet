@@ -13,6 +13,15 @@ pub fn Part.id(self, room: Room) -> Id {
   }
 }
 
+pub fn Part.name(self) -> Str {
+  match self {
+    :surface(surface) => surface.name
+    :window(_, window) => window.name
+    :ventilation => "Ventilation"
+    :radiator(radiator) => radiator.name
+  }
+}
+
 // A wall between two rooms is among the parts of both.
 pub fn parts_of(home: House, room: Room) -> List<Part> {
   var found = List<Part>()

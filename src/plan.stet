@@ -1,11 +1,21 @@
 // A house as it stands, and the upgrades that its owner is thinking about. Those are kept beside
 // the house, and only ever applied to a copy.
 import ./house { House, Id, Radiator, Rating, Room, Surface, Ventilation, Window }
-import ./parts
+import ./parts { Part }
 import ./units { UValue }
 
 // What a part would be like after the upgrade.
 pub type Change = u_value(UValue) | rating(Rating) | ventilation(Ventilation)
+
+// Returns the change that would leave this part as it is.
+pub fn unchanged(room: Room, part: Part) -> Change {
+  match part {
+    :surface(surface) => :u_value(surface.u_value)
+    :window(_, window) => :u_value(window.u_value)
+    :radiator(radiator) => :rating(radiator.rating)
+    :ventilation => :ventilation(room.ventilation)
+  }
+}
 
 pub data Upgrade { part: Id, change: Change, is_ticked: Bool = true }
 
@@ -63,6 +73,10 @@ pub fn Plan.remove_upgrade(edit self, at: Size) {
   claim @home == old @home
 
   @upgrades.remove(at)
+}
+
+pub fn Plan.is_upgraded(self, part: Id) -> Bool {
+  @upgrades.any(upgrade => upgrade.is_ticked and upgrade.part == part)
 }
 
 // Returns the house as it would be with the ticked upgrades.

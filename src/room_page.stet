@@ -1,6 +1,6 @@
 // One room's walls, windows, ventilation and radiators, with the heat that passes through each.
 import extra/term_ui as ui
-import extra/tui { Run, Style }
+import extra/tui { Style }
 import ./app { App }
 import ./editing
 import ./house { Beyond, House, Room, Surface }
@@ -21,14 +21,20 @@ const columns = [
 ]
 
 pub fn show(edit state: App) {
-  room = state.room()
+  room = state.tried.rooms[state.selected_room]
   row = state.result.rows[state.selected_room]
-  water = state.result.shown_water(state.home)
+  water = state.result.shown_water(state.tried)
   balance = "loses {watts_text(row.loss)}, gets {watts_text(row.output)} at {water} °C"
   summary = " at {degrees_text(room.temperature)} {balance}, and needs {words.needs_text(row)}."
   ui.styled_text([cell(room.name, Style { bold: true }), cell(summary)])
 
-  rows = parts_of(state.home, room).map(part => cells(state.home, room, part, water))
+  rows = parts_of(state.tried, room).map(part => {
+    is_upgraded = state.plan.is_upgraded(part.id(room))
+    var texts = cell_texts(state.tried, room, part, water)
+    if is_upgraded { texts[0].add(" *") }
+    texts.map(text => cell(text, if is_upgraded { widgets.good } else { widgets.plain }))
+  })
+
   state.selected_part = cell_table("parts", columns, rows, state.selected_part)
 
   keys(edit state)
@@ -36,16 +42,20 @@ pub fn show(edit state: App) {
 
 fn keys(edit state: App) {
   if ui.is_pressed(:char('w'), help: "wall") {
-    state.editor = editing.new_surface(state.home, state.room(), state.home.unused_id())
+    state.editor = editing.new_surface(state.plan.home, state.room(), state.plan.home.unused_id())
   }
 
   if ui.is_pressed(:char('g'), help: "glass") { state.add_window() }
   if ui.is_pressed(:char('r'), help: "radiator") {
-    state.editor = editing.new_radiator(state.room(), state.home.unused_id())
+    state.editor = editing.new_radiator(state.room(), state.plan.home.unused_id())
   }
 
   if ui.is_pressed(:char('e'), help: "edit") or ui.is_pressed(:enter) {
-    state.editor = editing.edit_part(state.home, state.room(), state.part())
+    state.editor = editing.edit_part(state.plan.home, state.room(), state.part())
+  }
+
+  if ui.is_pressed(:char('t'), help: "try upgrade") {
+    state.editor = editing.new_upgrade(state.plan, state.room(), state.part())
   }
 
   if widgets.is_delete_pressed() { state.remove_part() }
@@ -54,8 +64,8 @@ fn keys(edit state: App) {
   if ui.is_pressed(:escape, help: "back") { state.page = :rooms }
 }
 
-fn cells(home: House, room: Room, part: Part, water: WaterTemperature) -> List<Run> {
-  texts: List<Text> = match part {
+fn cell_texts(home: House, room: Room, part: Part, water: WaterTemperature) -> List<Text> {
+  match part {
     :surface(surface) => [
       surface.name,
       beyond_text(home, far_side(surface, room)),
@@ -91,8 +101,6 @@ fn cells(home: House, room: Room, part: Part, water: WaterTemperature) -> List<R
       ),
     ]
   }
-
-  texts.map(text => cell(text))
 }
 
 fn loss_through(home: House, room: Room, surface: Surface, conductance: Int) -> Microwatts {

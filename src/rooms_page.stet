@@ -12,9 +12,9 @@ import ./words
 const bar_width = 14
 
 pub fn show(edit state: App) {
-  if state.home.rooms.is_empty() { return welcome(edit state) }
+  if state.tried.rooms.is_empty() { return welcome(edit state) }
 
-  output_title = "At {state.result.shown_water(state.home)} °C"
+  output_title = "At {state.result.shown_water(state.tried)} °C"
   columns = [
     ui.TableColumn { title: "Room" },
     number_column("Kept at", 7),
@@ -24,7 +24,7 @@ pub fn show(edit state: App) {
     number_column("Needs", 7),
     ui.TableColumn { title: "", width: :fixed(bar_width) },
   ]
-  rows = List.filled_by(state.home.rooms.size, at => cells(state.home, state.result, at))
+  rows = List.filled_by(state.tried.rooms.size, at => cells(state.tried, state.result, at))
   state.selected_room = cell_table("rooms", columns, rows, state.selected_room)
   ui.label("The whole house loses {watts_text(state.result.loss)}.", style: widgets.muted)
 
@@ -36,7 +36,7 @@ pub fn show(edit state: App) {
 
 fn add_room_key(edit state: App) {
   if ui.is_pressed(:char('a'), help: "add room") {
-    state.editor = editing.new_room(state.home.unused_id())
+    state.editor = editing.new_room(state.plan.home.unused_id())
   }
 }
 

@@ -30,7 +30,7 @@ pub fn show(edit state: App) {
   })
 
   if ui.is_pressed(:char('c'), help: "cold day") {
-    state.editor = editing.edit_conditions(state.home.conditions)
+    state.editor = editing.edit_conditions(state.plan.home.conditions)
   }
 
   if ui.is_pressed(:char('u'), help: "undo") { state.undo() }
@@ -42,11 +42,20 @@ fn header(state: App) {
   ui.row(gap: 2, () => {
     ui.label("Room by Room Heat Sheet", style: widgets.accent)
     ui.spacer()
-    ui.label(words.conditions_text(state.home.conditions), style: widgets.muted)
+    ui.label(words.conditions_text(state.tried.conditions), style: widgets.muted)
   })
 
-  if state.home.rooms.is_empty() { return }
+  if state.tried.rooms.is_empty() { return }
   style = Style { bold: true, color: if state.result.water is none { :red } else { :green } }
-  ui.text(words.verdict(state.home, state.result), style: style)
-  ui.label(words.outlook(state.home, state.result))
+  ui.text(words.verdict(state.tried, state.result), style: style)
+  ui.label(words.outlook(state.tried, state.result))
+
+  ticked = state.plan.upgrades.count(upgrade => upgrade.is_ticked)
+  if ticked > 0 {
+    without = words.answer_text(state.comparison.as_it_stands)
+    ui.label(
+      "* With {ticked.with_noun("upgrade", "upgrades")} ticked. As the house stands: {without}.",
+      style: widgets.good,
+    )
+  }
 }

@@ -2,6 +2,7 @@
 import ./example
 import ./fixtures { house_of, radiator, room }
 import ./house { House, Room }
+import ./plan { Plan }
 import ./sheet
 
 const down = "\x1b[B"
@@ -12,7 +13,7 @@ const escape = "\x1b"
 type User { state: App, session: ui.Session }
 
 fn User.new(take home: House = House.new()) -> User {
-  User { state: App.new(home), session: ui.Session.new((80, 24)) }
+  User { state: App.new(Plan.new(home)), session: ui.Session.new((80, 24)) }
 }
 
 fn User.render(edit self) -> tui.Frame {
@@ -83,9 +84,9 @@ test "a room is added, and Enter goes to the first field that's still needed" {
 test "editing a room changes just what's typed" {
   var user = User()
   _ = user.press("x")
-  before = user.state.home.rooms[1]
+  before = user.state.plan.home.rooms[1]
   _ = user.press("{down}e{down}19,5\r")
-  expect user.state.home.rooms[1] == Room { ..before, temperature: 19.5 }
+  expect user.state.plan.home.rooms[1] == Room { ..before, temperature: 19.5 }
 }
 
 test "a form that's refused or canceled changes nothing" {
@@ -94,7 +95,7 @@ test "a form that's refused or canceled changes nothing" {
   expect user.press("{escape}c61\r").contains("Outside, °C: enter -60 to 60")
   expect user.press("{escape}c\t\t\t56\r").contains("can't be below the coolest")
   _ = user.press(escape)
-  expect user.state.editor is none and user.state.home == example.row_house()
+  expect user.state.editor is none and user.state.plan.home == example.row_house()
 }
 
 test "a colder day is too much for the pump" {
@@ -119,7 +120,7 @@ test "a window can't outgrow its wall, nor a wall shrink below its windows" {
   var user = User()
   expect user.press("x\rg\t4.21\t1\r").contains("The windows would be larger than their wall.")
   expect user.press("{escape}e\t\t5.19\r").contains("The windows would be larger than their wall.")
-  expect user.state.home == example.row_house()
+  expect user.state.plan.home == example.row_house()
 }
 
 test "a shared wall that's edited from its other side is still one wall" {
@@ -127,7 +128,7 @@ test "a shared wall that's edited from its other side is still one wall" {
   expect user.press("x{down}{down}\re").contains("‹ Living room ›")
   expect user.press("\t\t10\r").contains("Hall wall Living room, 20 °C 10.00 2.2 -110 W")
   expect user.press(left + left).contains("Hall wall Hall, 15 °C 10.00 2.2 110 W")
-  expect user.state.home.surfaces.size == example.row_house().surfaces.size
+  expect user.state.plan.home.surfaces.size == example.row_house().surfaces.size
 }
 
 test "only an unheated space asks for its temperature" {
@@ -141,7 +142,7 @@ test "accepting a part's form as it opens changes nothing" {
   var user = User()
   _ = user.press("x\r")
   for _ in 0..11 { _ = user.press("e\r{down}") }
-  expect user.state.editor is none and user.state.home == example.row_house()
+  expect user.state.editor is none and user.state.plan.home == example.row_house()
 }
 
 test "a deleted window's area goes back to its wall" {
@@ -161,7 +162,7 @@ test "undo takes back each change in turn" {
   var user = User()
   expect user.press("xdddddd").contains("There are no rooms yet.")
   _ = user.press("uuuuuu")
-  expect user.state.home == example.row_house()
+  expect user.state.plan.home == example.row_house()
   expect user.press("\ru").contains("There are no rooms yet.")
   expect user.press("u").contains("There's nothing to undo.")
 }
@@ -173,7 +174,7 @@ test "no keys or clicks crash the program, and the results are never stale" (cho
     events = user.session.active_events()
     user.session.send_event(events[choice % events.size])
     _ = user.render()
-    expect user.state.result == sheet.assess(user.state.home)
+    expect user.state.result == sheet.assess(user.state.plan.tried())
   }
 }
 
@@ -182,4 +183,26 @@ test "a screen of any size can be drawn" (columns: u8, rows: u8) {
   user.session.resize((Int(columns), Int(rows)))
   _ = user.press(each("", "\r", "\rw"))
   expect not user.session.has_quit()
+}
+
+test "trying better glass shows which room becomes the limit next" {
+  var user = User()
+  expect user.press("x\r{down}t\r").contains("That's how it is now.")
+  expect user.press("1,2").contains("With this: 52 °C, held up by Bathroom.")
+
+  screen = user.press("\r")
+  expect screen.contains("52 °C water keeps every room warm. Held up by Bathroom.")
+  expect screen.contains("With 1 upgrade ticked. As the house stands: 53 °C.")
+  expect screen.contains("└ Front window * in a wall of 9.4 m² 5.20 1.2 187 W")
+  expect user.state.plan.home == example.row_house()
+}
+
+test "editing a part that's being upgraded doesn't put the upgrade into the house" {
+  var user = User()
+  _ = user.press("x\r")
+  for value in ["0.2", "1", "0.2", "1", "0.2", "1", "1", "1", "0.3", "3000", "3000"] {
+    _ = user.press("t{value}\re\r{down}")
+  }
+
+  expect user.state.plan.upgrades.size == 11 and user.state.plan.home == example.row_house()
 }

@@ -1,13 +1,16 @@
 // How the results are put into words.
 import ./house { Beyond, Conditions, House, Rating, Ventilation }
 import ./sheet { Row, Sheet }
-import ./units { WaterTemperature, boiling, degrees_text, short }
+import ./units { boiling, degrees_text, short }
 
 // A longer list of rooms ends in "and 3 more".
 const max_named_rooms = 3
 
-pub fn water_text(water: WaterTemperature?) -> Text {
-  if water is some(degrees) { "{degrees} °C" } else { "none" }
+// If there's no answer, this adds what the worst room would need, so that two can still be
+// compared.
+pub fn answer_text(result: Sheet) -> Text {
+  if result.water is some(water) { return "{water} °C" }
+  "none ({needs_text(result.rows[result.limits[0]])})"
 }
 
 pub fn needs_text(row: Row) -> Text {
