@@ -8,7 +8,7 @@ import ./parts { Part, parts_of }
 import ./plan { Plan }
 import ./sheet { Sheet, assess }
 
-pub type Page = rooms | room
+pub type Page = rooms | room | upgrades
 
 // The pages show `tried`, which is the house with its ticked upgrades, and `result` is for that.
 // Forms and deletions work on the plan's own house. The two have the same parts in the same order.
@@ -22,6 +22,7 @@ pub type App {
   pub page: Page = :rooms,
   pub selected_room: Size = 0,
   pub selected_part: Size = 0,
+  pub selected_upgrade: Size = 0,
   pub editor: Editor? = none,
   // A message that stays until the next key.
   pub notice: Text = "",
@@ -92,7 +93,8 @@ pub fn App.accept_form(edit self) {
 
 fn App.select(edit self, subject: Subject) {
   match subject {
-    :conditions | :upgrade(_, _) => {}
+    :conditions => {}
+    :upgrade(at, _) => @selected_upgrade = at
     :room(id) => @selected_room =
       @plan.home.rooms.find_where(room => room.id == id) else panic("it was just put there")
     :surface(id, _) | :window(id, _) | :radiator(id, _) => {
@@ -134,4 +136,17 @@ pub fn App.remove_part(edit self) {
 fn App.removed(edit self, name: Str, take changed: House) {
   @notice = "Deleted {name}. Press u to undo."
   @change_home(changed)
+}
+
+pub fn App.toggle_upgrade(edit self) {
+  var next = @plan
+  next.toggle_upgrade(@selected_upgrade)
+  @change(next)
+}
+
+pub fn App.remove_upgrade(edit self) {
+  var next = @plan
+  next.remove_upgrade(@selected_upgrade)
+  @change(next)
+  @notice = "Deleted the upgrade. Press u to undo."
 }

@@ -140,6 +140,12 @@ pub fn new_upgrade(current: Plan, room: Room, part: Part) -> Editor {
   upgrade_editor(current.upgrades.size, room, part, plan.unchanged(room, part))
 }
 
+pub fn edit_upgrade(current: Plan, at: Size) -> Editor {
+  upgrade = current.upgrades[at]
+  (room, part) = upgrade.target(current.home)
+  upgrade_editor(at, room, part, upgrade.change)
+}
+
 fn upgrade_editor(at: Size, room: Room, part: Part, change: Change) -> Editor {
   entries: List<Entry> = match change {
     :u_value(u_value) => [entry(u_value_field(part), short(u_value))]

@@ -48,11 +48,7 @@ fn outcome_line(state: App) -> Run {
 
   if editor.subject is not :upgrade(_, _) { return cell(" ") }
   tried = next.tried()
-  result = assess(tried)
-  cell(
-    "With this: {words.answer_text(result)}, held up by {words.limits_text(tried, result)}.",
-    widgets.good,
-  )
+  cell("With this: {words.outcome_text(tried, assess(tried))}.", widgets.good)
 }
 
 // Returns true at Enter.

@@ -89,8 +89,12 @@ pub fn Plan.tried(self) -> House {
   home
 }
 
+pub fn Upgrade.target(self, home: House) -> (Room, Part) {
+  parts.locate(home, @part) else panic("a plan's upgrades are of its parts")
+}
+
 pub fn Upgrade.applied_to(self, take home: House) -> House {
-  (found_in, part) = parts.locate(home, @part) else panic("a plan's upgrades are of its parts")
+  (found_in, part) = @target(home)
   var room = found_in
   match (part, @change) {
     (:surface(surface), :u_value(u_value)) =>

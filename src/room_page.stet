@@ -26,7 +26,7 @@ pub fn show(edit state: App) {
   water = state.result.shown_water(state.tried)
   balance = "loses {watts_text(row.loss)}, gets {watts_text(row.output)} at {water} °C"
   summary = " at {degrees_text(room.temperature)} {balance}, and needs {words.needs_text(row)}."
-  ui.styled_text([cell(room.name, Style { bold: true }), cell(summary)])
+  ui.styled_text([cell("‹ {room.name} ›", Style { bold: true }), cell(summary)])
 
   rows = parts_of(state.tried, room).map(part => {
     is_upgraded = state.plan.is_upgraded(part.id(room))

@@ -1,12 +1,13 @@
 // The whole screen: the answer at the top, a page below it, and the keys that work everywhere.
 import extra/term_ui as ui
-import extra/tui { Style }
+import extra/tui { Run, Style }
 import ./app { App }
 import ./editing
 import ./form_dialog
 import ./room_page
 import ./rooms_page
-import ./widgets
+import ./upgrades_page
+import ./widgets { cell }
 import ./words
 
 // This runs again after every key, so it changes the state only inside a handler.
@@ -22,20 +23,41 @@ pub fn show(edit state: App) {
     match state.page {
       :rooms => rooms_page.show(edit state)
       :room => room_page.show(edit state)
+      :upgrades => upgrades_page.show(edit state)
     }
 
     if not state.notice.is_empty() { ui.text(state.notice, style: widgets.accent) }
     ui.separator()
     ui.key_help()
+    common_keys(edit state)
   })
 
-  if ui.is_pressed(:char('c'), help: "cold day") {
+  form_dialog.show(edit state)
+}
+
+// These have a line of help of their own, below the page's.
+fn common_keys(edit state: App) {
+  if ui.is_pressed(:char('v')) {
+    state.page = if state.page is :upgrades { :rooms } else { :upgrades }
+  }
+
+  if ui.is_pressed(:char('c')) {
     state.editor = editing.edit_conditions(state.plan.home.conditions)
   }
 
-  if ui.is_pressed(:char('u'), help: "undo") { state.undo() }
-  if ui.is_pressed(:char('q'), help: "quit") { ui.quit() }
-  form_dialog.show(edit state)
+  if ui.is_pressed(:char('u')) { state.undo() }
+  if ui.is_pressed(:char('q')) { ui.quit() }
+
+  other_page = if state.page is :upgrades { "view rooms" } else { "view upgrades" }
+  help = [("v", other_page), ("c", "cold day and pump"), ("u", "undo"), ("q", "quit")]
+  var runs = List<Run>()
+  if state.editor is none {
+    for (key, action) in help {
+      runs.extend([cell(key, Style { bold: true }), cell(" {action}  ", widgets.muted)])
+    }
+  }
+
+  ui.styled_text(runs, wraps: false)
 }
 
 fn header(state: App) {

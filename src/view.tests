@@ -9,6 +9,11 @@ const down = "\x1b[B"
 const right = "\x1b[C"
 const left = "\x1b[D"
 const escape = "\x1b"
+const end = "\x1b[F"
+
+// From the example's table of rooms: better glass in the living room, and a larger bathroom
+// radiator.
+const two_upgrades = "\r{down}t1.2\r{left}{end}t2000\r"
 
 type User { state: App, session: ui.Session }
 
@@ -59,7 +64,7 @@ test "a room's page shows each wall without its windows" {
   var user = User()
   screen = user.press("x\r")
   expect screen.contains(
-    "Living room at 20 °C loses 2219 W, gets 2265 W at 53 °C, and needs 53 °C."
+    "‹ Living room › at 20 °C loses 2219 W, gets 2265 W at 53 °C, and needs 53 °C."
   )
   expect screen.contains("Front wall outside, -10 °C 4.20 0.55 69 W")
   expect screen.contains("└ Front window in a wall of 9.4 m² 5.20 2.8 437 W")
@@ -71,7 +76,7 @@ test "a shared wall is on both rooms' pages, as a loss and as a gain" {
   var user = User()
   expect user.press("x\r").contains("Hall wall Hall, 15 °C 11.20 2.2 123 W")
   expect user.press(right + right).contains("Hall wall Living room, 20 °C 11.20 2.2 -123 W")
-  expect user.press(left.repeat(3)).contains("Bathroom at 22 °C")
+  expect user.press(left.repeat(3)).contains("‹ Bathroom › at 22 °C")
 }
 
 test "a room is added, and Enter goes to the first field that's still needed" {
@@ -169,7 +174,7 @@ test "undo takes back each change in turn" {
 
 test "no keys or clicks crash the program, and the results are never stale" (choices: List<u8>) {
   var user = User(example.row_house())
-  _ = user.render()
+  _ = user.press(two_upgrades)
   for choice in choices.first_items(60) {
     events = user.session.active_events()
     user.session.send_event(events[choice % events.size])
@@ -181,7 +186,7 @@ test "no keys or clicks crash the program, and the results are never stale" (cho
 test "a screen of any size can be drawn" (columns: u8, rows: u8) {
   var user = User(example.row_house())
   user.session.resize((Int(columns), Int(rows)))
-  _ = user.press(each("", "\r", "\rw"))
+  _ = user.press(each("", "\r", "\rw", "{two_upgrades}v"))
   expect not user.session.has_quit()
 }
 
@@ -205,4 +210,26 @@ test "editing a part that's being upgraded doesn't put the upgrade into the hous
   }
 
   expect user.state.plan.upgrades.size == 11 and user.state.plan.home == example.row_house()
+}
+
+test "the upgrades are compared alone, and on top of the ticked ones above them" {
+  var user = User()
+  expect user.press("xv").contains("There are no upgrades yet.")
+
+  screen = user.press("v{two_upgrades}v")
+  expect screen.contains("As the house stands: 53 °C, held up by Living room.")
+  expect screen.contains(
+    "[x] Living room: Front window 52 °C (-1) 52 °C (-1)\nU 2.8 → U 1.2 Bathroom Bathroom"
+  )
+  expect screen.contains(
+    "[x] Bathroom: Towel radiator 53 °C 51 °C (-2)\n1250 W → 2000 W Living room Bedroom"
+  )
+}
+
+test "an upgrade is unticked, edited and deleted" {
+  var user = User()
+  expect user.press("x{two_upgrades}v ").contains("[ ] Bathroom: Towel radiator 53 °C\n")
+  expect user.press("e100\r").contains("None: the pump's 55 °C isn't enough for Bathroom.")
+  expect user.press("dd").contains("There are no upgrades yet.")
+  expect user.state.plan == Plan.new(example.row_house())
 }

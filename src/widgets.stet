@@ -15,11 +15,16 @@ pub fn number_column(title: Str, width: Size) -> ui.TableColumn {
   ui.TableColumn { title, width: :fixed(width), align: :right }
 }
 
-// Draws a table that has a cell for each column in each row, and returns the selected row.
+// Draws a table that has a cell for each column in each row, and returns the selected row. A cell
+// may have several lines.
 pub fn cell_table(name: Str, columns: [ui.TableColumn], rows: [List<Run>], selected: Size) -> Size {
   ui.table_list(name, columns, rows.size, selected, (row, column) => {
     run = rows[row][column]
-    ui.label(run.text, style: run.style, align: columns[column].align)
+    ui.column(() => {
+      for line in run.text.split('\n') {
+        ui.label(line, style: run.style, align: columns[column].align)
+      }
+    })
   })
 }
 

@@ -1,5 +1,6 @@
 // How the results are put into words.
 import ./house { Beyond, Conditions, House, Rating, Ventilation }
+import ./plan { Change, Upgrade }
 import ./sheet { Row, Sheet }
 import ./units { boiling, degrees_text, short }
 
@@ -50,6 +51,38 @@ pub fn limits_text(home: House, result: Sheet) -> Text {
 
   last = names.pop() else panic("there's a limit")
   if names.is_empty() { last } else { "{names.join(", ")} and {last}" }
+}
+
+// A shorter `limits_text`, for a narrow column.
+pub fn worst_limit_text(home: House, result: Sheet) -> Text {
+  if result.limits.size <= 1 { return limits_text(home, result) }
+  "{home.rooms[result.limits[0]].name} +{result.limits.size - 1}"
+}
+
+pub fn outcome_text(home: House, result: Sheet) -> Text {
+  "{answer_text(result)}, held up by {limits_text(home, result)}"
+}
+
+pub fn signed(number: Int) -> Text {
+  if number > 0 { "+{number}" } else { "{number}" }
+}
+
+pub fn part_text(home: House, upgrade: Upgrade) -> Text {
+  (room, part) = upgrade.target(home)
+  "{room.name}: {part.name()}"
+}
+
+pub fn change_text(home: House, upgrade: Upgrade) -> Text {
+  (room, part) = upgrade.target(home)
+  "{value_text(plan.unchanged(room, part))} → {value_text(upgrade.change)}"
+}
+
+fn value_text(change: Change) -> Text {
+  match change {
+    :u_value(u_value) => "U {short(u_value)}"
+    :rating(rating) => rating_text(rating)
+    :ventilation(ventilation) => ventilation_text(ventilation)
+  }
 }
 
 pub fn verdict(home: House, result: Sheet) -> Text {
