@@ -131,20 +131,22 @@ pub fn House.surface(self, id: Id) -> read Surface {
 }
 
 // Returns the id of every room, radiator, surface and window.
-pub fn House.ids(self) -> List<Id> {
+pub fn ids_of(rooms: [Room], surfaces: [Surface]) -> List<Id> {
   var ids = List<Id>()
-  for room in @rooms {
+  for room in rooms {
     ids.push(room.id)
     for radiator in room.radiators { ids.push(radiator.id) }
   }
 
-  for surface in @surfaces {
+  for surface in surfaces {
     ids.push(surface.id)
     for window in surface.windows { ids.push(window.id) }
   }
 
   ids
 }
+
+pub fn House.ids(self) -> List<Id> { ids_of(@rooms, @surfaces) }
 
 pub fn House.unused_id(self) -> Id {
   used = Set.of(@ids())

@@ -1,0 +1,53 @@
+import ./example
+import ./house { Rating, Ventilation }
+import ./sheet { assess }
+
+fn full_plan() -> Plan {
+  var current = Plan.new(example.row_house())
+  current.put_upgrade(0, Upgrade { part: 51, change: :u_value(1.2) })
+  current.put_upgrade(1, Upgrade {
+    part: 17,
+    change: :rating(Rating { watts: 2000 }),
+    is_ticked: false,
+  })
+
+  current.put_upgrade(2, Upgrade {
+    part: 4,
+    change: :ventilation(Ventilation { air_changes: 0.4 }),
+  })
+
+  current
+}
+
+test "a plan reads back as it was saved" (conditions: Conditions, room: Room) {
+  var current = full_plan(), home = example.row_house()
+  home.conditions = conditions
+  home.put_room(Room { ..room, id: 99, radiators: [] })
+  current.set_home(home)
+  expect decode(encode(current)) == current
+}
+
+fn reason_after(from: Str, to: Str) -> Text {
+  _ = decode(encode(full_plan()).replace(from, to)) catch invalid { return invalid.reason }
+  "accepted"
+}
+
+test "a file that breaks a rule is refused, with the reason" {
+  expect reason_after(`"area": 5.20`, `"area": 9.41`)
+    .contains("Front wall (id 21): The windows would be larger")
+  expect reason_after(`"id": 52`, `"id": 11`) == "Two things have the same id."
+  expect reason_after(`"room": 6`, `"room": 7`).contains("a room that isn't there")
+  expect reason_after(`"part": 51`, `"part": 11`).starts_with("Upgrade 1 isn't for a part")
+  expect reason_after(`"part": 17`, `"part": 99`).starts_with("Upgrade 2 isn't for a part")
+  expect reason_after(`"u_value": 0.550`, `"u_value": -0.550`).contains("surfaces[0].u_value")
+  expect reason_after(`"coolest": 20`, `"coolest": 56`).contains("above its hottest")
+  expect reason_after(`"recovery"`, `"recovered"`).contains("rooms[0].ventilation.*")
+}
+
+test "a damaged file is refused, or else can be assessed" (position: u16, digit: u8) {
+  var bytes = encode(full_plan()).into_bytes()
+  digits = List.filled_by(bytes.size, at => at).filter(at => bytes[at].is_digit())
+  bytes[digits[position % digits.size]] = '0' + digit % 10
+  current = decode(bytes) catch _ { return }
+  expect assess(current.tried()).rows.size == 6
+}
