@@ -26,6 +26,8 @@ pub type App {
   pub editor: Editor? = none,
   // A message that stays until the next key.
   pub notice: Text = "",
+  // Why the latest changes aren't saved, for as long as that's so.
+  pub save_problem: Text? = none,
 }
 
 pub fn App.new(take first: Plan) -> App {

@@ -1,27 +1,44 @@
-// heatsheet
+// heatsheet FOLDER
 //
 // Finds the lowest water temperature that keeps every room of a house warm.
 import cli
 import io
 import screen_io { ScreenIo }
+import system
 import terminal
 import extra/term_ui as ui
 import ./app { App }
-import ./house { House }
-import ./plan { Plan }
+import ./saved
+import ./storage { Storage }
 import ./view
 
-// Finds the lowest water temperature that keeps every room warm.
-data Options is cli.Cli {}
+// Finds the lowest water temperature that keeps every room warm. The house is kept in FOLDER, which
+// is made if it isn't there.
+data Options { folder: cli.File }
+
+Options is cli.Cli { folder as "FOLDER" }
 
 // How long the program has to finish after a signal such as SIGTERM.
 const time_to_stop = 5s
 
+// How soon a change is saved, and how often a save that failed is tried again.
+const save_interval = 250ms
+
+type State { app: App, files: Storage }
+
+fn autosave(edit state: State) {
+  if not state.files.holds(state.app.plan) and ui.every("save", save_interval) {
+    state.app.save_problem = none
+    state.files.save(state.app.plan) catch failure { state.app.save_problem = failure.message }
+  }
+}
+
 // Takes over the terminal, runs the view until it ends, and then puts the terminal back.
-fn run_on_screen(edit app: App) -> ui.Ending {
+fn run_on_screen(edit state: State) -> ui.Ending {
   (ending, received) = terminal.full_screen(time_to_stop, screen => with ScreenIo = screen.io() {
-    ui.run(edit app, (edit draft, edit provider) => with ui.View = edit provider {
-      view.show(edit draft)
+    ui.run(edit state, (edit draft, edit provider) => with ui.View = edit provider {
+      view.show(edit draft.app)
+      autosave(edit draft)
     })
   })
 
@@ -30,15 +47,35 @@ fn run_on_screen(edit app: App) -> ui.Ending {
   ending
 }
 
+// If the house can't go in its own file, it goes in another, or as a last resort to the terminal.
+fn save_at_exit(edit state: State) {
+  if state.files.holds(state.app.plan) { return }
+  state.files.save(state.app.plan) catch failure {
+    contents = saved.encode(state.app.plan)
+    name = state.files.add_file("unsaved", "json", contents) catch _ {
+      Console.print(contents)
+      fail storage.Failure { message: "{failure.message}, so the house is printed above" }
+    }
+
+    fail storage.Failure { message: "{failure.message}, so your version is in {name}" }
+  }
+}
+
+fn report(failure: storage.Failure) -> u8 {
+  io.report(1, "heatsheet: {system.unquoted_line(failure.message)}")
+}
+
 fn main() -> u8 {
-  _ = cli.read<Options>("heatsheet") catch e { return cli.report(e) }
-  var app = App.new(Plan.new(House.new()))
-  ending = run_on_screen(edit app) catch e {
-    return io.report(1, "heatsheet: can't use the terminal: {e}")
+  options = cli.read<Options>("heatsheet") catch e { return cli.report(e) }
+  (files, current) = storage.open(options.folder.path()) catch failure { return report(failure) }
+  var state = State { app: App.new(current), files }
+  code = match run_on_screen(edit state) {
+    :quit => u8(0)
+    :interrupted => 130  // as a shell reports Ctrl-C
+  } catch e {
+    io.report(1, "heatsheet: can't use the terminal: {e}")
   }
 
-  match ending {
-    :quit => 0
-    :interrupted => 130  // as a shell reports Ctrl-C
-  }
+  save_at_exit(edit state) catch failure { return report(failure) }
+  code
 }

@@ -1,37 +1,124 @@
-// These tests run the real main on a fake terminal. Time is simulated, so waiting takes no time.
-import sockets { FakeSignals }
-import system { FakeEnv, FakeLog, FakeStdin, FakeStdout }
-import unix { FakeTerminal }
-
-with Env = FakeEnv.new(),
-  Log = FakeLog.new(),
-  Signals = FakeSignals.new(),
-  Stdin = FakeStdin { input: [], stays_open: true },
-  Stdout, Console = FakeStdout.new(),
-  Terminal = FakeTerminal.new()
-
-test "q quits, and the terminal is put back" {
-  // If the q were lost, the program would rightly keep running.
-  run_as_written()
-  Stdin.after(2s, "q")
-  expect main() == 0 and Terminal.mode is :normal
-  expect Stdout.out.contains("Room")
+// These tests run the real main on a simulated machine.
+import tasks
+import extra/tui
+import server/scenarios {
+  HostProcess, becomes_true, main_host, read_file, run_command, start_command, write_file,
 }
 
-test "Ctrl-C isn't a success" {
-  run_as_written()
-  Stdin.after(1s, "\x03")
-  expect main() == 130
+fn with_machine(scene: fn()) { scenarios.run(main, autostart: false, scene) }
+
+fn screen(running: HostProcess) -> Text {
+  var pane = tui.Pane.new(80, 24, 0)
+  _ = pane.push(running.terminal_output().bytes)
+  pane.frame(0).text()
 }
 
-test "the terminal is put back after SIGTERM" {
-  run_as_written()  // If the signal were lost, the program would rightly keep running.
-  Signals.after(1s, :term)
-  _ = main()
-  expect Terminal.mode is :normal and Signals.exit_signal == :term
+// Types the keys, and waits for the screen to show the text.
+fn press(running: HostProcess, keys: Str, expected: Str) {
+  running.type_text(keys)
+  expect becomes_true(5s, () => screen(running).contains(expected))
 }
 
-test "it says so if there's no terminal" {
-  Terminal.attached = false
-  expect main() == 1 and Log.lines.any(line => line.contains("can't use the terminal"))
+fn start() -> HostProcess {
+  running = start_command("home", has_terminal: true)
+  press(running, "", "Heat Sheet")
+  running
+}
+
+fn quit(running: HostProcess) -> Int? {
+  running.type_text("q")
+  running.wait_for_exit(10s)
+}
+
+fn room_names(file: Str = "home/house.json") -> List<Text> {
+  current = saved.decode(read_file(file) else "") catch invalid {
+    panic("{file}: {invalid.reason}")
+  }
+
+  current.home.rooms.map(room => room.name)
+}
+
+test "the house and its upgrades are there the next time" with scenarios {
+  with_machine(() => {
+    first = start()
+    first.type_text("x\r\x1b[Bt1.2\r")
+    expect quit(first) == 0
+    press(start(), "", "52 °C water keeps every room warm. Held up by Bathroom.")
+  })
+}
+
+test "nothing is written until something is entered" with scenarios {
+  with_machine(() => {
+    expect quit(start()) == 0 and read_file("home/house.json") is none
+  })
+}
+
+test "a change is kept however the program ends" with scenarios {
+  with_machine(() => {
+    running = start()
+    press(running, "aStudy\t\t50\r", "▶ Study")
+    match each("Ctrl-C", "term", "hup", "kill") {
+      "Ctrl-C" => running.type_text("\x03")
+      "term" => running.signal(:term)
+      "hup" => running.signal(:hup)
+      else => {
+        _ = tasks.sleep(1s)
+        running.signal(:kill)
+      }
+    }
+
+    expect running.wait_for_exit(10s) is some(code) and code != 0
+    expect room_names() == ["Study"]
+  })
+}
+
+test "two copies that change the house at once both keep their work" with scenarios {
+  with_machine(() => {
+    (first, second) = (start(), start())
+    first.type_text("aStudy\t\t50\r")
+    second.type_text("aHall\t\t20\r")
+    expect becomes_true(
+      5s,
+      () => (screen(first) + screen(second)).contains("Not saved: another program has changed"),
+    )
+    expect [quit(first) else -1, quit(second) else -1].sorted() == [0, 1]
+    expect (room_names() + room_names("home/unsaved-1.json")).sorted() == ["Hall", "Study"]
+  })
+}
+
+test "a full disk is reported, and the house is saved once there's room" with scenarios {
+  with_machine(() => {
+    running = start()
+    main_host().edit_disk(disk => disk.free_bytes = 0)
+    press(running, "aStudy\t\t50\r", "Not saved")
+    main_host().edit_disk(disk => disk.free_bytes = 1 << 20)
+    expect becomes_true(5s, () => not screen(running).contains("Not saved"))
+    expect room_names() == ["Study"]
+  })
+}
+
+test "a house that can't be saved anywhere is printed" with scenarios {
+  with_machine(() => {
+    running = start()
+    main_host().edit_disk(disk => disk.free_bytes = 0)
+    running.type_text("aStudy\t\t50\r")
+    expect quit(running) == 1 and running.terminal_output().contains(`"name": "Study"`)
+  })
+}
+
+test "a file that isn't a house is left alone" with scenarios {
+  with_machine(() => {
+    write_file("home/house.json", "shopping list")
+    ended = run_command("home")
+    expect ended.exit_code == 1 and ended.stderr.contains("house.json isn't valid")
+    expect read_file("home/house.json") == "shopping list"
+  })
+}
+
+test "it says so if there's no terminal, or no folder is named" with scenarios {
+  with_machine(() => {
+    ended = run_command("home")
+    expect ended.exit_code == 1 and ended.stderr.contains("can't use the terminal")
+    expect run_command("").exit_code == 2
+  })
 }

@@ -26,6 +26,7 @@ pub fn show(edit state: App) {
       :upgrades => upgrades_page.show(edit state)
     }
 
+    if state.save_problem is some(problem) { ui.text("Not saved: {problem}", style: widgets.bad) }
     if not state.notice.is_empty() { ui.text(state.notice, style: widgets.accent) }
     ui.separator()
     ui.key_help()

@@ -1,0 +1,72 @@
+// Keeps a plan in a folder of its own.
+import io
+import ./house { House }
+import ./plan { Plan }
+import ./saved
+
+const house_file = "house.json"
+
+pub data Failure { message: Text }
+
+pub type Storage {
+  folder: Path,
+  // The plan that's known to be in the file, or none after a save that may or may not have worked.
+  stored: Plan?,
+  // What this run has read or tried to write. Anything else in the file is someone else's work.
+  expected: List<List<u8>>,
+}
+
+// A folder with no house in it gives an empty one. Nothing is written until that's changed.
+pub fn open(folder: Path) -> (Storage, Plan) {
+  bytes = io.read("{folder}/{house_file}") catch e {
+    if e.reason is not :missing { fail Failure { message: "{e}" } }
+    empty = Plan.new(House.new())
+    return (Storage { folder, stored: empty, expected: [] }, empty)
+  }
+
+  current = saved.decode(bytes) catch invalid {
+    fail Failure { message: "{house_file} isn't valid: {invalid.reason}" }
+  }
+
+  (Storage { folder, stored: current, expected: [bytes] }, current)
+}
+
+pub fn Storage.holds(self, current: Plan) -> Bool { @stored is some(stored) and stored == current }
+
+// Replaces the house's file, unless another program has changed it.
+pub fn Storage.save(edit self, current: Plan) {
+  bytes = saved.encode(current).into_bytes()
+  @stored = none
+  @expected.push_unique(bytes)
+  {
+    io.make_folders(@folder)
+    io.update("{@folder}/{house_file}", wait: 2s, f: found => {
+      if found is some(contents) and not @expected.any(known => known == contents) {
+        fail Failure { message: "another program has changed {house_file}" }
+      }
+
+      bytes
+    })
+  } catch io.Error(e) {
+    fail Failure { message: "{e}" }
+  }
+
+  (@stored, @expected) = (current, [bytes])
+}
+
+// Saves a new file such as comparison-3.txt, with the first number that's free, and returns its
+// name.
+pub fn Storage.add_file(self, stem: Str, extension: Str, contents: Str) -> Text {
+  io.make_folders(@folder) catch e { fail Failure { message: "{e}" } }
+  var number = 1
+  loop {
+    name = "{stem}-{number}.{extension}"
+    io.save_new("{@folder}/{name}", contents, wait: 2s) catch e {
+      if e.reason is not :exists { fail Failure { message: "{e}" } }
+      number += 1
+      continue
+    }
+
+    return name
+  }
+}
