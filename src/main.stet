@@ -33,11 +33,19 @@ fn autosave(edit state: State) {
   }
 }
 
+fn save_comparison(files: Storage, contents: Str) -> Text {
+  name = files.add_file("comparison", "txt", contents) catch failure {
+    return "The comparison wasn't saved: {failure.message}"
+  }
+
+  "Saved as {name}, in the house's folder."
+}
+
 // Takes over the terminal, runs the view until it ends, and then puts the terminal back.
 fn run_on_screen(edit state: State) -> ui.Ending {
   (ending, received) = terminal.full_screen(time_to_stop, screen => with ScreenIo = screen.io() {
     ui.run(edit state, (edit draft, edit provider) => with ui.View = edit provider {
-      view.show(edit draft.app)
+      view.show(edit draft.app, contents => save_comparison(draft.files, contents))
       autosave(edit draft)
     })
   })

@@ -122,3 +122,16 @@ test "it says so if there's no terminal, or no folder is named" with scenarios {
     expect run_command("").exit_code == 2
   })
 }
+
+test "each comparison is saved in a file of its own" with scenarios {
+  with_machine(() => {
+    running = start()
+    press(running, "x\r\x1b[Bt1.2\rvs", "Saved as comparison-1.txt")
+    press(running, "e0.7\rs", "Saved as comparison-2.txt")
+    expect (read_file("home/comparison-1.txt") else "").contains("U 2.8 → U 1.2")
+    expect (read_file("home/comparison-2.txt") else "").contains("U 2.8 → U 0.7")
+
+    main_host().edit_disk(disk => disk.free_bytes = 0)
+    press(running, "s", "The comparison wasn't saved")
+  })
+}

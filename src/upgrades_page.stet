@@ -4,6 +4,7 @@ import extra/tui { Run }
 import ./app { App }
 import ./editing
 import ./house { House }
+import ./report
 import ./sheet { Sheet }
 import ./widgets { cell, cell_table }
 import ./words
@@ -15,7 +16,7 @@ const columns = [
   ui.TableColumn { title: "With ticked above", width: :fixed(19) },
 ]
 
-pub fn show(edit state: App) {
+pub fn show(edit state: App, save_comparison: fn(Str) -> Text) {
   if state.plan.upgrades.is_empty() {
     ui.text(
       "There are no upgrades yet. Open a room, select a window, a wall, a radiator or its ventilation, and press t to try one."
@@ -27,19 +28,22 @@ pub fn show(edit state: App) {
     )
     rows = List.filled_by(state.plan.upgrades.size, at => cells(state, at))
     state.selected_upgrade = cell_table("upgrades", columns, rows, state.selected_upgrade)
-    keys(edit state)
+    keys(edit state, save_comparison)
   }
 
   if ui.is_pressed(:escape, help: "back") { state.page = :rooms }
 }
 
-fn keys(edit state: App) {
+fn keys(edit state: App, save_comparison: fn(Str) -> Text) {
   if ui.is_pressed(:char(' '), help: "tick") { state.toggle_upgrade() }
   if ui.is_pressed(:char('e'), help: "edit") or ui.is_pressed(:enter) {
     state.editor = editing.edit_upgrade(state.plan, state.selected_upgrade)
   }
 
   if widgets.is_delete_pressed() { state.remove_upgrade() }
+  if ui.is_pressed(:char('s'), help: "save this comparison") {
+    state.notice = save_comparison(report.comparison_text(state.plan, state.comparison))
+  }
 }
 
 fn cells(state: App, at: Size) -> List<Run> {

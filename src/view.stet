@@ -11,7 +11,8 @@ import ./widgets { cell }
 import ./words
 
 // This runs again after every key, so it changes the state only inside a handler.
-pub fn show(edit state: App) {
+// `save_comparison` is given the text to save, and returns what to tell the user.
+pub fn show(edit state: App, save_comparison: fn(Str) -> Text) {
   ui.intercept_keys(_ => {
     state.notice.clear()
     false
@@ -23,7 +24,7 @@ pub fn show(edit state: App) {
     match state.page {
       :rooms => rooms_page.show(edit state)
       :room => room_page.show(edit state)
-      :upgrades => upgrades_page.show(edit state)
+      :upgrades => upgrades_page.show(edit state, save_comparison)
     }
 
     if state.save_problem is some(problem) { ui.text("Not saved: {problem}", style: widgets.bad) }

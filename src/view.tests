@@ -23,7 +23,9 @@ fn User.new(take home: House = House.new()) -> User {
 
 fn User.render(edit self) -> tui.Frame {
   edit state = @state
-  @session.render((edit provider) => with ui.View = edit provider { show(edit state) })
+  @session.render((edit provider) => with ui.View = edit provider {
+    show(edit state, _ => "Saved.")
+  })
 }
 
 // Types the keys, and returns the screen with single spaces between its words.

@@ -1,0 +1,75 @@
+// The comparison of the upgrades as a page of text, to keep or to hand to an installer.
+import unicode
+import ./comparison { Comparison }
+import ./house { Conditions, House }
+import ./plan { Plan }
+import ./sheet { Sheet }
+import ./units { degrees_text, watts_text }
+import ./words
+
+pub fn comparison_text(current: Plan, compared: Comparison) -> Text {
+  home = current.home
+  as_it_stands = outcome_row(home, "As the house stands", "", compared.as_it_stands)
+  var alone: List<List<Text>> = [as_it_stands], stacked: List<List<Text>> = [as_it_stands]
+  for at, upgrade in current.upgrades {
+    (name, change) = (words.part_text(home, upgrade), words.change_text(home, upgrade))
+    trial = compared.trials[at]
+    alone.push(outcome_row(home, name, change, trial.alone))
+    if trial.stacked is some(result) { stacked.push(outcome_row(home, "+ {name}", change, result)) }
+  }
+
+  sections = [
+    introduction(home.conditions),
+    "EACH UPGRADE ALONE\n{outcome_table(alone)}",
+    "THE TICKED UPGRADES, ONE AFTER ANOTHER\n{outcome_table(stacked)}",
+    "ROOM BY ROOM\n{room_table(home, compared.as_it_stands, compared.with_ticked())}",
+  ]
+  sections.join("\n")
+}
+
+fn introduction(conditions: Conditions) -> Text {
+  pump = conditions.pump
+  """
+    Room by Room Heat Sheet: a comparison of upgrades
+
+    The cold day: {degrees_text(conditions.outside)} outside, the ground at {degrees_text(conditions.ground)}, the neighbors at {degrees_text(conditions.neighbors)}.
+    The pump: water from {pump.coolest} to {pump.hottest} °C, which returns {pump.drop} °C cooler.
+    "Water" is the lowest whole degree that keeps every room warm. Where the pump
+    can't make that, it says "none", and then what the coldest room would need.
+
+    """
+}
+
+fn outcome_row(home: House, name: Str, change: Str, result: Sheet) -> List<Text> {
+  [
+    name,
+    change,
+    words.answer_text(result),
+    watts_text(result.loss),
+    words.limits_text(home, result),
+  ]
+}
+
+fn outcome_table(rows: [List<Text>]) -> Text {
+  var lines: List<List<Text>> = [["Upgrade", "Change", "Water", "House loses", "Held up by"]]
+  lines.extend(rows)
+  unicode.format_table(lines, [:left, :left, :right, :right, :left])
+}
+
+fn room_table(home: House, before: Sheet, after: Sheet) -> Text {
+  var lines: List<List<Text>> = [
+    ["Room", "Kept at", "Loses now", "Needs now", "Loses after", "Needs after"],
+  ]
+  for at, room in home.rooms {
+    lines.push([
+      room.name,
+      degrees_text(room.temperature),
+      watts_text(before.rows[at].loss),
+      words.needs_text(before.rows[at]),
+      watts_text(after.rows[at].loss),
+      words.needs_text(after.rows[at]),
+    ])
+  }
+
+  unicode.format_table(lines, [:left, :right, :right, :right, :right, :right])
+}
