@@ -1,0 +1,76 @@
+#!/usr/bin/env python3
+"""Types into the built program, $PROGRAM, on a pseudo-terminal, and checks what it saves."""
+import fcntl
+import json
+import os
+import pty
+import select
+import struct
+import subprocess
+import termios
+import time
+from pathlib import Path
+
+DOWN, LEFT, END = "\x1b[B", "\x1b[D", "\x1b[F"
+
+
+def run(folder, keys):
+    """Types the keys once the program has drawn its screen, and then quits it."""
+    ours, theirs = pty.openpty()
+    fcntl.ioctl(theirs, termios.TIOCSWINSZ, struct.pack("4H", 24, 80, 0, 0))
+    program = subprocess.Popen([os.environ["PROGRAM"], folder], stdin=theirs, stdout=theirs)
+    os.close(theirs)
+    drawn, unsent = b"", (keys + "q").encode()
+    try:
+        while select.select([ours], [], [], 60)[0]:
+            try:
+                more = os.read(ours, 65536)
+            except OSError:
+                more = b""  # Linux reports a closed terminal as an error.
+            if not more:
+                break
+            drawn += more
+            if unsent and b"Heat Sheet" in drawn:
+                unsent = unsent[os.write(ours, unsent):]
+        assert program.wait(5) == 0, drawn[-2000:]
+    finally:
+        program.kill()
+        os.close(ours)
+
+
+def example_over_two_runs():
+    run("home", f"x\r{DOWN}t1.2\rt0.7\r")
+    run("home", f"\r{LEFT}{END}t2000\rvs")
+    expected = (Path(__file__).parent / "comparison.txt").read_bytes()
+    assert Path("home/comparison-1.txt").read_bytes() == expected
+
+
+def mansion(count):
+    """Each room has ten walls with a window in each, one of them to the next room, and an upgrade."""
+    rooms, surfaces, upgrades = [], [], []
+    for number in range(count):
+        room = 100 * number
+        radiator = {"id": room + 1, "name": "Radiator", "rating": {"watts": 3000 + number}}
+        rooms.append({"id": room, "name": f"Room {number}", "temperature": 20, "volume": 50,
+                      "ventilation": {"air_changes": 0.5}, "radiators": [radiator]})
+        for wall in range(10):
+            beyond = {"room": 100 * ((number + 1) % count)} if wall == 0 else "outside"
+            window = {"id": room + 20 + wall, "name": "Window", "area": 1, "u_value": 2}
+            surfaces.append({"id": room + 10 + wall, "name": "Wall", "room": room, "beyond": beyond,
+                             "area": 3, "u_value": 0.5, "windows": [window]})
+        upgrades.append({"part": room + 21, "change": {"u_value": 1}})
+
+    os.mkdir("mansion")
+    house = {"conditions": {}, "rooms": rooms, "surfaces": surfaces, "upgrades": upgrades}
+    Path("mansion/house.json").write_text(json.dumps(house))
+    started = time.monotonic()
+    run("mansion", f"v{DOWN * 50}  s")
+    print(f"{count} rooms: start, 50 moves, two changes and a save in {time.monotonic() - started:.2f} s")
+
+    # Each room loses 255 W to air and 9 × 90 W through its walls, and each upgrade saves 30 W.
+    comparison = Path("mansion/comparison-1.txt").read_text(encoding="utf-8")
+    assert f" {1065 * count} W" in comparison and f" {1035 * count} W" in comparison
+
+
+example_over_two_runs()
+mansion(100)
