@@ -11,3 +11,21 @@
 4. The room that's named as the limit really is too cold when the water is a degree cooler, or at the pump's hottest if the answer is "none".
 5. Trying an upgrade never changes the house that I entered.
 6. What I entered isn't lost: a file that can't be read, or that someone else has changed, is never written over.
+
+## Other rules
+- The pump has a coolest setting as well as a hottest, 20 and 55 °C at first. If the coolest is enough, that's the answer, and no room is the limit.
+- A room is warm if its radiators give at least what it loses. There's no safety margin.
+- The water cools by the same number of degrees in every radiator. One whose water would come back no warmer than the room gives nothing.
+- If several rooms hold the temperature up, all are marked. The one that needs the warmest water is named first, and among equals the one whose radiators cover the least of its loss.
+- All fresh air comes from outside, and none from other rooms.
+- An Rc value becomes U = 1 / (Rc + 0.17), for floors and roofs as well as walls.
+- A number with more decimals than its field keeps is refused. Only a product or a converted Rc is rounded.
+- A form refuses a room's name if another room has it.
+- Deleting a room keeps the walls that it shared. They then face an unheated space at its old temperature, so no other room's loss changes.
+- The pages show the house with its ticked upgrades, but `e` always edits the house as it stands.
+- An upgrade holds the part's new values outright, so editing the part later doesn't change them. Deleting a part deletes its upgrades.
+- A new or edited upgrade is ticked, and ticking one unticks any other for the same part. Ticked upgrades stack in the order that they were added.
+- An upgrade changes a part that's there. To try an extra radiator, enter one of 0 W and upgrade that.
+- Undo goes back as far as the start of this run.
+- A saved comparison never replaces an earlier one.
+- If a save fails, the screen says so and it's tried again. If it still fails at exit, as when another program has changed house.json, the house goes into unsaved-N.json, or failing that is printed, and the exit code is 1.
