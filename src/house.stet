@@ -201,8 +201,6 @@ pub fn House.remove_room(edit self, id: Id) {
   rooms = @rooms.filter(room => room.id != id)
   var surfaces = List<Surface>()
   for surface in @surfaces {
-    invariant every kept in surfaces { is_placed(kept, rooms) and windows_fit(kept) }
-
     match surface.seen_from(id) {
       none => surfaces.push(surface)
       some(:room(other)) => surfaces.push(Surface { ..surface, room: other, beyond: vacated })

@@ -46,16 +46,7 @@ pub fn room_loss(home: House, room: Room) -> Microwatts {
   claim if home.rooms.has(room) { result == exact_room_loss(home, room) }
 
   var total = ventilation_loss(room, home.conditions.outside)
-  for at, surface in home.surfaces {
-    invariant if home.rooms.has(room) {
-      total
-        == ventilation_loss(room, home.conditions.outside)
-          + home.surfaces[..at].sum(done => share(home, done, room.id))
-    }
-
-    total += surface_loss(home, surface, room)
-  }
-
+  for surface in home.surfaces { total += surface_loss(home, surface, room) }
   total
 }
 

@@ -96,8 +96,6 @@ fn lowest_water(home: House, losses: [Microwatts]) -> WaterTemperature? {
 
   pump = home.conditions.pump
   for water in pump.coolest..pump.hottest + 1 {
-    invariant every cooler in pump.coolest..water { not is_all_warm(home, cooler) }
-
     if cold_rooms(home, losses, water).is_empty() { return water }
   }
 
@@ -114,7 +112,6 @@ fn cold_rooms(home: House, losses: [Microwatts], water: WaterTemperature) -> Lis
   var cold = List<Size>()
   for at, room in home.rooms {
     invariant every found in cold { found < at }
-    invariant every done in 0..at { cold.has(done) == not is_warm(home, home.rooms[done], water) }
 
     if room_output(room, water, home.conditions.pump.drop) < losses[at] { cold.push(at) }
   }

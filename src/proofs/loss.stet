@@ -6,6 +6,7 @@ proof fn inner_walls_cancel(home: House) {
     == home.rooms.sum(room => ventilation_loss(room, home.conditions.outside))
       + home.surfaces.sum(surface => escaping(home, surface))
 
+  // Over all the rooms, a shared wall's two sides cancel, and any other surface is counted once.
   prove every surface in home.surfaces {
     escaping(home, surface) == home.rooms.sum(room => share(home, surface, room.id))
   } by {
