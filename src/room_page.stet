@@ -12,8 +12,8 @@ import ./widgets { cell, cell_table, number_column }
 import ./words
 
 const columns = [
-  ui.TableColumn { title: "Part" },
-  ui.TableColumn { title: "Beyond it, or details", width: :fixed(27) },
+  ui.TableColumn { title: "Part", width: :weighted(3) },
+  ui.TableColumn { title: "Beyond it, or details", width: :weighted(4) },
   number_column("m²", 6),
   number_column("U", 5),
   number_column("Loses", 7),

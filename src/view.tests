@@ -235,3 +235,9 @@ test "an upgrade is unticked, edited and deleted" {
   expect user.press("dd").contains("There are no upgrades yet.")
   expect user.state.plan == Plan.new(example.row_house())
 }
+
+test "a narrow terminal still shows the names of a room's parts" {
+  var user = User()
+  user.session.resize((60, 20))
+  expect user.press("x\r").contains("Front wall outside")
+}
