@@ -9,6 +9,15 @@ const air_heat_capacity_hundredths = 34
 
 // Fresh air comes from outside, less cold by whatever heat is recovered from the stale air.
 pub fn ventilation_loss(room: Room, outside: Celsius) -> Microwatts {
+  claim result == exact_ventilation_loss(room, outside)
+
+  // Colder air never warms a room and warmer air never cools it. Colder air is only free if none
+  // comes in, or all of its heat is recovered.
+  claim if outside <= room.temperature { result >= 0 } else { result <= 0 }
+  claim if outside < room.temperature {
+    (result == 0) == (room.ventilation.air_changes == 0 or room.ventilation.recovery == 100)
+  }
+
   airflow = room.volume.units * room.ventilation.air_changes.units
   unrecovered = airflow * air_heat_capacity_hundredths * (room.temperature - outside).units
   (unrecovered * (100 - room.ventilation.recovery)).ceil_div(100)
@@ -53,7 +62,7 @@ pub fn room_loss(home: House, room: Room) -> Microwatts {
 pub fn house_loss(home: House) -> Microwatts {
   // The rooms' losses add up to just what leaves the house, so no heat is made or lost inside it.
   claim result
-    == home.rooms.sum(room => ventilation_loss(room, home.conditions.outside))
+    == home.rooms.sum(room => exact_ventilation_loss(room, home.conditions.outside))
       + home.surfaces.sum(surface => escaping(home, surface))
 
   proof inner_walls_cancel(home)
@@ -65,6 +74,13 @@ pub fn house_loss(home: House) -> Microwatts {
   }
 
   total
+}
+
+// 0.34 W for each m³ an hour and each degree, less what's recovered, rounded up to a microwatt.
+spec fn exact_ventilation_loss(room: Room, outside: Celsius) -> Int {
+  liters_an_hour = room.volume.units * room.ventilation.air_changes.units
+  tenths_colder = room.temperature.units - outside.units
+  (34 * liters_an_hour * tenths_colder * (100 - room.ventilation.recovery)).ceil_div(100)
 }
 
 spec fn room_temperature(home: House, id: Id) -> Int {
@@ -104,7 +120,7 @@ spec fn escaping(home: House, surface: Surface) -> Int {
 }
 
 pub spec fn exact_room_loss(home: House, room: Room) -> Int {
-  ventilation_loss(room, home.conditions.outside)
+  exact_ventilation_loss(room, home.conditions.outside)
     + home.surfaces.sum(surface => share(home, surface, room.id))
 }
 

@@ -23,7 +23,8 @@ pub data Sheet {
 }
 
 spec fn is_warm(home: House, room: Room, water: WaterTemperature) -> Bool {
-  room_output(room, water, home.conditions.pump.drop) >= loss.exact_room_loss(home, room)
+  output.exact_room_output(room, water, home.conditions.pump.drop)
+    >= loss.exact_room_loss(home, room)
 }
 
 spec fn is_all_warm(home: House, water: WaterTemperature) -> Bool {

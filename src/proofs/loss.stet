@@ -3,7 +3,7 @@ part of loss
 
 proof fn inner_walls_cancel(home: House) {
   claim home.rooms.sum(room => exact_room_loss(home, room))
-    == home.rooms.sum(room => ventilation_loss(room, home.conditions.outside))
+    == home.rooms.sum(room => exact_ventilation_loss(room, home.conditions.outside))
       + home.surfaces.sum(surface => escaping(home, surface))
 
   // Over all the rooms, a shared wall's two sides cancel, and any other surface is counted once.
