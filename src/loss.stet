@@ -60,6 +60,8 @@ pub fn room_loss(home: House, room: Room) -> Microwatts {
 }
 
 pub fn house_loss(home: House) -> Microwatts {
+  claim result == home.rooms.sum(room => exact_room_loss(home, room))
+
   // The rooms' losses add up to just what leaves the house, so no heat is made or lost inside it.
   claim result
     == home.rooms.sum(room => exact_ventilation_loss(room, home.conditions.outside))

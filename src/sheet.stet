@@ -31,6 +31,33 @@ spec fn is_all_warm(home: House, water: WaterTemperature) -> Bool {
   every room in home.rooms { is_warm(home, room, water) }
 }
 
+// `needs` is the lowest degree from the pump's coolest to boiling that keeps this room warm, or
+// none if there's no such degree.
+spec fn is_need(home: House, room: Room, needs: WaterTemperature?) -> Bool {
+  coolest = home.conditions.pump.coolest
+  (if needs is some(water) { coolest <= water and is_warm(home, room, water) })
+    and every cooler in coolest..(needs else boiling + 1) { not is_warm(home, room, cooler) }
+}
+
+spec fn is_row_for(home: House, room: Room, shown_at: WaterTemperature, row: Row) -> Bool {
+  row.loss == loss.exact_room_loss(home, room)
+    and row.output == output.exact_room_output(room, shown_at, home.conditions.pump.drop)
+    and is_need(home, room, row.needs)
+}
+
+// For comparing rooms, one that no water can warm needs more than any other.
+spec fn need_of(row: Row) -> Int { row.needs else boiling + 1 }
+
+// A room that's warm stays so with warmer water. The prover can't follow the radiator curve that
+// far, so test/curve.stet tries it at every temperature and exponent.
+spec fn warmer_is_no_worse(home: House, room: Room) -> Bool {
+  every water: WaterTemperature {
+    every warmer: WaterTemperature {
+      if water <= warmer and is_warm(home, room, water) { is_warm(home, room, warmer) }
+    }
+  }
+}
+
 pub fn assess(home: House) -> Sheet {
   spec pump = home.conditions.pump
 
@@ -55,13 +82,37 @@ pub fn assess(home: House) -> Sheet {
     }
   }
 
+  // Each row has its own room's loss, output and need.
+  claim result.rows.size == home.rooms.size
+  claim every at, room in home.rooms {
+    is_row_for(home, room, result.water else pump.hottest, result.rows[at])
+  }
+
+  claim result.loss == home.rooms.sum(room => loss.exact_room_loss(home, room))
+
+  // No room needs more than the recommended water.
+  claim if result.water is some(water) {
+    every row in result.rows { need_of(row) <= water }
+  }
+
+  // The rooms that are named are exactly those that need all of it, or more than the pump can make
+  // if there's no answer. The one that needs the most comes first.
+  claim if result.water != some(pump.coolest) {
+    every at, room in home.rooms {
+      if warmer_is_no_worse(home, room) {
+        result.limits.has(at) == (need_of(result.rows[at]) >= (result.water else pump.hottest + 1))
+      }
+    }
+  }
+
+  claim every later in 1..result.limits.size {
+    need_of(result.rows[result.limits[later - 1]]) >= need_of(result.rows[result.limits[later]])
+  }
+
   losses = room_losses(home)
   water = lowest_water(home, losses)
   shown_at = water else home.conditions.pump.hottest
-  rows = List.filled_by(
-    losses.size,
-    at => row_for(home.rooms[at], losses[at], home.conditions.pump, shown_at),
-  )
+  rows = List.filled_by(losses.size, at => row_for(home, home.rooms[at], losses[at], shown_at))
   var limits = match water {
     none => cold_rooms(home, losses, home.conditions.pump.hottest)
     some(lowest) if lowest > home.conditions.pump.coolest => cold_rooms(home, losses, lowest - 1)
@@ -120,7 +171,11 @@ fn cold_rooms(home: House, losses: [Microwatts], water: WaterTemperature) -> Lis
   cold
 }
 
-fn row_for(room: Room, heat_loss: Microwatts, pump: Pump, shown_at: WaterTemperature) -> Row {
+fn row_for(home: House, room: Room, heat_loss: Microwatts, shown_at: WaterTemperature) -> Row {
+  proved require heat_loss == loss.exact_room_loss(home, room)
+  claim is_row_for(home, room, shown_at, result)
+
+  pump = home.conditions.pump
   Row {
     loss: heat_loss,
     output: room_output(room, shown_at, pump.drop),
@@ -139,16 +194,45 @@ fn water_needed(room: Room, heat_loss: Microwatts, pump: Pump) -> WaterTemperatu
 // Sorts the room that needs the warmest water first. Among equals, that's the one whose radiators
 // cover the least of its loss.
 fn Row.urgency(self) -> (Int, F64) {
+  claim result.0 == -need_of(self) and not result.1.is_nan()
+
   covered = if @loss > 0 { F64(@output) / F64(@loss) } else { F64.infinity() }
   (-(@needs else boiling + 1), covered)
 }
 
 // Returns the position of the room that would be the limit if the present ones were dealt with.
-pub fn Sheet.next_limit(self) -> Size? {
+// That's none if the pump's coolest water would then be enough.
+pub fn Sheet.next_limit(self, pump: Pump) -> Size? {
+  claim if result is some(next) { next < @rows.size and @could_be_next(next, pump) }
+  claim every at, row in @rows {
+    if @could_be_next(at, pump) {
+      result is some(next) and need_of(row) <= need_of(@rows[next])
+    }
+  }
+
   List
     .filled_by(@rows.size, at => Size(at))
-    .filter(at => not @limits.has(at) and @rows[at].loss > 0)
+    .filter(at => not @limits.has(at) and @rows[at].needs != some(pump.coolest))
     .min_by(at => @rows[at].urgency())
+}
+
+spec fn Sheet.could_be_next(self, at: Size, pump: Pump) -> Bool {
+  @rows.get(at) is some(row) and need_of(row) != pump.coolest and not @limits.has(at)
+}
+
+// The room that's said to be next needs less than the recommended water. It would hold the
+// temperature up at what it needs: it's too cold a degree lower, and no other room needs more,
+// apart from the present limits.
+pub proof fn next_room_would_be_the_limit(home: House, found: Sheet, next: Size) {
+  require found == assess(home), found.next_limit(home.conditions.pump) == some(next)
+
+  claim if found.water is some(water) {
+    found.rows[next].needs is some(needs)
+      and home.conditions.pump.coolest < needs < water
+      and is_warm(home, home.rooms[next], needs)
+      and not is_warm(home, home.rooms[next], needs - 1)
+      and every at, row in found.rows { found.limits.has(at) or need_of(row) <= needs }
+  }
 }
 
 // Returns the water temperature that the rows' outputs are for.

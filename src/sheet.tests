@@ -17,12 +17,12 @@ fn house_with(ratings: [RatedWatts]) -> House {
 test "the room with the smallest radiator holds the temperature up" {
   result = assess(house_with([2000, 1000, 1500]))
   expect result.rows.map(row => row.needs) == [some(35), some(43), some(38)]
-  expect result.water == 43 and result.limits == [1] and result.next_limit() == 2
+  expect result.water == 43 and result.limits == [1] and result.next_limit(Pump {}) == 2
 }
 
 test "rooms that need the same degree are all named, the tightest first" {
   result = assess(house_with([1000, 990, 2000, 1000]))
-  expect result.water == 43 and result.limits == [1, 0, 3] and result.next_limit() == 2
+  expect result.water == 43 and result.limits == [1, 0, 3] and result.next_limit(Pump {}) == 2
 }
 
 test "output that exactly meets the loss is enough" {
@@ -44,6 +44,15 @@ test "no room is the limit if the pump's coolest water is enough" {
   var home = house_with([2000])
   home.conditions.pump = Pump { coolest: 40 }
   expect assess(home).water == 40 and assess(home).limits.is_empty()
+}
+
+test "no room is next if the pump's coolest water is enough for the others" {
+  var home = house_with([2000, 1000])
+  home.conditions.pump = Pump { coolest: 34 }
+  expect assess(home).next_limit(home.conditions.pump) == 0
+
+  home.conditions.pump = Pump { coolest: each(35, 40) }
+  expect assess(home).limits == [1] and assess(home).next_limit(home.conditions.pump) is none
 }
 
 test "a room with no radiator is satisfied by what it gains from its neighbor" {

@@ -102,6 +102,6 @@ pub fn outlook(home: House, result: Sheet) -> Text {
     return "{room.name} would need {needs_text(result.rows[worst])}."
   }
 
-  next = result.next_limit() else return ""
+  next = result.next_limit(home.conditions.pump) else return ""
   "Next is {home.rooms[next].name}, at {needs_text(result.rows[next])}."
 }
