@@ -166,7 +166,7 @@ pub fn Editor.applied_to(self, take current: Plan) -> Plan {
   var home = current.home
   match @subject {
     :conditions => home.conditions = read_conditions(@form)
-    :room(id) => home.put_room(read_room(@form, home, id))
+    :room(id) => put_room(edit home, read_room(@form, home, id))
     :surface(id, room) => put_surface(edit home, read_surface(@form, home, id, room), :wall_area)
     :window(id, surface_id) => {
       var surface = copy home.surface(surface_id)
@@ -182,7 +182,7 @@ pub fn Editor.applied_to(self, take current: Plan) -> Plan {
     :radiator(id, room_id) => {
       var room = copy home.room(room_id)
       room.put_radiator(Radiator { id, name: @form.name(), rating: read_rating(@form) })
-      home.put_room(room)
+      put_room(edit home, room)
     }
     :upgrade(at, part) =>
       current.put_upgrade(at, Upgrade { part, change: read_change(@form, current, part) })
@@ -262,6 +262,10 @@ fn read_surface(filled: Form, home: House, id: Id, room: Id) -> Surface {
     u_value: filled.u_value(:wall_u),
     windows: home.surfaces.first_where(surface => surface.id == id)?.windows else [],
   }
+}
+
+fn put_room(edit home: House, take room: Room) {
+  home.put_room(room) catch problem { fail Refusal { field: :title, message: problem.message } }
 }
 
 fn put_surface(edit home: House, take surface: Surface, blamed: Field) {

@@ -75,7 +75,10 @@ fn facade(id: Id, room_id: Id, name: Str, area: Area, opening: Window) -> Surfac
 
 pub fn row_house() -> House {
   var home = House.new()
-  for each_room in rooms { home.put_room(each_room) }
+  for each_room in rooms {
+    home.put_room(each_room) catch _ { panic("the example's rooms are sound") }
+  }
+
   for surface in surfaces {
     home.put_surface(surface) catch _ { panic("the example's surfaces are sound") }
   }

@@ -21,7 +21,10 @@ pub fn radiator(id: Id, watts: RatedWatts) -> Radiator {
 
 pub fn house_of(rooms: [Room], surfaces: [Surface]) -> House {
   var home = House.new()
-  for each_room in rooms { home.put_room(each_room) }
+  for each_room in rooms {
+    home.put_room(each_room) catch e { panic("{e.message}") }
+  }
+
   for surface in surfaces {
     home.put_surface(surface) catch e { panic("{e.message}") }
   }

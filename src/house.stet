@@ -69,6 +69,7 @@ pub table Problem | message: Str {
   too_much_window | "The windows would be larger than their wall."
   no_such_room    | "A surface belongs to a room that isn't there."
   faces_itself    | "A surface has the same room on both sides."
+  same_id         | "Two things have the same id."
 }
 
 pub type House {
@@ -76,10 +77,28 @@ pub type House {
   pub readonly rooms: List<Room>,
   pub readonly surfaces: List<Surface>,
 }
+  // No two rooms, radiators, surfaces or windows have the same id.
+  claim every id: Id { id_count(@rooms, @surfaces, id) <= 1 }
   claim has_unique_ids(@rooms)
   claim every surface in @surfaces { is_placed(surface, @rooms) }
   // No wall has more window than wall.
   claim every surface in @surfaces { windows_fit(surface) }
+
+pub spec fn id_count(rooms: [Room], surfaces: [Surface], id: Id) -> Int {
+  rooms.sum(room => room.id_count(id)) + surfaces.sum(surface => surface.id_count(id))
+}
+
+pub spec fn Room.id_count(self, id: Id) -> Int {
+  claim result >= 0
+
+  (if @id == id { 1 } else { 0 }) + @radiators.count(radiator => radiator.id == id)
+}
+
+pub spec fn Surface.id_count(self, id: Id) -> Int {
+  claim result >= 0
+
+  (if @id == id { 1 } else { 0 }) + @windows.count(window => window.id == id)
+}
 
 pub spec fn has_unique_ids(rooms: [Room]) -> Bool {
   every i in 0..rooms.size {
@@ -132,6 +151,8 @@ pub fn House.surface(self, id: Id) -> read Surface {
 
 // Returns the id of every room, radiator, surface and window.
 pub fn ids_of(rooms: [Room], surfaces: [Surface]) -> List<Id> {
+  claim every id: Id { result.count_of(id) == id_count(rooms, surfaces, id) }
+
   var ids = List<Id>()
   for room in rooms {
     ids.push(room.id)
@@ -146,9 +167,27 @@ pub fn ids_of(rooms: [Room], surfaces: [Surface]) -> List<Id> {
   ids
 }
 
+fn Room.ids(self) -> List<Id> {
+  claim every id: Id { result.count_of(id) == @id_count(id) }
+
+  var ids: List<Id> = [@id]
+  for radiator in @radiators { ids.push(radiator.id) }
+  ids
+}
+
+fn Surface.ids(self) -> List<Id> {
+  claim every id: Id { result.count_of(id) == @id_count(id) }
+
+  var ids: List<Id> = [@id]
+  for window in @windows { ids.push(window.id) }
+  ids
+}
+
 pub fn House.ids(self) -> List<Id> { ids_of(@rooms, @surfaces) }
 
 pub fn House.unused_id(self) -> Id {
+  claim id_count(@rooms, @surfaces, result) == 0
+
   used = Set.of(@ids())
   var id: Id = 1
   while used.has(id) { id += 1 }
@@ -167,17 +206,32 @@ pub fn House.temperature_of(self, beyond: Beyond) -> AirTemperature {
 
 // Replaces the room that has this id, or adds it if there's none.
 pub fn House.put_room(edit self, take room: Room) {
-  if @rooms.find_where(other => other.id == room.id) is some(at) {
-    @rooms[at] = room
+  claim succeeds == every id: Id { id_count(with_room(old @rooms, room), @surfaces, id) <= 1 }
+  claim if succeeds { @rooms == with_room(old @rooms, room) } else { self == old self }
+
+  at = @rooms.find_where(other => other.id == room.id)
+  freed: List<Id> = if at is some(replaced) { @rooms[replaced].ids() } else { [] }
+  if not @keeps_ids_unique(freed, room.ids()) { fail Problem.same_id }
+  if at is some(replaced) { @rooms[replaced] = room } else { @rooms.push(room) }
+}
+
+spec fn with_room(rooms: [Room], room: Room) -> [Room] {
+  if rooms.find_where(other => other.id == room.id) is some(at) {
+    rooms.with_item_at(at, room)
   } else {
-    @rooms.push(room)
+    rooms + [room]
   }
 }
 
 // Replaces the surface that has this id, or adds it if there's none.
 pub fn House.put_surface(edit self, take surface: Surface) {
-  claim succeeds == (is_placed(surface, @rooms) and windows_fit(surface))
+  claim succeeds
+    == (is_placed(surface, @rooms) and windows_fit(surface) and every id: Id {
+      id_count(@rooms, with_surface(old @surfaces, surface), id) <= 1
+    })
+
   claim if succeeds { @surfaces.has(surface) } else { self == old self }
+  claim if succeeds { @surfaces == with_surface(old @surfaces, surface) }
 
   if not @rooms.any(room => room.id == surface.room) { fail Problem.no_such_room }
   if surface.beyond is :room(other) {
@@ -187,11 +241,35 @@ pub fn House.put_surface(edit self, take surface: Surface) {
 
   if surface.solid_area() < 0 { fail Problem.too_much_window }
 
-  if @surfaces.find_where(other => other.id == surface.id) is some(at) {
-    @surfaces[at] = surface
+  at = @surfaces.find_where(other => other.id == surface.id)
+  freed: List<Id> = if at is some(replaced) { @surfaces[replaced].ids() } else { [] }
+  if not @keeps_ids_unique(freed, surface.ids()) { fail Problem.same_id }
+  if at is some(replaced) { @surfaces[replaced] = surface } else { @surfaces.push(surface) }
+}
+
+spec fn with_surface(surfaces: [Surface], surface: Surface) -> [Surface] {
+  if surfaces.find_where(other => other.id == surface.id) is some(at) {
+    surfaces.with_item_at(at, surface)
   } else {
-    @surfaces.push(surface)
+    surfaces + [surface]
   }
+}
+
+// `freed` are the ids of what's being replaced, and `added` those of what takes its place.
+fn House.keeps_ids_unique(self, freed: [Id], added: [Id]) -> Bool {
+  proved require every id: Id { freed.count_of(id) <= id_count(@rooms, @surfaces, id) }
+  claim result == every id: Id {
+    id_count(@rooms, @surfaces, id) - freed.count_of(id) + added.count_of(id) <= 1
+  }
+
+  used = @ids()
+  added.all(id => times_in(used, id) - times_in(freed, id) + times_in(added, id) <= 1)
+}
+
+fn times_in(ids: [Id], id: Id) -> Int {
+  claim result == ids.count_of(id)
+
+  ids.count(other => other == id)
 }
 
 // A wall that the room shared stays with the other room, and then faces an unheated space that's as
@@ -200,7 +278,11 @@ pub fn House.remove_room(edit self, id: Id) {
   vacated: Beyond = :unheated(@room(id).temperature)
   rooms = @rooms.filter(room => room.id != id)
   var surfaces = List<Surface>()
-  for surface in @surfaces {
+  for at, surface in @surfaces {
+    invariant every part: Id {
+      surfaces.sum(kept => kept.id_count(part)) <= @surfaces[..at].sum(done => done.id_count(part))
+    }
+
     match surface.seen_from(id) {
       none => surfaces.push(surface)
       some(:room(other)) => surfaces.push(Surface { ..surface, room: other, beyond: vacated })
@@ -223,5 +305,5 @@ pub fn House.remove_window(edit self, surface_id: Id, id: Id) {
 pub fn House.remove_radiator(edit self, room_id: Id, id: Id) {
   var room = copy @room(room_id)
   room.radiators.retain(radiator => radiator.id != id)
-  @put_room(room)
+  @put_room(room) catch _ { panic("the radiators that are left keep their ids") }
 }

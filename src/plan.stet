@@ -106,13 +106,18 @@ pub fn Upgrade.applied_to(self, take home: House) -> House {
     }
     (:radiator(radiator), :rating(rating)) => {
       room.put_radiator(Radiator { ..radiator, rating })
-      home.put_room(room)
+      put_same_ids(edit home, room)
     }
-    (:ventilation, :ventilation(ventilation)) => home.put_room(Room { ..room, ventilation })
+    (:ventilation, :ventilation(ventilation)) =>
+      put_same_ids(edit home, Room { ..room, ventilation })
     else => panic("an upgrade suits its part")
   }
 
   home
+}
+
+fn put_same_ids(edit home: House, take room: Room) {
+  home.put_room(room) catch _ { panic("an upgrade changes no id") }
 }
 
 fn put_same_size(edit home: House, take surface: Surface) {

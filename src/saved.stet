@@ -48,7 +48,10 @@ fn house_from(saved: Saved) -> House {
 
   var home = House.new()
   home.conditions = saved.conditions
-  for room in saved.rooms { home.put_room(room) }
+  for room in saved.rooms {
+    home.put_room(room) catch problem { fail Invalid { reason: problem.message } }
+  }
+
   for surface in saved.surfaces {
     home.put_surface(surface) catch problem {
       fail Invalid { reason: "{surface.name} (id {surface.id}): {problem.message}" }
