@@ -1,4 +1,5 @@
 // A house as its owner describes it.
+import ./loss
 import ./units {
   AirChanges, AirTemperature, Area, Exponent, Percent, RatedWatts, UValue, Volume, WaterDrop,
   WaterTemperature,
@@ -275,10 +276,17 @@ fn times_in(ids: [Id], id: Id) -> Int {
 // A wall that the room shared stays with the other room, and then faces an unheated space that's as
 // warm as this room was. So the other room doesn't lose a wall, and its heat loss stays the same.
 pub fn House.remove_room(edit self, id: Id) {
+  claim @rooms == (old @rooms).filter(room => room.id != id) and @conditions == old @conditions
+  claim every room in @rooms {
+    loss.exact_room_loss(self, room) == loss.exact_room_loss(old self, room)
+  }
+
+  spec before = self
   vacated: Beyond = :unheated(@room(id).temperature)
   rooms = @rooms.filter(room => room.id != id)
   var surfaces = List<Surface>()
   for at, surface in @surfaces {
+    invariant surfaces == loss.all_remains(@surfaces[..at], id, vacated)
     invariant every part: Id {
       surfaces.sum(kept => kept.id_count(part)) <= @surfaces[..at].sum(done => done.id_count(part))
     }
@@ -291,6 +299,9 @@ pub fn House.remove_room(edit self, id: Id) {
   }
 
   (@rooms, @surfaces) = (rooms, surfaces)
+  prove loss.is_vacated(before, self, id, vacated)
+  prove @surfaces == loss.all_remains(before.surfaces, id, vacated)
+  proof loss.removal_keeps_losses(before, self, id, vacated)
 }
 
 pub fn House.remove_surface(edit self, id: Id) { @surfaces.retain(surface => surface.id != id) }
