@@ -193,6 +193,10 @@ pub fn Editor.applied_to(self, take current: Plan) -> Plan {
 }
 
 fn read_change(filled: Form, current: Plan, id: Id) -> Change {
+  claim if succeeds {
+    plan.is_for_a_part(Upgrade { part: id, change: result }, current.home)
+  }
+
   (room, part) = parts.locate(current.home, id) else panic("a form is about a part of the house")
   change: Change = match part {
     :surface(_) | :window(_, _) => :u_value(filled.u_value(u_value_field(part)))

@@ -1,4 +1,6 @@
 // A house as its owner describes it.
+part proofs/house
+
 import ./loss
 import ./units {
   AirChanges, AirTemperature, Area, Exponent, Percent, RatedWatts, UValue, Volume, WaterDrop,
@@ -109,6 +111,18 @@ pub spec fn has_unique_ids(rooms: [Room]) -> Bool {
 
 pub spec fn has_room(rooms: [Room], id: Id) -> Bool {
   any room in rooms { room.id == id }
+}
+
+pub spec fn has_radiator(rooms: [Room], id: Id) -> Bool {
+  any room in rooms {
+    any radiator in room.radiators { radiator.id == id }
+  }
+}
+
+pub spec fn has_surface_or_window(surfaces: [Surface], id: Id) -> Bool {
+  any surface in surfaces {
+    surface.id == id or any window in surface.windows { window.id == id }
+  }
 }
 
 // The surface is in one of these rooms, and any room beyond it is another of them.

@@ -40,8 +40,25 @@ pub fn far_side(surface: Surface, room: Room) -> Beyond {
   surface.seen_from(room.id) else panic("a room's parts touch it")
 }
 
+pub spec fn Part.is_stored_under(self, home: House, room: Room) -> Bool {
+  home.rooms.has(room) and match self {
+    :surface(surface) => home.surfaces.has(surface) and surface.room == room.id
+    :window(surface, window) =>
+      home.surfaces.has(surface) and surface.room == room.id and surface.windows.has(window)
+    :ventilation => true
+    :radiator(radiator) => room.radiators.has(radiator)
+  }
+}
+
 // Finds a part by its id. A wall between two rooms is found in the one that it's stored under.
 pub fn locate(home: House, id: Id) -> (Room, Part)? {
+  claim never panics
+  claim if result is some((room, part)) { part.id(room) == id and part.is_stored_under(home, room) }
+  claim (result is not none)
+    == (house.has_room(home.rooms, id)
+      or house.has_radiator(home.rooms, id)
+      or house.has_surface_or_window(home.surfaces, id))
+
   for room in home.rooms {
     if room.id == id { return (room, :ventilation) }
     if room.radiators.first_where(radiator => radiator.id == id) is some(radiator) {

@@ -19,9 +19,34 @@ pub fn unchanged(room: Room, part: Part) -> Change {
 
 pub data Upgrade { part: Id, change: Change, is_ticked: Bool = true }
 
+// The house has a part with the upgrade's id, and it's of the kind that the change is for.
+pub spec fn is_for_a_part(upgrade: Upgrade, home: House) -> Bool {
+  match upgrade.change {
+    :u_value(_) => house.has_surface_or_window(home.surfaces, upgrade.part)
+    :rating(_) => house.has_radiator(home.rooms, upgrade.part)
+    :ventilation(_) => house.has_room(home.rooms, upgrade.part)
+  }
+}
+
+pub fn Upgrade.suits(self, home: House) -> Bool {
+  claim result == is_for_a_part(self, home)
+
+  proof house.id_has_one_kind(home, @part)
+  (_, part) = parts.locate(home, @part) else return false
+  is_change_for(@change, part)
+}
+
+table is_change_for(change: Change, part: Part) -> Bool {
+  :u_value(_)     | :surface(_) or :window(_, _) => true
+  :rating(_)      | :radiator(_)                 => true
+  :ventilation(_) | :ventilation                 => true
+  _               | _                            => false
+}
+
 pub type Plan { pub readonly home: House, pub readonly upgrades: List<Upgrade> = [] }
   // Two upgrades of one part are alternatives, so they're never ticked together.
   claim has_no_ticked_rivals(@upgrades)
+  claim every upgrade in @upgrades { is_for_a_part(upgrade, @home) }
 
 spec fn has_no_ticked_rivals(upgrades: [Upgrade]) -> Bool {
   every i in 0..upgrades.size {
@@ -38,14 +63,17 @@ pub fn Plan.new(take home: House) -> Plan { Plan { home } }
 
 // Upgrades of parts that are no longer there go with them.
 pub fn Plan.set_home(edit self, take home: House) {
-  ids = Set.of(home.ids())
-  @upgrades.retain(upgrade => ids.has(upgrade.part))
+  claim @home == home
+  claim @upgrades == (old @upgrades).filter(upgrade => is_for_a_part(upgrade, home))
+
+  @upgrades.retain(upgrade => upgrade.suits(home))
   @home = home
 }
 
 // Replaces the upgrade at this position, or adds one at the end.
 pub fn Plan.put_upgrade(edit self, at: Size, upgrade: Upgrade) {
   require at <= @upgrades.size
+  proved require is_for_a_part(upgrade, @home)
 
   claim @home == old @home
   claim @upgrades[at] == upgrade

@@ -1,5 +1,6 @@
 import ./comparison { compare }
 import ./example
+import ./fixtures
 import ./sheet { assess }
 
 // These are the ids of parts of the example house.
@@ -64,6 +65,14 @@ test "an upgrade goes when its part does" {
   home.remove_room(1)
   current.set_home(home)
   expect current.upgrades == [larger_radiator]
+}
+
+test "an upgrade goes if its id has passed to another kind of part" {
+  var current = plan_with([better_glass, larger_radiator]), home = example.row_house()
+  home.remove_room(1)
+  home.put_room(fixtures.room(front_window, "Attic", 15))
+  current.set_home(home)
+  expect current.upgrades == [larger_radiator] and current.tried().rooms.size == 6
 }
 
 test "the last stacked trial is the house with all that's ticked" (picks: List<(u8, Bool)>) {

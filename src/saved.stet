@@ -2,8 +2,7 @@
 // entered through the same methods as everything else.
 import json { Json }
 import ./house { Conditions, House, Room, Surface }
-import ./parts
-import ./plan { Change, Plan, Upgrade }
+import ./plan { Plan, Upgrade }
 
 data Saved {
   conditions: Conditions,
@@ -32,7 +31,7 @@ pub fn decode(bytes: [u8]) -> Plan {
   saved = json.decode_saved<Saved>(bytes) catch e { fail Invalid { reason: "{e}" } }
   var current = Plan.new(house_from(saved))
   for at, upgrade in saved.upgrades {
-    if not suits_its_part(upgrade, current.home) {
+    if not upgrade.suits(current.home) {
       fail Invalid { reason: "Upgrade {at + 1} isn't for a part of that kind in this house." }
     }
 
@@ -59,16 +58,4 @@ fn house_from(saved: Saved) -> House {
   }
 
   home
-}
-
-fn suits_its_part(upgrade: Upgrade, home: House) -> Bool {
-  (room, part) = parts.locate(home, upgrade.part) else return false
-  is_same_kind(upgrade.change, plan.unchanged(room, part))
-}
-
-table is_same_kind(one: Change, other: Change) -> Bool {
-  :u_value(_)     | :u_value(_)     => true
-  :rating(_)      | :rating(_)      => true
-  :ventilation(_) | :ventilation(_) => true
-  _               | _               => false
 }
