@@ -10,13 +10,11 @@ pub data Comparison { as_it_stands: Sheet, trials: List<Trial> }
 
 pub fn compare(current: Plan) -> Comparison {
   var so_far = current.home, trials = List<Trial>()
-  for upgrade in current.upgrades {
-    var stacked: Sheet? = none
-    if upgrade.is_ticked {
-      so_far = upgrade.applied_to(so_far)
-      stacked = assess(so_far)
-    }
+  for at, upgrade in current.upgrades {
+    invariant plan.is_with_upgrades(so_far, current.home, current.upgrades[..at])
 
+    so_far = current.stack(at, so_far)
+    stacked: Sheet? = if upgrade.is_ticked { assess(so_far) } else { none }
     trials.push(Trial { alone: assess(upgrade.applied_to(copy current.home)), stacked })
   }
 

@@ -287,6 +287,71 @@ fn times_in(ids: [Id], id: Id) -> Int {
   ids.count(other => other == id)
 }
 
+// Changes the surface or the window that has this id.
+pub fn House.set_u_value(edit self, id: Id, u_value: UValue) {
+  claim @rooms == old @rooms
+    and @conditions == old @conditions
+    and @surfaces.size == old @surfaces.size
+  claim every at, was in old @surfaces { @surfaces[at].is_with_u_value(was, id, u_value) }
+
+  for edit surface in @surfaces { surface.set_u_value(id, u_value) }
+}
+
+spec fn Surface.is_with_u_value(self, before: Surface, id: Id, u_value: UValue) -> Bool {
+  self == Surface {
+    ..before,
+    u_value: if @id == id { u_value } else { before.u_value },
+    windows: @windows,
+  }
+    and @windows.size == before.windows.size
+    and every at, was in before.windows {
+      @windows[at] == if was.id == id { Window { ..was, u_value } } else { was }
+    }
+}
+
+fn Surface.set_u_value(edit self, id: Id, u_value: UValue) {
+  claim @is_with_u_value(old self, id, u_value)
+  claim every other: Id { @id_count(other) == (old self).id_count(other) }
+  claim windows_fit(self) == windows_fit(old self)
+
+  if @id == id { @u_value = u_value }
+  for edit window in @windows {
+    if window.id == id { window.u_value = u_value }
+  }
+}
+
+pub fn House.set_rating(edit self, id: Id, rating: Rating) {
+  claim @surfaces == old @surfaces
+    and @conditions == old @conditions
+    and @rooms.size == old @rooms.size
+  claim every at, was in old @rooms { @rooms[at].is_with_rating(was, id, rating) }
+
+  for edit room in @rooms { room.set_rating(id, rating) }
+}
+
+spec fn Room.is_with_rating(self, before: Room, id: Id, rating: Rating) -> Bool {
+  self == Room { ..before, radiators: @radiators }
+    and @radiators.size == before.radiators.size
+    and every at, was in before.radiators {
+      @radiators[at] == if was.id == id { Radiator { ..was, rating } } else { was }
+    }
+}
+
+fn Room.set_rating(edit self, id: Id, rating: Rating) {
+  claim @is_with_rating(old self, id, rating)
+  claim every other: Id { @id_count(other) == (old self).id_count(other) }
+
+  for edit radiator in @radiators {
+    if radiator.id == id { radiator.rating = rating }
+  }
+}
+
+pub fn House.set_ventilation(edit self, id: Id, ventilation: Ventilation) {
+  for edit room in @rooms {
+    if room.id == id { room.ventilation = ventilation }
+  }
+}
+
 // A wall that the room shared stays with the other room, and then faces an unheated space that's as
 // warm as this room was. So the other room doesn't lose a wall, and its heat loss stays the same.
 pub fn House.remove_room(edit self, id: Id) {

@@ -1,5 +1,7 @@
 // A house as it stands, and the upgrades that its owner is thinking about. Those are kept beside
 // the house, and only ever applied to a copy.
+part proofs/plan
+
 import ./house { House, Id, Radiator, Rating, Room, Surface, Ventilation, Window }
 import ./parts { Part }
 import ./units { UValue }
@@ -109,45 +111,94 @@ pub fn Plan.is_upgraded(self, part: Id) -> Bool {
 
 // Returns the house as it would be with the ticked upgrades.
 pub fn Plan.tried(self) -> House {
+  claim is_with_upgrades(result, @home, @upgrades)
+  claim never panics
+
   var home = @home
-  for upgrade in @upgrades {
-    if upgrade.is_ticked { home = upgrade.applied_to(home) }
+  for at in 0..@upgrades.size {
+    invariant is_with_upgrades(home, @home, @upgrades[..at])
+
+    home = @stack(at, home)
   }
 
   home
+}
+
+// Given the house with the ticked upgrades before this one, adds this one too if it's ticked.
+pub fn Plan.stack(self, at: Size, take so_far: House) -> House {
+  require at < @upgrades.size
+  proved require is_with_upgrades(so_far, @home, @upgrades[..at])
+  claim is_with_upgrades(result, @home, @upgrades[..at + 1])
+
+  upgrade = @upgrades[at]
+  spec before = so_far
+  proof parts_stay(before, @home, @upgrades[..at], upgrade)
+  if upgrade.is_ticked { so_far = upgrade.applied_to(so_far) }
+  proof upgrades_stack(@home, before, so_far, @upgrades[..at], upgrade)
+  prove @upgrades[..at + 1] == @upgrades[..at] + [upgrade]
+  so_far
 }
 
 pub fn Upgrade.target(self, home: House) -> (Room, Part) {
+  proved require is_for_a_part(self, home)
+  claim never panics
+
   parts.locate(home, @part) else panic("a plan's upgrades are of its parts")
 }
 
+// Applies the upgrade whether or not it's ticked.
 pub fn Upgrade.applied_to(self, take home: House) -> House {
-  (found_in, part) = @target(home)
-  var room = found_in
-  match (part, @change) {
-    (:surface(surface), :u_value(u_value)) =>
-      put_same_size(edit home, Surface { ..surface, u_value })
-    (:window(surface, window), :u_value(u_value)) => {
-      var reglazed = surface
-      reglazed.put_window(Window { ..window, u_value })
-      put_same_size(edit home, reglazed)
-    }
-    (:radiator(radiator), :rating(rating)) => {
-      room.put_radiator(Radiator { ..radiator, rating })
-      put_same_ids(edit home, room)
-    }
-    (:ventilation, :ventilation(ventilation)) =>
-      put_same_ids(edit home, Room { ..room, ventilation })
-    else => panic("an upgrade suits its part")
+  proved require is_for_a_part(self, home)
+
+  // Its own part gets the new values, and nothing else changes.
+  claim is_with_upgrades(result, old home, [Upgrade { ..self, is_ticked: true }])
+
+  proof house.id_has_one_kind(home, @part)
+  match @change {
+    :u_value(u_value) => home.set_u_value(@part, u_value)
+    :rating(rating) => home.set_rating(@part, rating)
+    :ventilation(ventilation) => home.set_ventilation(@part, ventilation)
   }
 
   home
 }
 
-fn put_same_ids(edit home: House, take room: Room) {
-  home.put_room(room) catch _ { panic("an upgrade changes no id") }
+// `after` is `before` in every detail, except that a part with a ticked upgrade has its values.
+pub spec fn is_with_upgrades(after: House, before: House, upgrades: [Upgrade]) -> Bool {
+  after.conditions == before.conditions
+    and after.rooms.size == before.rooms.size
+    and after.surfaces.size == before.surfaces.size
+    and every at, room in before.rooms { is_room_with(after.rooms[at], room, upgrades) }
+    and every at, surface in before.surfaces {
+      is_surface_with(after.surfaces[at], surface, upgrades)
+    }
 }
 
-fn put_same_size(edit home: House, take surface: Surface) {
-  home.put_surface(surface) catch _ { panic("an upgrade changes no area or room") }
+spec fn is_room_with(after: Room, before: Room, upgrades: [Upgrade]) -> Bool {
+  after == Room { ..before, ventilation: after.ventilation, radiators: after.radiators }
+    and value_with(upgrades, before.id, :ventilation(before.ventilation))
+      == :ventilation(after.ventilation)
+    and after.radiators.size == before.radiators.size
+    and every at, was in before.radiators { is_radiator_with(after.radiators[at], was, upgrades) }
+}
+
+spec fn is_radiator_with(after: Radiator, before: Radiator, upgrades: [Upgrade]) -> Bool {
+  after == Radiator { ..before, rating: after.rating }
+    and value_with(upgrades, before.id, :rating(before.rating)) == :rating(after.rating)
+}
+
+spec fn is_surface_with(after: Surface, before: Surface, upgrades: [Upgrade]) -> Bool {
+  after == Surface { ..before, u_value: after.u_value, windows: after.windows }
+    and value_with(upgrades, before.id, :u_value(before.u_value)) == :u_value(after.u_value)
+    and after.windows.size == before.windows.size
+    and every at, was in before.windows { is_window_with(after.windows[at], was, upgrades) }
+}
+
+spec fn is_window_with(after: Window, before: Window, upgrades: [Upgrade]) -> Bool {
+  after == Window { ..before, u_value: after.u_value }
+    and value_with(upgrades, before.id, :u_value(before.u_value)) == :u_value(after.u_value)
+}
+
+spec fn value_with(upgrades: [Upgrade], part: Id, present: Change) -> Change {
+  upgrades.last_where(upgrade => upgrade.is_ticked and upgrade.part == part)?.change else present
 }

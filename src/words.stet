@@ -68,11 +68,15 @@ pub fn signed(number: Int) -> Text {
 }
 
 pub fn part_text(home: House, upgrade: Upgrade) -> Text {
+  proved require plan.is_for_a_part(upgrade, home)
+
   (room, part) = upgrade.target(home)
   "{room.name}: {part.name()}"
 }
 
 pub fn change_text(home: House, upgrade: Upgrade) -> Text {
+  proved require plan.is_for_a_part(upgrade, home)
+
   (room, part) = upgrade.target(home)
   "{value_text(plan.unchanged(room, part))} → {value_text(upgrade.change)}"
 }
