@@ -29,6 +29,10 @@ pub type App {
   // Why the latest changes aren't saved, for as long as that's so.
   pub save_problem: Text? = none,
 }
+  // What's shown is never stale, and is for the entered house with just its ticked upgrades.
+  claim plan.is_with_upgrades(@tried, @plan.home, @plan.upgrades)
+  claim @result == assess(@tried)
+  claim @comparison == compare(@plan)
 
 pub fn App.new(take first: Plan) -> App {
   tried = first.tried()
@@ -37,6 +41,8 @@ pub fn App.new(take first: Plan) -> App {
 
 // Every change goes through here, so that the results are never stale.
 fn App.set_plan(edit self, take next: Plan) {
+  claim @plan == next and @past == old @past
+
   @tried = next.tried()
   @result = assess(@tried)
   @comparison = compare(next)
@@ -48,6 +54,8 @@ fn App.set_plan(edit self, take next: Plan) {
 }
 
 fn App.change(edit self, take next: Plan) {
+  claim @plan == next
+
   if next == @plan { return }
   @past.push(Frozen.of(@plan))
   @set_plan(next)
@@ -81,6 +89,9 @@ pub fn App.step_room(edit self, step: Int) {
 
 // Makes the change and closes the form, or leaves it open with the reason why not.
 pub fn App.accept_form(edit self) {
+  // Trying an upgrade never changes the house that was entered.
+  claim if (old @editor)?.subject is some(:upgrade(_, _)) { @plan.home == old @plan.home }
+
   edit editor = @editor else return
   changed = editor.applied_to(@plan) catch refusal {
     editor.refusal = refusal
@@ -141,12 +152,16 @@ fn App.removed(edit self, name: Str, take changed: House) {
 }
 
 pub fn App.toggle_upgrade(edit self) {
+  claim @plan.home == old @plan.home
+
   var next = @plan
   next.toggle_upgrade(@selected_upgrade)
   @change(next)
 }
 
 pub fn App.remove_upgrade(edit self) {
+  claim @plan.home == old @plan.home
+
   var next = @plan
   next.remove_upgrade(@selected_upgrade)
   @change(next)

@@ -1,5 +1,6 @@
 // What each upgrade would do by itself, and what it would do on top of the ticked ones before it.
-import ./plan { Plan }
+import ./house { House }
+import ./plan { Plan, Upgrade }
 import ./sheet { Sheet, assess }
 
 // `stacked` is none for an upgrade that isn't ticked.
@@ -9,9 +10,15 @@ pub data Trial { alone: Sheet, stacked: Sheet? }
 pub data Comparison { as_it_stands: Sheet, trials: List<Trial> }
 
 pub fn compare(current: Plan) -> Comparison {
+  claim result.as_it_stands == assess(current.home)
+  claim result.trials.size == current.upgrades.size
+  claim every at, trial in result.trials { is_trial_of(current, at, trial) }
+
   var so_far = current.home, trials = List<Trial>()
   for at, upgrade in current.upgrades {
     invariant plan.is_with_upgrades(so_far, current.home, current.upgrades[..at])
+    invariant trials.size == at
+      and every done, trial in trials { is_trial_of(current, done, trial) }
 
     so_far = current.stack(at, so_far)
     stacked: Sheet? = if upgrade.is_ticked { assess(so_far) } else { none }
@@ -19,6 +26,21 @@ pub fn compare(current: Plan) -> Comparison {
   }
 
   Comparison { as_it_stands: assess(current.home), trials }
+}
+
+spec fn is_trial_of(current: Plan, at: Int, trial: Trial) -> Bool {
+  upgrade = current.upgrades.get(at) else return false
+  is_result_with(trial.alone, current.home, [Upgrade { ..upgrade, is_ticked: true }])
+    and (trial.stacked is not none) == upgrade.is_ticked
+    and if trial.stacked is some(stacked) {
+      is_result_with(stacked, current.home, current.upgrades[..at + 1])
+    }
+}
+
+spec fn is_result_with(found: Sheet, home: House, upgrades: [Upgrade]) -> Bool {
+  any tried: House {
+    plan.is_with_upgrades(tried, home, upgrades) and found == assess(tried)
+  }
 }
 
 // Returns the results with all of the ticked upgrades.

@@ -163,6 +163,14 @@ fn u_value_field(part: Part) -> Field {
 // Returns the plan as it would be with this form accepted. Fields are read from the top down, so a
 // refusal is for the first one that needs attention.
 pub fn Editor.applied_to(self, take current: Plan) -> Plan {
+  // An upgrade's form leaves the house alone, and gives a ticked upgrade of the form's own part.
+  claim if succeeds and @subject is :upgrade(at, part) {
+    result.home == (old current).home
+      and result.upgrades.get(at) is some(upgrade)
+      and upgrade.part == part
+      and upgrade.is_ticked
+  }
+
   var home = current.home
   match @subject {
     :conditions => home.conditions = read_conditions(@form)
