@@ -1,0 +1,157 @@
+// Drawn houses with every kind of part and upgrade, for the tests of other modules.
+import random { Rng }
+import ./fixtures { house_of }
+import ./house {
+  Beyond, Conditions, Id, Pump, Radiator, Rating, Room, Surface, Ventilation, Window,
+}
+import ./plan { Change, Plan, Upgrade }
+import ./units { Celsius, CubicMeters, PerHour, Power, SquareMeters, Transmittance, UValue }
+
+// A plan as plain lists, which keep no rules until they're tidied.
+pub data Sketch {
+  conditions: Conditions,
+  rooms: List<Room>,
+  surfaces: List<Surface>,
+  upgrades: List<Upgrade>,
+}
+
+pub fn Sketch.plan(self) -> Plan {
+  var home = house_of(@rooms, @surfaces)
+  home.conditions = @conditions
+  var made = Plan.new(home)
+  for at, upgrade in @upgrades { made.put_upgrade(at, upgrade) }
+  made
+}
+
+// Gives everything an id of its own, points each wall and upgrade at something that's there, and
+// makes each wall large enough for its windows.
+pub fn Sketch.tidied(take self) -> Sketch {
+  if @rooms.is_empty() { @surfaces.clear() }
+  var next = Id(1), room_ids = List<Id>(), radiator_ids = List<Id>(), u_value_ids = List<Id>()
+  for edit room in @rooms {
+    room.id = new_id(edit next, edit room_ids)
+    for edit radiator in room.radiators { radiator.id = new_id(edit next, edit radiator_ids) }
+  }
+
+  for edit surface in @surfaces {
+    surface.id = new_id(edit next, edit u_value_ids)
+    surface.room = pick(room_ids, surface.room) else panic("there's a room")
+    if surface.beyond is :room(drawn) {
+      others = room_ids.filter(id => id != surface.room)
+      surface.beyond = if pick(others, drawn) is some(id) { :room(id) } else { :outside }
+    }
+
+    while glass_units(surface) > 100_000 { _ = surface.windows.pop() }
+    surface.area = SquareMeters.units(max(surface.area.units, glass_units(surface)))
+    for edit window in surface.windows { window.id = new_id(edit next, edit u_value_ids) }
+  }
+
+  @upgrades = @upgrades.filter_map(upgrade => {
+    found = match upgrade.change {
+      :u_value(_) => pick(u_value_ids, upgrade.part)
+      :rating(_) => pick(radiator_ids, upgrade.part)
+      :ventilation(_) => pick(room_ids, upgrade.part)
+    }
+
+    found.map(part => Upgrade { ..upgrade, part })
+  })
+
+  self
+}
+
+fn new_id(edit next: Id, edit ids: List<Id>) -> Id {
+  ids.push(next)
+  next += 1
+  next - 1
+}
+
+fn pick(ids: [Id], drawn: Id) -> Id? {
+  if ids.is_empty() { none } else { ids[Int(drawn).floor_mod(ids.size)] }
+}
+
+fn glass_units(surface: Surface) -> Int { surface.windows.sum(window => window.area.units) }
+
+// Generated values favor the ends of their ranges, where the answer is mostly none or the pump's
+// coolest. These are like a real house's, so that the answer depends on all of them.
+pub fn lifelike(seed: u32) -> Sketch {
+  var rng = random.new(seed)
+  conditions = Conditions {
+    outside: Celsius.units(-200 + rng.below(250)),
+    ground: Celsius.units(rng.below(130)),
+    neighbors: Celsius.units(100 + rng.below(130)),
+    pump: Pump {
+      coolest: 15 + rng.below(31),
+      hottest: 45 + rng.below(36),
+      drop: 1 + rng.below(12),
+    },
+  }
+
+  rooms = List.filled_by(1 + rng.below(4), at => draw_room(edit rng, "Room {at + 1}"))
+  surfaces = List.filled_by(rng.below(3 * rooms.size + 1), _ => draw_surface(edit rng))
+  upgrades = List.filled_by(rng.below(6), _ => draw_upgrade(edit rng))
+  Sketch { conditions, rooms, surfaces, upgrades }.tidied()
+}
+
+fn draw_room(edit rng: Rng, name: Str) -> Room {
+  radiator_count = if rng.below(12) == 0 { 0 } else { 1 + rng.below(3) }
+  Room {
+    id: 0,
+    name,
+    temperature: Celsius.units(120 + rng.below(120)),
+    volume: CubicMeters.units(50 + rng.below(800)),
+    ventilation: draw_ventilation(edit rng),
+    radiators: List.filled_by(radiator_count, _ => Radiator {
+      id: 0,
+      name: "Radiator",
+      rating: draw_rating(edit rng),
+    }),
+  }
+}
+
+fn draw_surface(edit rng: Rng) -> Surface {
+  beyond: Beyond = match rng.below(6) {
+    0 => :outside
+    1 => :ground
+    2 => :neighbors
+    3 => :unheated(Celsius.units(-50 + rng.below(200)))
+    else => :room(Id(rng.below(100)))
+  }
+
+  Surface {
+    id: 0,
+    name: "Wall",
+    room: Id(rng.below(100)),
+    beyond,
+    area: SquareMeters.units(100 + rng.below(1500)),
+    u_value: draw_u_value(edit rng),
+    windows: List.filled_by(rng.below(4), _ => draw_window(edit rng)),
+  }
+}
+
+fn draw_window(edit rng: Rng) -> Window {
+  area = SquareMeters.units(20 + rng.below(300))
+  Window { id: 0, name: "Window", area, u_value: draw_u_value(edit rng) }
+}
+
+fn draw_upgrade(edit rng: Rng) -> Upgrade {
+  change: Change = match rng.below(3) {
+    0 => :u_value(draw_u_value(edit rng))
+    1 => :rating(draw_rating(edit rng))
+    else => :ventilation(draw_ventilation(edit rng))
+  }
+
+  Upgrade { part: Id(rng.below(1000)), change, is_ticked: rng.below(4) > 0 }
+}
+
+fn draw_u_value(edit rng: Rng) -> UValue { Transmittance.units(100 + rng.below(2900)) }
+
+fn draw_rating(edit rng: Rng) -> Rating {
+  Rating { watts: 300 + rng.below(3500), exponent: Power.units(100 + rng.below(60)) }
+}
+
+fn draw_ventilation(edit rng: Rng) -> Ventilation {
+  Ventilation {
+    air_changes: PerHour.units(rng.below(200)),
+    recovery: rng.below(2) * rng.below(101),
+  }
+}
