@@ -1,5 +1,6 @@
 import ./example
 import ./fixtures { house_of, room, wall, window }
+import ./sketches
 import ./units { watts_text }
 
 fn losses(home: House) -> List<Text> {
@@ -56,4 +57,16 @@ test "removing a room leaves every other room's loss as it was" {
   after.remove_room(before.rooms[each(0..6)].id)
   expect after.rooms.size == 5
   for kept in after.rooms { expect room_loss(after, kept) == room_loss(before, kept) }
+}
+
+test "so does removing the rooms of a drawn house, one after another" (seed: u32, pick: u8) {
+  before = sketches.lifelike(seed).plan().home
+  var after = copy before
+  for left in reverse 0..before.rooms.size {
+    after.remove_room(after.rooms[pick % (left + 1)].id)
+    expect after.rooms.size == left
+    for kept in after.rooms { expect room_loss(after, kept) == room_loss(before, kept) }
+  }
+
+  expect after.surfaces.is_empty()
 }

@@ -1,6 +1,7 @@
 import ./example
 import ./house { Rating, Ventilation }
 import ./sheet { assess }
+import ./sketches { Sketch }
 
 fn full_plan() -> Plan {
   var current = Plan.new(example.row_house())
@@ -24,6 +25,11 @@ test "a plan reads back as it was saved" (conditions: Conditions, room: Room) {
   home.conditions = conditions
   home.put_room(Room { ..room, id: 99, radiators: [] })
   current.set_home(home)
+  expect decode(encode(current)) == current
+}
+
+test "so does a plan with any parts and upgrades" (sketch: Sketch) {
+  current = sketch.tidied().plan()
   expect decode(encode(current)) == current
 }
 

@@ -1,14 +1,18 @@
 // A Session runs the view with no terminal.
 import ./example
 import ./fixtures { house_of, radiator, room }
-import ./house { House, Room }
-import ./plan { Plan }
+import ./house { House, Id, Room, Surface }
+import ./parts
+import ./plan { Change, Plan, Upgrade }
 import ./sheet
+import ./sketches { Sketch }
+import ./units { whole_watts }
 
 const down = "\x1b[B"
 const right = "\x1b[C"
 const left = "\x1b[D"
 const escape = "\x1b"
+const top = "\x1b[H"
 const end = "\x1b[F"
 
 // From the example's table of rooms: better glass in the living room, and a larger bathroom
@@ -240,4 +244,108 @@ test "a narrow terminal still shows the names of a room's parts" {
   var user = User()
   user.session.resize((60, 20))
   expect user.press("x\r").contains("Front wall outside")
+}
+
+// Starts on the table of rooms.
+fn keys_to_open(sketch: Sketch, id: Id) -> Text {
+  "{top}{down.repeat(sketch.rooms.count(other => other.id < id))}\r"
+}
+
+fn keys_for_values(change: Change) -> Text {
+  match change {
+    :u_value(u_value) => "{u_value}\r"
+    :rating(rating) => "{rating.watts}\t{rating.exponent}\r"
+    :ventilation(air) => "{air.air_changes}\t{air.recovery}\r"
+  }
+}
+
+fn keys_for_wall(sketch: Sketch, wall: Surface) -> Text {
+  beyond = match wall.beyond {
+    :outside => ""
+    :ground => right.repeat(1)
+    :neighbors => right.repeat(2)
+    :unheated(temperature) => "{right.repeat(3)}\t{temperature}"
+    :room(id) =>
+      right.repeat(4 + sketch.rooms.count(other => other.id < id and other.id != wall.room))
+  }
+
+  var keys = "w\t{beyond}\t{wall.area}\t{wall.u_value}\r"
+  for window in wall.windows { keys.add("g\t{window.area}\t{window.u_value}\r") }
+  keys
+}
+
+fn keys_for_house(sketch: Sketch) -> Text {
+  (day, pump) = (sketch.conditions, sketch.conditions.pump)
+  var keys = "c{day.outside}\t{day.ground}\t{day.neighbors}\t"
+  keys.add("{pump.coolest}\t{pump.hottest}\t{pump.drop}\r")
+  for drawn in sketch.rooms {
+    keys.add("a{drawn.name}\t{drawn.temperature}\t{drawn.volume}\t")
+    keys.add("{keys_for_values(:ventilation(drawn.ventilation))}\r")
+    for heater in drawn.radiators { keys.add("r\t{keys_for_values(:rating(heater.rating))}") }
+    keys.add(escape)
+  }
+
+  for wall in sketch.surfaces {
+    keys.add("{keys_to_open(sketch, wall.room)}{keys_for_wall(sketch, wall)}{escape}")
+  }
+
+  keys
+}
+
+test "a drawn house and its upgrades are typed in, and then all undone" (seed: u32) {
+  set_time_limit(120s)
+  sketch = sketches.lifelike(seed)
+  home = sketch.plan().home
+  var user = User(), expected = Plan.new(home)
+  _ = user.press(keys_for_house(sketch))
+  expect user.state.plan == expected
+
+  for upgrade in sketch.upgrades {
+    (owner, part) = parts.locate(home, upgrade.part) else panic("the sketch is tidy")
+    if upgrade.change == plan.unchanged(owner, part) { continue }  // The form refuses this.
+
+    row = parts.parts_of(home, owner).find(part) else panic("a part is on its room's page")
+    _ = user.press(keys_to_open(sketch, owner.id) + down.repeat(row))
+    _ = user.press("t{keys_for_values(upgrade.change)}{escape}")
+    expected.put_upgrade(expected.upgrades.size, Upgrade { ..upgrade, is_ticked: true })
+    expect user.state.plan == expected
+  }
+
+  _ = user.press("u".repeat(expected.upgrades.size))
+  expect user.state.plan == Plan.new(home)
+  _ = user.press("u".repeat(home.ids().size + 1))
+  expect user.state.plan == Plan.new(House.new())
+}
+
+test "the screen has each room's own results, for a drawn house with its ticked upgrades" (
+  seed: u32,
+) {
+  current = sketches.lifelike(seed).plan()
+  result = sheet.assess(current.tried())
+  var user = User()
+  user.state = App.new(current)
+  screen = user.press("")
+  names = current.home.rooms.map(drawn => drawn.name)
+  worst = result.limits.first().map(at => names[at]) else "the pump's minimum"
+  expect screen.contains(
+    if result.water is some(water) {
+      "\n{water} °C water keeps every room warm. Held up by {worst}"
+    } else {
+      "\nNone: the pump's {current.home.conditions.pump.hottest} °C isn't enough for {worst}"
+    }
+  )
+
+  if result.water is not none and result.next_limit(current.home.conditions.pump) is some(next) {
+    expect screen.contains("Next is {names[next]}, at {result.rows[next].needs else -1} °C.")
+  } else {
+    expect not screen.contains("Next is")
+  }
+
+  for at, row in result.rows {
+    start = if result.limits.has(at) { "▶ {names[at]}" } else { names[at] }
+    kept_at = units.short(current.home.rooms[at].temperature)
+    balance = "{start} {kept_at} °C {whole_watts(row.loss)} W {whole_watts(row.output)} W "
+    needs = row.needs.map(water => " W {water} °C") else " W >100 °C"
+    expect screen.lines().any(line => line.starts_with(balance) and line.contains(needs))
+  }
 }
