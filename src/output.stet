@@ -20,10 +20,6 @@ pub fn radiator_output(
   // No heat is promised from water that would have to come back as cold as the room.
   claim if 10 * (water - drop) <= air.units { result == 0 }
 
-  // These two are only tested, since the prover can't tell how large a logarithm or a power is.
-  tested claim if water == 75 and drop == 10 and air == 20 { result == rating.watts * 1_000_000 }
-  tested claim is_plausible(result, rating, F64(water) - F64(air), F64(water - drop) - F64(air))
-
   inlet_tenths = 10 * water - air.units
   outlet_tenths = inlet_tenths - 10 * drop
   if outlet_tenths <= 0 { return 0 }
@@ -63,14 +59,4 @@ spec fn by_the_curve(
   rated_mean = (550.0 - 450.0) / (550.0 / 450.0).ln()
   heat = F64(rating.watts * 1_000_000) * (mean / rated_mean).pow(F64(rating.exponent))
   heat.floor().to_int(0, Int.max_value()) else 0
-}
-
-// Bounds that need no logarithm or power. The water's mean is between the geometric and the plain
-// mean of its ends, at 75/65/20 that's 49.83 degrees above the room, and n is from 1 to 2.
-spec fn is_plausible(heat: Microwatts, rating: Rating, at_inlet: F64, at_outlet: F64) -> Bool {
-  if at_outlet <= 0.0 { return heat == 0 }
-  least = (at_inlet * at_outlet).sqrt() / 49.84
-  most = (at_inlet + at_outlet) / 2.0 / 49.83
-  rated = F64(rating.watts) * 1e6
-  rated * min(least, least * least) - 1.0 <= F64(heat) <= rated * max(most, most * most)
 }

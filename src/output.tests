@@ -30,6 +30,27 @@ test "warmer water never gives less heat" (rating: Rating, drop: WaterDrop, air:
   }
 }
 
+// The water's mean is between the geometric and the plain mean of its ends, at 75/65/20 that's
+// 49.83 degrees above the room, and n is from 1 to 2.
+test "the output is within bounds that need no logarithm or power" (
+  rating: Rating,
+  drop: WaterDrop,
+  air: AirTemperature,
+) {
+  rated = F64(rating.watts) * 1e6
+  for water in 0..=100 {
+    heat = F64(radiator_output(rating, water, drop, air))
+    (at_inlet, at_outlet) = (F64(water) - F64(air), F64(water - drop) - F64(air))
+    if at_outlet <= 0.0 {
+      expect heat == 0.0
+    } else {
+      least = (at_inlet * at_outlet).sqrt() / 49.84
+      most = (at_inlet + at_outlet) / 2.0 / 49.83
+      expect rated * min(least, least * least) - 1.0 <= heat <= rated * max(most, most * most)
+    }
+  }
+}
+
 test "the ends of the ranges give an answer" {
   rating = Rating { watts: 100_000, exponent: each(1, 2) }
   heat = radiator_output(rating, each(0, 100), each(1, 50), each(-60, -1.1, 49.9, 60))
