@@ -24,6 +24,9 @@ const time_to_stop = 5s
 // How soon a change is saved, and how often a save that failed is tried again.
 const save_interval = 250ms
 
+// These two are the only ways to change a file, and each has claims about what it may replace.
+claim never uses files except [files.read, Storage.save, Storage.add_file]
+
 type State { app: App, files: Storage }
 
 fn autosave(edit state: State) {

@@ -35,12 +35,19 @@ pub fn Storage.holds(self, current: Plan) -> Bool { @stored is some(stored) and 
 
 // Replaces the house's file, unless another program has changed it.
 pub fn Storage.save(edit self, current: Plan) {
+  claim never uses files except [io.make_folders, io.update]
+
+  // A plan only counts as saved once it has been written, so a save that failed is tried again.
+  claim if succeeds { @stored == some(current) and io.update returned _ } else { @stored is none }
+
   bytes = saved.encode(current).into_bytes()
   @stored = none
   @expected.push_unique(bytes)
   {
     io.make_folders(@folder)
     io.update("{@folder}/{house_file}", wait: 2s, f: found => {
+      claim if succeeds and found is some(contents) { @expected.any(known => known == contents) }
+
       if found is some(contents) and not @expected.any(known => known == contents) {
         fail Failure { message: "another program has changed {house_file}" }
       }
@@ -57,6 +64,8 @@ pub fn Storage.save(edit self, current: Plan) {
 // Saves a new file such as comparison-3.txt, with the first number that's free, and returns its
 // name.
 pub fn Storage.add_file(self, stem: Str, extension: Str, contents: Str) -> Text {
+  claim never uses files except [io.make_folders, io.save_new]
+
   io.make_folders(@folder) catch e { fail Failure { message: "{e}" } }
   var number = 1
   loop {

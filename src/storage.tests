@@ -1,6 +1,7 @@
 import sim
 import system { FakeDisk }
 import ./example
+import ./sketches
 
 with Fs, Disk, FileInfo, FileControl = FakeDisk.new()
 
@@ -32,4 +33,41 @@ test "a new file never replaces an earlier one" {
   expect files.add_file("note", "txt", "one") == "note-1.txt"
   expect files.add_file("note", "txt", "two") == "note-2.txt"
   expect io.read_text("home/note-1.txt") == "one"
+}
+
+test "a power cut during a save leaves the old house or the new one" {
+  (first, second) = (Plan.new(example.row_house()), sketches.lifelike(1).plan())
+  var files = open("home").0
+  files.save(first)
+  Disk.power_loss_after = each(0..12)
+  files.save(second) catch _ {}
+  Disk.restart(each(0..10))
+
+  found = open("home").1
+  expect found == second or (found == first and not files.holds(second))
+}
+
+test "what someone else wrote is never replaced, however often the save is tried" {
+  (first, second) = (Plan.new(example.row_house()), sketches.lifelike(1).plan())
+  var files = open("home").0
+  files.save(first)
+  files.save(second)
+
+  // The last of these is a backup that was put back.
+  theirs: Text = each("", "shopping list", saved.encode(second) + " ", saved.encode(first))
+  io.save("home/house.json", theirs)
+  for _ in 0..3 {
+    expect files.save(Plan.new(House.new())) fails Failure {
+      message: "another program has changed house.json",
+    }
+  }
+
+  expect io.read_text("home/house.json") == theirs
+}
+
+test "a file that can't be read isn't taken for an empty house" {
+  var files = open("home").0
+  files.save(Plan.new(example.row_house()))
+  Fs.denied = ["home/house.json"]
+  expect open("home") fails Failure { .. }
 }
