@@ -153,6 +153,8 @@ fn App.removed(edit self, name: Str, take changed: House) {
 
 pub fn App.toggle_upgrade(edit self) {
   claim @plan.home == old @plan.home
+  claim @plan.upgrades[@selected_upgrade].is_ticked
+    != (old @plan).upgrades[@selected_upgrade].is_ticked
 
   var next = @plan
   next.toggle_upgrade(@selected_upgrade)
@@ -161,6 +163,7 @@ pub fn App.toggle_upgrade(edit self) {
 
 pub fn App.remove_upgrade(edit self) {
   claim @plan.home == old @plan.home
+  claim @plan.upgrades == (old @plan).upgrades.without(@selected_upgrade)
 
   var next = @plan
   next.remove_upgrade(@selected_upgrade)

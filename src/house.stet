@@ -383,7 +383,11 @@ pub fn House.remove_room(edit self, id: Id) {
   proof loss.removal_keeps_losses(before, self, id, vacated)
 }
 
-pub fn House.remove_surface(edit self, id: Id) { @surfaces.retain(surface => surface.id != id) }
+pub fn House.remove_surface(edit self, id: Id) {
+  claim @rooms == old @rooms and @surfaces == (old @surfaces).filter(surface => surface.id != id)
+
+  @surfaces.retain(surface => surface.id != id)
+}
 
 // The window's area goes back to its wall.
 pub fn House.remove_window(edit self, surface_id: Id, id: Id) {

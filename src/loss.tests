@@ -59,14 +59,23 @@ test "removing a room leaves every other room's loss as it was" {
   for kept in after.rooms { expect room_loss(after, kept) == room_loss(before, kept) }
 }
 
-test "so does removing the rooms of a drawn house, one after another" (seed: u32, pick: u8) {
-  before = sketches.lifelike(seed).plan().home
+test "so does removing a drawn house's rooms in turn, with its upgrades or without" (
+  seed: u32,
+  pick: u8,
+) {
+  before = sketches.lifelike(seed).plan()
   var after = copy before
-  for left in reverse 0..before.rooms.size {
-    after.remove_room(after.rooms[pick % (left + 1)].id)
-    expect after.rooms.size == left
-    for kept in after.rooms { expect room_loss(after, kept) == room_loss(before, kept) }
+  for left in reverse 0..before.home.rooms.size {
+    var home = after.home
+    home.remove_room(home.rooms[pick % (left + 1)].id)
+    after.set_home(home)
+    for (now, was) in [(after.home, before.home), (after.tried(), before.tried())] {
+      expect now.rooms.size == left
+      for kept in now.rooms {
+        expect room_loss(now, kept) == room_loss(was, was.room(kept.id))
+      }
+    }
   }
 
-  expect after.surfaces.is_empty()
+  expect after.home.surfaces.is_empty() and after.upgrades.is_empty()
 }

@@ -80,6 +80,16 @@ pub fn Plan.put_upgrade(edit self, at: Size, upgrade: Upgrade) {
   claim @home == old @home
   claim @upgrades[at] == upgrade
 
+  // The others stay as they were, except that a ticked upgrade unticks its rivals.
+  claim @upgrades.size == max(old @upgrades.size, at + 1)
+  claim every other, was in old @upgrades {
+    other == at
+      or @upgrades[other] == Upgrade {
+        ..was,
+        is_ticked: was.is_ticked and not (upgrade.is_ticked and was.part == upgrade.part),
+      }
+  }
+
   if upgrade.is_ticked {
     for edit other in @upgrades {
       if other.part == upgrade.part { other.is_ticked = false }
@@ -93,6 +103,8 @@ pub fn Plan.toggle_upgrade(edit self, at: Size) {
   require at < @upgrades.size
 
   claim @home == old @home
+  claim @upgrades[at]
+    == Upgrade { ..(old @upgrades)[at], is_ticked: not (old @upgrades)[at].is_ticked }
 
   @put_upgrade(at, Upgrade { ..@upgrades[at], is_ticked: not @upgrades[at].is_ticked })
 }
@@ -101,6 +113,7 @@ pub fn Plan.remove_upgrade(edit self, at: Size) {
   require at < @upgrades.size
 
   claim @home == old @home
+  claim @upgrades == (old @upgrades).without(at)
 
   @upgrades.remove(at)
 }

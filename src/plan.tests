@@ -22,6 +22,10 @@ const heat_recovery = Upgrade {
 const candidates = [better_glass, triple_glass, floor_insulation, larger_radiator, heat_recovery]
 
 fn plan_with(upgrades: [Upgrade]) -> Plan {
+  require upgrades.all(
+    upgrade => candidates.any(known => Upgrade { ..upgrade, is_ticked: true } == known)
+  )
+
   var made = Plan.new(example.row_house())
   for at, upgrade in upgrades { made.put_upgrade(at, upgrade) }
   made

@@ -21,8 +21,10 @@ const two_upgrades = "\r{down}t1.2\r{left}{end}t2000\r"
 
 type User { state: App, session: ui.Session }
 
-fn User.new(take home: House = House.new()) -> User {
-  User { state: App.new(Plan.new(home)), session: ui.Session.new((80, 24)) }
+fn User.new(take home: House = House.new()) -> User { User.with_plan(Plan.new(home)) }
+
+fn User.with_plan(take current: Plan) -> User {
+  User { state: App.new(current), session: ui.Session.new((80, 24)) }
 }
 
 fn User.render(edit self) -> tui.Frame {
@@ -251,6 +253,13 @@ fn keys_to_open(sketch: Sketch, id: Id) -> Text {
   "{top}{down.repeat(sketch.rooms.count(other => other.id < id))}\r"
 }
 
+fn keys_to_select(sketch: Sketch, id: Id) -> Text {
+  home = sketch.plan().home
+  (owner, part) = parts.locate(home, id) else panic("that id is in the sketch")
+  row = parts.parts_of(home, owner).find(part) else panic("a part is on its room's page")
+  keys_to_open(sketch, owner.id) + down.repeat(row)
+}
+
 fn keys_for_values(change: Change) -> Text {
   match change {
     :u_value(u_value) => "{u_value}\r"
@@ -304,8 +313,7 @@ test "a drawn house and its upgrades are typed in, and then all undone" (seed: u
     (owner, part) = parts.locate(home, upgrade.part) else panic("the sketch is tidy")
     if upgrade.change == plan.unchanged(owner, part) { continue }  // The form refuses this.
 
-    row = parts.parts_of(home, owner).find(part) else panic("a part is on its room's page")
-    _ = user.press(keys_to_open(sketch, owner.id) + down.repeat(row))
+    _ = user.press(keys_to_select(sketch, upgrade.part))
     _ = user.press("t{keys_for_values(upgrade.change)}{escape}")
     expected.put_upgrade(expected.upgrades.size, Upgrade { ..upgrade, is_ticked: true })
     expect user.state.plan == expected
@@ -322,8 +330,7 @@ test "the screen has each room's own results, for a drawn house with its ticked 
 ) {
   current = sketches.lifelike(seed).plan()
   result = sheet.assess(current.tried())
-  var user = User()
-  user.state = App.new(current)
+  var user = User.with_plan(current)
   screen = user.press("")
   names = current.home.rooms.map(drawn => drawn.name)
   worst = result.limits.first().map(at => names[at]) else "the pump's minimum"
@@ -348,4 +355,41 @@ test "the screen has each room's own results, for a drawn house with its ticked 
     needs = row.needs.map(water => " W {water} °C") else " W >100 °C"
     expect screen.lines().any(line => line.starts_with(balance) and line.contains(needs))
   }
+}
+
+test "deleting a part takes just that part, its windows and their upgrades" (seed: u32) {
+  sketch = sketches.lifelike(seed)
+  before = sketch.plan()
+  ids = before.home.ids()
+  id = ids[Int(seed) % ids.size]
+
+  // A room's own id selects its ventilation, which can't be deleted.
+  var expected = copy sketch
+  expected.surfaces.retain(wall => wall.id != id)
+  for edit wall in expected.surfaces { wall.windows.retain(window => window.id != id) }
+  for edit drawn in expected.rooms { drawn.radiators.retain(heater => heater.id != id) }
+  kept = house.ids_of(expected.rooms, expected.surfaces)
+  expected.upgrades.retain(upgrade => kept.has(upgrade.part))
+
+  var user = User.with_plan(before)
+  _ = user.press("{keys_to_select(sketch, id)}d")
+  expect user.state.plan == expected.plan()
+  _ = user.press("u")
+  expect user.state.plan == before
+}
+
+test "each kind of form opens with the values that were entered" (seed: u32) {
+  sketch = sketches.lifelike(seed)
+  var expected = sketch.plan(), user = User.with_plan(sketch.plan())
+  ids = expected.home.ids()
+  _ = user.press("c\r{keys_to_select(sketch, ids[Int(seed) % ids.size])}e\r")
+  expect user.state.editor is none and user.state.plan == expected
+
+  first = expected.upgrades.first() else return
+  (owner, part) = first.target(expected.home)
+  if first.change == plan.unchanged(owner, part) { return }  // The form refuses this.
+
+  _ = user.press("ve\r")
+  expected.put_upgrade(0, Upgrade { ..first, is_ticked: true })
+  expect user.state.editor is none and user.state.plan == expected
 }
