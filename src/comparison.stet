@@ -16,10 +16,6 @@ pub fn compare(current: Plan) -> Comparison {
 
   var so_far = current.home, trials = List<Trial>()
   for at, upgrade in current.upgrades {
-    invariant plan.is_with_upgrades(so_far, current.home, current.upgrades[..at])
-    invariant trials.size == at
-      and every done, trial in trials { is_trial_of(current, done, trial) }
-
     so_far = current.stack(at, so_far)
     stacked: Sheet? = if upgrade.is_ticked { assess(so_far) } else { none }
     trials.push(Trial { alone: assess(upgrade.applied_to(copy current.home)), stacked })

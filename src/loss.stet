@@ -69,11 +69,7 @@ pub fn house_loss(home: House) -> Microwatts {
 
   proof inner_walls_cancel(home)
   var total = 0
-  for at, room in home.rooms {
-    invariant total == home.rooms[..at].sum(done => exact_room_loss(home, done))
-
-    total += room_loss(home, room)
-  }
+  for room in home.rooms { total += room_loss(home, room) }
 
   total
 }

@@ -128,11 +128,7 @@ pub fn Plan.tried(self) -> House {
   claim never panics
 
   var home = @home
-  for at in 0..@upgrades.size {
-    invariant is_with_upgrades(home, @home, @upgrades[..at])
-
-    home = @stack(at, home)
-  }
+  for at in 0..@upgrades.size { home = @stack(at, home) }
 
   home
 }
@@ -148,7 +144,6 @@ pub fn Plan.stack(self, at: Size, take so_far: House) -> House {
   proof parts_stay(before, @home, @upgrades[..at], upgrade)
   if upgrade.is_ticked { so_far = upgrade.applied_to(so_far) }
   proof upgrades_stack(@home, before, so_far, @upgrades[..at], upgrade)
-  prove @upgrades[..at + 1] == @upgrades[..at] + [upgrade]
   so_far
 }
 

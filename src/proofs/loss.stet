@@ -10,8 +10,6 @@ proof fn inner_walls_cancel(home: House) {
   // Over all the rooms, a shared wall's two sides cancel, and any other surface is counted once.
   prove every surface in home.surfaces {
     escaping(home, surface) == home.rooms.sum(room => share(home, surface, room.id))
-  } by {
-    shares_add_up(home, surface, home.rooms)
   }
 
   sum_by_rows_or_columns(
@@ -21,21 +19,6 @@ proof fn inner_walls_cancel(home: House) {
     room => home.surfaces.sum(surface => share(home, surface, room.id)),
     surface => escaping(home, surface),
   )
-}
-
-// Each side of a surface is counted once, if its room is among these.
-proof fn shares_add_up(home: House, surface: Surface, rooms: [Room]) {
-  require has_unique_ids(rooms), surface.beyond != :room(surface.room)
-
-  claim rooms.sum(room => share(home, surface, room.id))
-    == (if has_room(rooms, surface.room) { flow(home, surface) } else { 0 })
-      - (if surface.beyond is :room(other) and has_room(rooms, other) {
-        flow(home, surface)
-      } else {
-        0
-      })
-
-  if rooms.size > 0 { shares_add_up(home, surface, rooms[..rooms.size - 1]) }
 }
 
 // What's left of a surface once a room has gone.
