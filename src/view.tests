@@ -357,33 +357,39 @@ test "the screen has each room's own results, for a drawn house with its ticked 
   }
 }
 
+// A room's own id stands for its ventilation, which can't be deleted.
+fn without_part(take sketch: Sketch, id: Id) -> Plan {
+  sketch.surfaces.retain(wall => wall.id != id)
+  for edit wall in sketch.surfaces { wall.windows.retain(window => window.id != id) }
+  for edit drawn in sketch.rooms { drawn.radiators.retain(heater => heater.id != id) }
+  kept = house.ids_of(sketch.rooms, sketch.surfaces)
+  sketch.upgrades.retain(upgrade => kept.has(upgrade.part))
+  sketch.plan()
+}
+
 test "deleting a part takes just that part, its windows and their upgrades" (seed: u32) {
+  set_time_limit(120s)
   sketch = sketches.lifelike(seed)
   before = sketch.plan()
-  ids = before.home.ids()
-  id = ids[Int(seed) % ids.size]
-
-  // A room's own id selects its ventilation, which can't be deleted.
-  var expected = copy sketch
-  expected.surfaces.retain(wall => wall.id != id)
-  for edit wall in expected.surfaces { wall.windows.retain(window => window.id != id) }
-  for edit drawn in expected.rooms { drawn.radiators.retain(heater => heater.id != id) }
-  kept = house.ids_of(expected.rooms, expected.surfaces)
-  expected.upgrades.retain(upgrade => kept.has(upgrade.part))
-
   var user = User.with_plan(before)
-  _ = user.press("{keys_to_select(sketch, id)}d")
-  expect user.state.plan == expected.plan()
-  _ = user.press("u")
-  expect user.state.plan == before
+  for id in before.home.ids() {
+    _ = user.press("{keys_to_select(sketch, id)}d")
+    expect user.state.plan == without_part(sketch, id)
+    _ = user.press("u{escape}")
+    expect user.state.plan == before
+  }
 }
 
 test "each kind of form opens with the values that were entered" (seed: u32) {
+  set_time_limit(120s)
   sketch = sketches.lifelike(seed)
   var expected = sketch.plan(), user = User.with_plan(sketch.plan())
-  ids = expected.home.ids()
-  _ = user.press("c\r{keys_to_select(sketch, ids[Int(seed) % ids.size])}e\r")
-  expect user.state.editor is none and user.state.plan == expected
+  _ = user.press("c\r")
+  for id in expected.home.ids() {
+    _ = user.press("{keys_to_select(sketch, id)}e\r")
+    expect user.state.editor is none and user.state.plan == expected
+    _ = user.press(escape)
+  }
 
   first = expected.upgrades.first() else return
   (owner, part) = first.target(expected.home)
