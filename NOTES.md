@@ -3,6 +3,7 @@
 ## Open questions
 - **Should a room that overheats count as warming its neighbors more?** Every room is taken to be at exactly the temperature that was asked for. A room that gains more than it loses would really end up warmer, and help the others a little. Ignoring that errs towards warmer water.
 - **Does a room with no radiator have to be satisfied too?** It does here, since the spec says "every room". If it loses more than it gains, the answer is "none", and that room is named. A hall that may be cold can be given a lower temperature, or be entered as an unheated space beyond its neighbors' walls.
+- **Is it enough that rule 6 is checked just before each save?** Two copies of this program take turns. But if an editor saves house.json in the instant between that check and the new file taking its place, its change is lost.
 
 ## Rules that must always hold
 1. The heat that one room loses through a shared wall is exactly what the other room gains.
@@ -17,6 +18,7 @@
 - A room is warm if its radiators give at least what it loses. There's no safety margin.
 - The water cools by the same number of degrees in every radiator. One whose water would come back no warmer than the room gives nothing.
 - If several rooms hold the temperature up, all are marked. The one that needs the warmest water is named first, and among equals the one whose radiators cover the least of its loss.
+- The room that's said to be next is the one that would be the limit once the present ones were dealt with. None is if the pump's coolest water would then be enough.
 - All fresh air comes from outside, and none from other rooms.
 - An Rc value becomes U = 1 / (Rc + 0.17), for floors and roofs as well as walls.
 - A number with more decimals than its field keeps is refused. Only a product or a converted Rc is rounded.

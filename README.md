@@ -39,15 +39,39 @@ That's a steady state. It leaves out sun, people, thermal bridges, warming up af
 
 ## What's proved
 
-These hold for every house, whenever the calculation returns an answer:
+These hold for every house, whenever the code returns. That it never crashes is only tested.
 
+**Heat**
 - What one room loses through a shared wall is exactly what the other gains, and the rooms' losses add up to exactly what leaves the house.
 - Each window takes the place of its own area of wall, and no wall has more window than wall.
-- The recommended temperature is in the pump's range, and at it every room's radiators cover its loss. No lower whole degree in that range would do, and the answer is "none" only if none of them would.
-- The rooms that are found to hold it up are exactly those that fall short one degree lower, or at the pump's hottest if the answer is "none". There are none only if the pump's coolest water is enough.
-- Adding, ticking or removing an upgrade in a plan leaves its house as it was, and two upgrades of one part are never ticked together.
+- Ventilation and radiators follow the formulas above, and each of a room's radiators counts once. Colder air never warms a room. The proof says nothing of what a logarithm or a power comes to, so the size of a radiator's output is only tested.
+- Deleting a room changes no other room's loss in the house that you entered. With upgrades ticked, that's only tested.
 
-The proofs take the radiator curve and the ventilation formula as they are. Those are only tested, against values that were worked out separately and a plain model of the whole calculation. Also only tested are the Needs column, the order of the limiting rooms and which is next, applying and comparing upgrades, the forms, the screen, and saving, which is tried with a failing disk and with two copies running. Numbers' ranges, and the soundness of a file that's opened, are checked as they come in.
+**The answer**
+- The recommended temperature is in the pump's range, and at it every room's radiators cover its loss. No lower whole degree in that range would do, and the answer is "none" only if none of them would.
+- The rooms that are found to hold it up are exactly those that fall short one degree lower, or at the pump's hottest if the answer is "none". There are none only if the pump's coolest water is enough. They're in order of the water that they need, warmest first.
+- What a room needs is the lowest whole degree, from the pump's coolest to 100, that keeps it warm. No room needs more than the recommended temperature.
+- The rooms that hold it up are exactly those that need all of it, or more than the pump can make if the answer is "none". This supposes that warmer water never gives less heat, which is tested at every exponent, drop and temperature difference.
+- The room that's found to be next needs less than the recommended temperature and more than the pump's coolest. Only the rooms that hold it up now need more.
+
+**Upgrades**
+- No two rooms, walls, windows or radiators have the same id. Each upgrade is for a part that's there and of the right kind, and two upgrades of one part are never ticked together.
+- An upgrade gives its own part the new values, and changes nothing else.
+- Accepting an upgrade's form, or ticking or deleting an upgrade, leaves the house that you entered as it was.
+- The results that the pages are drawn from are always those of that house with its ticked upgrades. The comparison always has the results for each upgrade alone, and for each ticked one on top of the ticked ones before it.
+
+**Files**
+- Only saving the house can replace a file. It refuses if it finds contents that aren't on its list of what this run has read or tried to write. Keeping that list is only tested, and an edit that another program makes in the very instant of a save can still be lost.
+
+## What's only tested
+
+- The radiator curve, against values that were worked out separately and bounds that need no logarithm.
+- The whole calculation in the units above, against a plain model, on drawn houses with every kind of part, cold day, pump and upgrade.
+- The order of rooms that need the same degree, and the "after" columns of a saved comparison.
+- Reading what's typed, the keys, undo, deleting parts, and putting the results on the screen and in the saved comparison.
+- Saving and opening, which are tried with a failing disk, a power cut, other programs' edits and two copies running.
+
+Numbers' ranges are checked as they come in. A room or a wall is checked each time that it's entered or read from a file, and refused if it would break a rule about ids, rooms or windows. So is an upgrade that's read from a file.
 
 ## The code
 
@@ -60,3 +84,5 @@ The proofs take the radiator curve and the ventilation formula as they are. Thos
 | view, \*_page, form_dialog, widgets, words | The screen and its keys |
 | saved, report, storage, main | The files, and starting and stopping |
 | example | The example row house |
+| proofs/ | Lemmas for the claims |
+| sketches.tests, model.tests | Drawn houses, and the plain model |
