@@ -51,7 +51,7 @@ These hold for every house, whenever the code returns. That it never crashes is 
 - The recommended temperature is in the pump's range, and at it every room's radiators cover its loss. No lower whole degree in that range would do, and the answer is "none" only if none of them would.
 - The rooms that are found to hold it up are exactly those that fall short one degree lower, or at the pump's hottest if the answer is "none". There are none only if the pump's coolest water is enough. They're in order of the water that they need, warmest first.
 - What a room needs is the lowest whole degree, from the pump's coolest to 100, that keeps it warm. No room needs more than the recommended temperature.
-- The rooms that hold it up are exactly those that need all of it, or more than the pump can make if the answer is "none". This supposes that warmer water never gives less heat, which is tested at every exponent, drop and temperature difference.
+- Unless the pump's coolest water is enough, the rooms that hold the temperature up are exactly those that need all of it, or more than the pump can make if the answer is "none". This supposes that warmer water never gives less heat, which is tested at every exponent, drop and temperature difference.
 - The room that's found to be next needs less than the recommended temperature and more than the pump's coolest. Only the rooms that hold it up now need more.
 
 **Upgrades**
