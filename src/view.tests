@@ -302,7 +302,6 @@ fn keys_for_house(sketch: Sketch) -> Text {
 }
 
 test "a drawn house and its upgrades are typed in, and then all undone" (seed: u32) {
-  set_time_limit(120s)
   sketch = sketches.lifelike(seed)
   home = sketch.plan().home
   var user = User(), expected = Plan.new(home)
@@ -368,7 +367,6 @@ fn without_part(take sketch: Sketch, id: Id) -> Plan {
 }
 
 test "deleting a part takes just that part, its windows and their upgrades" (seed: u32) {
-  set_time_limit(120s)
   sketch = sketches.lifelike(seed)
   before = sketch.plan()
   var user = User.with_plan(before)
@@ -381,7 +379,6 @@ test "deleting a part takes just that part, its windows and their upgrades" (see
 }
 
 test "each kind of form opens with the values that were entered" (seed: u32) {
-  set_time_limit(120s)
   sketch = sketches.lifelike(seed)
   var expected = sketch.plan(), user = User.with_plan(sketch.plan())
   _ = user.press("c\r")
