@@ -86,6 +86,22 @@ test "two copies that change the house at once both keep their work" with scenar
   })
 }
 
+test "a change that one copy couldn't save is kept when it's entered in the other" with scenarios {
+  with_machine(() => {
+    (first, second) = (start(), start())
+    press(first, "aStudy\t\t50\r", "▶ Study")
+    expect becomes_true(5s, () => read_file("home/house.json") is not none)
+    press(second, "aHall\t\t50\r", "Not saved")
+    press(second, "u", "There are no rooms yet")
+
+    press(first, "eHall\r", "▶ Hall")
+    expect quit(first) == 0
+    code = quit(second)
+    expect room_names() == ["Hall"]
+    expect code == 1
+  })
+}
+
 test "a full disk is reported, and the house is saved once there's room" with scenarios {
   with_machine(() => {
     running = start()
