@@ -65,6 +65,31 @@ test "what someone else wrote is never replaced, however often the save is tried
   expect io.read_text("home/house.json") == theirs
 }
 
+data Turn { copy_number: Int where 0 <= it < 3, plan_number: Int where 0 <= it < 3 }
+
+// There are few plans, so that the copies often try to save the same one.
+test "a copy can change the file exactly when it has what it last read or wrote" (
+  turns: List<Turn>,
+) {
+  plans = List.filled_by(3, seed => sketches.lifelike(u32(seed)).plan())
+  var first = open("home").0
+  first.save(plans[0])
+
+  var copies = [first, open("home").0, open("home").0], last_seen = [0, 0, 0], in_file = 0
+  for turn in turns.first_items(20) {
+    edit files = copies[turn.copy_number]
+    if last_seen[turn.copy_number] == in_file or turn.plan_number == in_file {
+      files.save(plans[turn.plan_number])
+      in_file = turn.plan_number
+      last_seen[turn.copy_number] = in_file
+    } else {
+      expect files.save(plans[turn.plan_number]) fails Failure { .. }
+    }
+
+    expect open("home").1 == plans[in_file]
+  }
+}
+
 test "a file that can't be read isn't taken for an empty house" {
   var files = open("home").0
   files.save(Plan.new(example.row_house()))
