@@ -61,7 +61,7 @@ These hold for every house, whenever the code returns. That it never crashes is 
 - The results that the pages are drawn from are always those of that house with its ticked upgrades. The comparison always has the results for each upgrade alone, and for each ticked one on top of the ticked ones before it.
 
 **Files**
-- Only saving the house can replace a file. It refuses if it finds contents that aren't on its list of what this run has read or tried to write. Keeping that list is only tested, and an edit that another program makes in the very instant of a save can still be lost.
+- Only saving the house can replace a file. It refuses to change contents that aren't on its list of what this run has read or may have written. Keeping that list is only tested, and an edit that another program makes in the very instant of a save can still be lost.
 
 ## What's only tested
 

@@ -12,7 +12,7 @@ pub type Storage {
   folder: Path,
   // The plan that's known to be in the file, or none after a save that may or may not have worked.
   stored: Plan?,
-  // What this run has read or tried to write. Anything else in the file is someone else's work.
+  // What this run has read or may have written. Anything else in the file is someone else's work.
   expected: List<List<u8>>,
 }
 
@@ -42,16 +42,24 @@ pub fn Storage.save(edit self, current: Plan) {
 
   bytes = saved.encode(current).into_bytes()
   @stored = none
-  @expected.push_unique(bytes)
   {
     io.make_folders(@folder)
     io.update("{@folder}/{house_file}", wait: 2s, f: found => {
-      claim if succeeds and found is some(contents) { @expected.any(known => known == contents) }
+      claim if succeeds and found is some(contents) {
+        contents == result or (old @expected).any(known => known == contents)
+      }
 
-      if found is some(contents) and not @expected.any(known => known == contents) {
+      // A save that's refused gives no right to replace anything later.
+      claim if fails { @expected == old @expected }
+
+      if found is some(contents)
+          and contents != bytes
+          and not @expected.any(known => known == contents) {
         fail Failure { message: "another program has changed {house_file}" }
       }
 
+      // From here on, even a save that fails may have replaced the file.
+      @expected.push_unique(bytes)
       bytes
     })
   } catch io.Error(e) {
