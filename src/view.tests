@@ -68,6 +68,13 @@ test "an empty house has no answer, and offers the example" {
   expect user.press("x").contains("Held up by Living room.")
 }
 
+test "the example is shown on the cold day and with the pump that were entered" {
+  var user = User()
+  screen = user.press("c-7\t\t\t25\t50\rx")
+  expect screen.contains("Living room")
+  expect screen.contains("-7 °C outside, pump 25–50 °C")
+}
+
 test "a room's page shows each wall without its windows" {
   var user = User()
   screen = user.press("x\r")
