@@ -62,6 +62,10 @@ fn App.change(edit self, take next: Plan) {
 }
 
 fn App.change_home(edit self, take home: House) {
+  // The cold day and the pump are only changed by their own form, or by undoing that.
+  proved require home.conditions == @plan.home.conditions
+  claim @plan.home == home
+
   var next = @plan
   next.set_home(home)
   @change(next)
@@ -91,6 +95,11 @@ pub fn App.step_room(edit self, step: Int) {
 pub fn App.accept_form(edit self) {
   // Trying an upgrade never changes the house that was entered.
   claim if (old @editor)?.subject is some(:upgrade(_, _)) { @plan.home == old @plan.home }
+
+  // Only their own form changes the cold day or the pump.
+  claim if (old @editor)?.subject is not some(:conditions) {
+    @plan.home.conditions == old @plan.home.conditions
+  }
 
   edit editor = @editor else return
   changed = editor.applied_to(@plan) catch refusal {
@@ -147,6 +156,8 @@ pub fn App.remove_part(edit self) {
 }
 
 fn App.removed(edit self, name: Str, take changed: House) {
+  proved require changed.conditions == @plan.home.conditions
+
   @notice = "Deleted {name}. Press u to undo."
   @change_home(changed)
 }

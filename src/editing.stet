@@ -171,6 +171,10 @@ pub fn Editor.applied_to(self, take current: Plan) -> Plan {
       and upgrade.is_ticked
   }
 
+  claim if succeeds and @subject is not :conditions {
+    result.home.conditions == (old current).home.conditions
+  }
+
   var home = current.home
   match @subject {
     :conditions => home.conditions = read_conditions(@form)
