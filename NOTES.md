@@ -15,6 +15,7 @@
 
 ## Other rules
 - The pump has a coolest setting as well as a hottest, 20 and 55 °C at first. If the coolest is enough, that's the answer, and no room is the limit.
+- Loading the example keeps the cold day and the pump that were entered.
 - A room is warm if its radiators give at least what it loses. There's no safety margin.
 - The water cools by the same number of degrees in every radiator. One whose water would come back no warmer than the room gives nothing.
 - If several rooms hold the temperature up, all are marked. The one that needs the warmest water is named first, and among equals the one whose radiators cover the least of its loss.

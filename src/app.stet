@@ -77,7 +77,11 @@ pub fn App.undo(edit self) {
   @notice = "Undone."
 }
 
-pub fn App.load_example(edit self) { @change_home(example.row_house()) }
+pub fn App.load_example(edit self) {
+  var home = example.row_house()
+  home.conditions = @plan.home.conditions
+  @change_home(home)
+}
 
 pub fn App.room(self) -> Room { @plan.home.rooms[@selected_room] }
 
