@@ -151,6 +151,13 @@ test "a shared wall that's edited from its other side is still one wall" {
   expect user.state.plan.home.surfaces.size == example.row_house().surfaces.size
 }
 
+test "accepting a shared wall's form from its other side doesn't move its upgrade" {
+  var user = User()
+  expect user.press("x\r{down.repeat(6)}t0.5\rv").contains("Living room: Hall wall")
+  expect user.press("v{down}{down}\re\rv").contains("Living room: Hall wall")
+  expect user.press("u").contains("There are no upgrades yet.")
+}
+
 test "only an unheated space asks for its temperature" {
   var user = User()
   expect not user.press("x\rwShed\t").contains("Which is at")
