@@ -1,0 +1,38 @@
+import ./sketches
+
+fn Editor.with_typed(take self, field: Field, typed: Str) -> Editor {
+  for edit found in @form.entries {
+    if found.field == field { found.typed = typed }
+  }
+
+  self
+}
+
+test "a part's form changes just what's typed, from whichever room it's opened" (seed: u32) {
+  before = sketches.lifelike(seed).plan()
+  for room in before.home.rooms {
+    for part in parts.parts_of(before.home, room) {
+      opened = edit_part(before.home, room, part)
+      expect opened.applied_to(before) == before
+
+      var expected = copy before.home
+      expected.set_u_value(part.id(room), 7)
+      expect opened.with_typed(u_value_field(part), "7").applied_to(before).home == expected
+    }
+  }
+}
+
+test "a wall faces what's chosen for it, from whichever room it's opened" (seed: u32) {
+  before = sketches.lifelike(seed).plan()
+  for room in before.home.rooms {
+    for wall in before.home.surfaces {
+      if wall.seen_from(room.id) is none { continue }
+      var opened = edit_part(before.home, room, :surface(wall))
+      for _ in 0..opened.form.choices.size {
+        opened.form.step_choice(1)
+        expect opened.applied_to(before).home.surface(wall.id).seen_from(room.id)
+          == opened.form.choices[opened.form.chosen].beyond
+      }
+    }
+  }
+}
