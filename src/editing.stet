@@ -269,15 +269,23 @@ fn read_ventilation(filled: Form) -> Ventilation {
 }
 
 fn read_surface(filled: Form, home: House, id: Id, room: Id) -> Surface {
-  Surface {
+  stored = home.surfaces.first_where(surface => surface.id == id)
+  var entered = Surface {
     id,
     name: filled.name(),
     room,
     beyond: filled.beyond(),
     area: filled.area(:wall_area),
     u_value: filled.u_value(:wall_u),
-    windows: home.surfaces.first_where(surface => surface.id == id)?.windows else [],
+    windows: stored?.windows else [],
   }
+
+  // A wall that's still between the same two rooms stays under the one that it's stored under.
+  if stored is some(was) and was.seen_from(room) == some(entered.beyond) {
+    (entered.room, entered.beyond) = (was.room, was.beyond)
+  }
+
+  entered
 }
 
 fn put_room(edit home: House, take room: Room) {
