@@ -248,6 +248,13 @@ test "the upgrades are compared alone, and on top of the ticked ones above them"
   )
 }
 
+test "the comparison tells apart two windows that kept the name they were offered" {
+  var user = User()
+  _ = user.press("aStudy\t\t50\r\rw\t\t10\t1\r")
+  screen = user.press("g\t2\t2.8\rt1.2\rg\t4\t2.8\rt1.2\rv")
+  expect screen.contains("Study: Window (1 of 2)") and screen.contains("Study: Window (2 of 2)")
+}
+
 test "an upgrade is unticked, edited and deleted" {
   var user = User()
   expect user.press("x{two_upgrades}v ").contains("[ ] Bathroom: Towel radiator 53 °C\n")
