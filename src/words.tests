@@ -1,0 +1,17 @@
+import ./parts { parts_of }
+import ./sketches
+
+// A drawn house's parts all have the names that the forms offer.
+test "each part has a description of its own, which leads to its row on a room's page" (seed: u32) {
+  home = sketches.lifelike(seed).plan().home
+  var described = Set<Text>()
+  for id in home.ids() {
+    (room, part) = parts.locate(home, id) else panic("that id is in the house")
+    text = part_text(home, Upgrade { part: id, change: plan.unchanged(room, part) })
+    expect described.add(text)
+
+    rest = text.strip_prefix("{room.name}: {part.name()}") else panic("{text} has the wrong names")
+    number = rest.trim_prefix(" (").cut(' ').0.to_int() else 1
+    expect parts_of(home, room).filter(other => other.name() == part.name())[number - 1] == part
+  }
+}
