@@ -28,7 +28,7 @@
 - The pages show the house with its ticked upgrades, but `e` always edits the house as it stands.
 - An upgrade holds the part's new values outright, so editing the part later doesn't change them. Deleting a part deletes its upgrades.
 - A new or edited upgrade is ticked, and ticking one unticks any other for the same part. Ticked upgrades stack in the order that they were added.
-- The comparison lists a shared wall under the room that it was entered from.
+- The comparison lists a shared wall under the room that it was entered from. If several of a room's parts have the same name, it counts them down the room's page, as in "Window (2 of 3)".
 - An upgrade changes a part that's there. To try an extra radiator, enter one of 0 W and upgrade that.
 - Undo goes back as far as the start of this run.
 - A saved comparison never replaces an earlier one.

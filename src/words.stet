@@ -1,5 +1,7 @@
 // How the results are put into words.
-import ./house { Beyond, Conditions, House, Rating, Ventilation }
+import unicode
+import ./house { Beyond, Conditions, House, Rating, Room, Ventilation }
+import ./parts { Part, parts_of }
 import ./plan { Change, Upgrade }
 import ./sheet { Row, Sheet }
 import ./units { boiling, degrees_text, short }
@@ -71,7 +73,16 @@ pub fn part_text(home: House, upgrade: Upgrade) -> Text {
   proved require plan.is_for_a_part(upgrade, home)
 
   (room, part) = upgrade.target(home)
-  "{room.name}: {part.name()}"
+  "{room.name}: {distinct_name(home, room, part)}"
+}
+
+// Parts that have the same name are counted down the room's page, as in "Window (2 of 3)".
+fn distinct_name(home: House, room: Room, part: Part) -> Text {
+  key = unicode.name_key(part.name())
+  namesakes = parts_of(home, room).filter(other => unicode.name_key(other.name()) == key)
+  if namesakes.size == 1 { return part.name() }
+  at = namesakes.find(part) else panic("a part is on its room's page")
+  "{part.name()} ({at + 1} of {namesakes.size})"
 }
 
 pub fn change_text(home: House, upgrade: Upgrade) -> Text {
