@@ -263,6 +263,14 @@ test "an upgrade is unticked, edited and deleted" {
   expect user.state.plan == Plan.new(example.row_house())
 }
 
+test "the comparison shows all of an upgrade's part and of its new values" {
+  var user = User()
+  _ = user.press("xeWoonkamer met open keuken\r\r")
+  screen = user.press("{down}t1.2\r{down.repeat(7)}e\t\t\t1.25\t75\rt\t90\rv")
+  expect screen.contains("window")
+  expect screen.count("back") == 3  // Both values, and the help for Escape.
+}
+
 test "a narrow terminal still shows the names of a room's parts" {
   var user = User()
   user.session.resize((60, 20))
