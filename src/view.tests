@@ -385,6 +385,17 @@ test "the screen has each room's own results, for a drawn house with its ticked 
   }
 }
 
+test "at 80 columns, no page cuts off a name or a number of a drawn house" (seed: u32, length: u8) {
+  var sketch = sketches.lifelike(seed)
+  start = "lange ".repeat(length % 13)
+  for edit drawn in sketch.rooms { drawn.name = start + drawn.name }
+  for edit wall in sketch.surfaces { wall.name = start + wall.name }
+
+  var user = User.with_plan(sketch.plan())
+  user.session.resize((80, 50))
+  for keys in ["", "\r", right, "v"] { expect not user.press(keys).contains("…") }
+}
+
 // A room's own id stands for its ventilation, which can't be deleted.
 fn without_part(take sketch: Sketch, id: Id) -> Plan {
   sketch.surfaces.retain(wall => wall.id != id)
