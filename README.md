@@ -5,7 +5,7 @@ Finds the lowest water temperature at which a heat pump keeps every room of your
     53 °C water keeps every room warm. Held up by Living room.
     Next is Bathroom, at 52 °C.
     ──────────────────────────────────────────────────────────────────────────────
-    Room               Kept at    Loses  At 53 °C    Spare   Needs
+      Room             Kept at    Loses  At 53 °C    Spare   Needs
     ▶ Living room        20 °C   2219 W    2265 W     46 W   53 °C ■■■■■■■■■■■■■■
       Kitchen            20 °C    770 W     948 W    178 W   49 °C ■■■■■■■■■■■■··
       Hall               15 °C    153 W     449 W    296 W   34 °C ■■■■■■········

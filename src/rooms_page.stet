@@ -16,6 +16,7 @@ pub fn show(edit state: App) {
 
   output_title = "At {state.result.shown_water(state.tried)} °C"
   columns = [
+    ui.TableColumn { title: "", width: :fixed(1) },
     ui.TableColumn { title: "Room" },
     number_column("Kept at", 7),
     number_column("Loses", 8),
@@ -56,7 +57,8 @@ fn cells(home: House, result: Sheet, at: Size) -> List<Run> {
   is_limit = result.limits.has(at)
   style = if is_limit { alarm } else { widgets.plain }
   [
-    cell(if is_limit { "▶ {room.name}" } else { "  {room.name}" }, style),
+    cell(if is_limit { "▶" } else { "" }, style),
+    cell(room.name, style),
     cell(degrees_text(room.temperature), style),
     cell(watts_text(row.loss), style),
     cell(watts_text(row.output), style),

@@ -23,7 +23,7 @@ pub fn show(edit state: App, save_comparison: fn(Str) -> Text) {
     )
     ui.spacer()
   } else {
-    ui.label(
+    ui.text(
       "As the house stands: {words.outcome_text(state.plan.home, state.comparison.as_it_stands)}."
     )
     rows = List.filled_by(state.plan.upgrades.size, at => cells(state, at))

@@ -72,7 +72,7 @@ fn header(state: App) {
   if state.tried.rooms.is_empty() { return }
   style = Style { bold: true, color: if state.result.water is none { :red } else { :green } }
   ui.text(words.verdict(state.tried, state.result), style: style)
-  ui.label(words.outlook(state.tried, state.result))
+  ui.text(words.outlook(state.tried, state.result))
 
   ticked = state.plan.upgrades.count(upgrade => upgrade.is_ticked)
   if ticked > 0 {

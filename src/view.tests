@@ -277,6 +277,14 @@ test "a narrow terminal still shows the names of a room's parts" {
   expect user.press("x\r").contains("Front wall outside")
 }
 
+test "a narrow terminal has one line for each room" {
+  var user = User()
+  user.session.resize((each(50, 60), 20))
+  lines = user.press("x").lines()
+  first = lines.find_where(line => line.contains("20 °C 2219 W")) else panic("no living room")
+  expect lines[first + 5].contains("22 °C 556 W 603 W 47 W")
+}
+
 // Starts on the table of rooms.
 fn keys_to_open(sketch: Sketch, id: Id) -> Text {
   "{top}{down.repeat(sketch.rooms.count(other => other.id < id))}\r"

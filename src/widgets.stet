@@ -15,16 +15,26 @@ pub fn number_column(title: Str, width: Size) -> ui.TableColumn {
   ui.TableColumn { title, width: :fixed(width), align: :right }
 }
 
+// In a narrower table, names get so few columns that wrapping one could fill the screen.
+const min_wrapping_width = 70
+
 // Draws a table that has a cell for each column in each row, and returns the selected row. A cell
-// may have several lines.
+// may have several lines. Words wrap, but a number doesn't, since half of one looks like another.
 pub fn cell_table(name: Str, columns: [ui.TableColumn], rows: [List<Run>], selected: Size) -> Size {
-  ui.table_list(name, columns, rows.size, selected, (row, column) => {
-    run = rows[row][column]
-    ui.column(() => {
-      for line in run.text.split('\n') {
-        ui.label(line, style: run.style, align: columns[column].align)
-      }
+  var chosen = selected
+  ui.with_size((width, _) => {
+    chosen = ui.table_list(name, columns, rows.size, selected, (row, column) => {
+      align = columns[column].align
+      draw_cell(rows[row][column], align, wraps: align is :left and width >= min_wrapping_width)
     })
+  })
+
+  chosen
+}
+
+fn draw_cell(run: Run, align: ui.Align, wraps: Bool) {
+  ui.column(() => {
+    for line in run.text.split('\n') { ui.styled_text([cell(line, run.style)], wraps, align) }
   })
 }
 
