@@ -24,3 +24,12 @@ test "an upgrade that brings the house within the pump's reach stands out" {
   expect written.contains("As the house stands none (53 °C) 5249 W Living room and Bathroom")
   expect written.contains("+ Bathroom: Towel radiator 1250 W → 2000 W 51 °C 4922 W Bedroom")
 }
+
+test "the comparison says which cold day and pump it's for" {
+  var home = example.row_house()
+  pump = house.Pump { coolest: 25, hottest: 60, drop: 8 }
+  home.conditions = Conditions { outside: -7.5, ground: 10, neighbors: 18, pump }
+  written = text_for(home)
+  expect written.contains("-7.5 °C outside, the ground at 10 °C, the neighbors at 18 °C.")
+  expect written.contains("water from 25 to 60 °C, which returns 8 °C cooler.")
+}

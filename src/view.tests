@@ -393,6 +393,33 @@ test "the screen has each room's own results, for a drawn house with its ticked 
   }
 }
 
+test "so do the house's total and the top of each room's page" (seed: u32) {
+  current = sketches.lifelike(seed).plan()
+  result = sheet.assess(current.tried())
+  water = result.water else current.home.conditions.pump.hottest
+  var user = User.with_plan(current)
+  expect user.press("").contains("The whole house loses {whole_watts(result.loss)} W.")
+
+  for at, row in result.rows {
+    balance = "loses {whole_watts(row.loss)} W, gets {whole_watts(row.output)} W at {water} °C"
+    expect user.press(if at == 0 { "\r" } else { right })
+      .contains("{balance}, and needs {words.needs_text(row)}.")
+  }
+}
+
+test "an upgrade's form foretells the answer that accepting it gives" (seed: u32, pick: u8) {
+  sketch = sketches.lifelike(seed)
+  var user = User.with_plan(sketch.plan())
+  ids = user.state.plan.home.ids()
+
+  // No drawn part has a U-value, a rating or air changes of 4.
+  foretold = user.press("{keys_to_select(sketch, ids[pick % ids.size])}t4")
+  _ = user.press("\r")
+  result = user.state.result
+  worst = result.limits.first().map(at => sketch.rooms[at].name) else "the pump's minimum"
+  expect foretold.contains("With this: {words.answer_text(result)}, held up by {worst}")
+}
+
 test "at 80 columns, no page cuts off a name or a number of a drawn house" (seed: u32, length: u8) {
   var sketch = sketches.lifelike(seed)
   start = "lange ".repeat(length % 13)

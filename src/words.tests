@@ -1,3 +1,4 @@
+import ./example
 import ./parts { parts_of }
 import ./sketches
 
@@ -14,4 +15,14 @@ test "each part has a description of its own, which leads to its row on a room's
     number = rest.trim_prefix(" (").cut(' ').0.to_int() else 1
     expect parts_of(home, room).filter(other => other.name() == part.name())[number - 1] == part
   }
+}
+
+test "if the pump can't do it, the room that needs the most is named, with what it needs" {
+  var home = example.row_house()
+  home.conditions.pump = house.Pump { hottest: 49 }
+  home.set_u_value(51, 0.7)  // The living room now needs 50 °C, and the bedroom 51.
+  result = sheet.assess(home)
+  expect outcome_text(home, result) == "none (52 °C), held up by Bathroom, Bedroom and Living room"
+  expect worst_limit_text(home, result) == "Bathroom +2"
+  expect outlook(home, result) == "Bathroom would need 52 °C."
 }
