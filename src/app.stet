@@ -78,6 +78,8 @@ pub fn App.undo(edit self) {
 }
 
 pub fn App.load_example(edit self) {
+  claim @plan.home.conditions == old @plan.home.conditions
+
   var home = example.row_house()
   home.conditions = @plan.home.conditions
   @change_home(home)
@@ -140,6 +142,8 @@ pub fn App.add_window(edit self) {
 }
 
 pub fn App.remove_room(edit self) {
+  claim @plan.home.conditions == old @plan.home.conditions
+
   room = @room()
   var changed = @plan.home
   changed.remove_room(room.id)
@@ -147,6 +151,8 @@ pub fn App.remove_room(edit self) {
 }
 
 pub fn App.remove_part(edit self) {
+  claim @plan.home.conditions == old @plan.home.conditions
+
   var changed = @plan.home
   part = @part()
   match part {
@@ -161,6 +167,7 @@ pub fn App.remove_part(edit self) {
 
 fn App.removed(edit self, name: Str, take changed: House) {
   proved require changed.conditions == @plan.home.conditions
+  claim @plan.home == changed
 
   @notice = "Deleted {name}. Press u to undo."
   @change_home(changed)
