@@ -60,6 +60,9 @@ These hold for every house, whenever the code returns. That it never crashes is 
 - Accepting an upgrade's form, or ticking or deleting an upgrade, leaves the house that you entered as it was.
 - The results that the pages are drawn from are always those of that house with its ticked upgrades. The comparison always has the results for each upgrade alone, and for each ticked one on top of the ticked ones before it.
 
+**Forms**
+- Accepting any form but their own leaves the cold day and the pump as they were. So does deleting a room or a part, or loading the example.
+
 **Files**
 - Only saving the house can replace a file. It refuses to change contents that aren't on its list of what this run has read or may have written. Keeping that list is only tested, and an edit that another program makes in the very instant of a save can still be lost.
 
