@@ -1,11 +1,7 @@
 # Notes
 
 ## Open questions
-- **Should a room that overheats count as warming its neighbors more?** Every room is taken to be at exactly the temperature that was asked for. A room that gains more than it loses would really end up warmer, and help the others a little. Ignoring that errs towards warmer water, and can give "none": the example does if its hall has no radiator and may be 5 °C, though the hall would really stay near 13.
-- **Does a room with no radiator have to be satisfied too?** It does here, since the spec says "every room". If it loses more than it gains, the answer is "none", and that room is named. A hall that may be cold can be given a lower temperature, or be entered as an unheated space beyond its neighbors' walls.
-- **Is it enough that rule 6 is checked just before each save?** Two copies of this program take turns. But if an editor saves house.json in the instant between that check and the new file taking its place, its change is lost.
 - **Should quitting check that house.json still has what was saved?** It's only looked at when there's a change to save. So if an editor puts an older version over it, and she then quits, her work is gone without a word. Checking would keep it in unsaved-N.json, but would also leave such a file after every deliberate edit by hand.
-- **Should an Rc value depend on the kind of surface?** It always becomes U = 1 / (Rc + 0.17), which is right for an outside wall. A roof's usual 0.14 would make a bare one (Rc 0.22) lose 8% more, and an insulated one 1% more, so this errs towards water that's too cool. Floors and inner walls err the other way. The form would have to ask which it is.
 - **Should a file that was edited by hand be refused if a room has no name, or the name of another?** A form refuses both, but the file opens, so that the room can be renamed. Until then the answer can't say which room it means, though the table marks it.
 
 ## Rules that must always hold
@@ -19,11 +15,13 @@
 ## Other rules
 - The pump has a coolest setting as well as a hottest, 20 and 55 °C at first. If the coolest is enough, that's the answer, and no room is the limit.
 - Loading the example keeps the cold day and the pump that were entered.
+- Every room is at exactly the temperature that was entered, even one that gains more than it loses, and has to be satisfied. So if a room with no radiator loses more than it gains, the answer is "none", and that room is named.
 - A room is warm if its radiators give at least what it loses. There's no safety margin.
 - The water cools by the same number of degrees in every radiator. One whose water would come back no warmer than the room gives nothing.
 - If several rooms hold the temperature up, all are marked. The one that needs the warmest water is named first, and among equals the one whose radiators cover the least of its loss.
 - The room that's said to be next is the one that would be the limit once the present ones were dealt with. None is if the pump's coolest water would then be enough. If several need the same degree, only the one whose radiators now cover the least of its loss is named.
 - All fresh air comes from outside, and none from other rooms.
+- An Rc value becomes U = 1 / (Rc + 0.17), as for a wall, whatever the surface is.
 - A number with more decimals than its field keeps is refused, unless they're zeros. A point is never a thousands separator, so a volume of 1.200 is 1.2 m³. Only a product or a converted Rc is rounded.
 - A form refuses a room's name if another room has it.
 - Deleting a room keeps the walls that it shared. They then face an unheated space at its old temperature, so no other room's loss changes.
@@ -35,3 +33,5 @@
 - Undo goes back as far as the start of this run.
 - A saved comparison never replaces an earlier one.
 - If a save fails, the screen says so and it's tried again. If it still fails at exit, as when another program has changed house.json, the house goes into unsaved-N.json, or failing that is printed, and the exit code is 1.
+- Rule 6 is checked just before each save. Two copies of this program take turns, but an edit that another program makes in the very instant of a save may be lost.
+- Nothing larger than a house has to be quick. 100 rooms is plenty, though more aren't refused.

@@ -35,7 +35,9 @@ Numbers may have a decimal comma. An area or a volume can be typed as `5,4 x 2,6
 - Ventilation loses 0.34 W for each m³ an hour and each degree above the outside air, less what's recovered.
 - A radiator gives its 75/65/20 rating × (ΔT / 49.83)ⁿ, where ΔT is the logarithmic mean of how far its water is above the room.
 
-That's a steady state. It leaves out sun, people, thermal bridges, warming up after a night, and whether the pump has enough kilowatts, so check the whole house's loss against its data sheet.
+An Rc value becomes U = 1 / (Rc + 0.17). That 0.17 is a wall's, and is used for every surface, so a bare roof's loss comes out about 8% low. Typing its U-value avoids this.
+
+The calculation is for a steady state. It leaves out sun, people, thermal bridges, warming up after a night, and whether the pump has enough kilowatts, so check the whole house's loss against its data sheet.
 
 ## What's proved
 
