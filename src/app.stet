@@ -80,9 +80,9 @@ pub fn App.undo(edit self) {
 pub fn App.load_example(edit self) {
   claim @plan.home.conditions == old @plan.home.conditions
 
-  var home = example.row_house()
-  home.conditions = @plan.home.conditions
-  @change_home(home)
+  // If the conditions were assigned here, a House's claims would have to be proved here too, and
+  // every proof about a house would then assume that the calls in an App's claims return.
+  @change_home(example.row_house(@plan.home.conditions))
 }
 
 pub fn App.room(self) -> Room { @plan.home.rooms[@selected_room] }

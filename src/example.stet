@@ -1,5 +1,7 @@
 // A row house from the 1970s with a filled cavity and old double glazing, to look around in.
-import ./house { Beyond, House, Id, Radiator, Rating, Room, Surface, Ventilation, Window }
+import ./house {
+  Beyond, Conditions, House, Id, Radiator, Rating, Room, Surface, Ventilation, Window,
+}
 import ./units { AirChanges, AirTemperature, Area, RatedWatts, UValue, Volume }
 
 const living: Id = 1
@@ -73,8 +75,9 @@ fn facade(id: Id, room_id: Id, name: Str, area: Area, opening: Window) -> Surfac
   Surface { ..plain(id, room_id, name, :outside, area, 0.55), windows: [opening] }
 }
 
-pub fn row_house() -> House {
+pub fn row_house(conditions: Conditions = Conditions {}) -> House {
   var home = House.new()
+  home.conditions = conditions
   for each_room in rooms {
     home.put_room(each_room) catch _ { panic("the example's rooms are sound") }
   }
