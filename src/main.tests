@@ -2,8 +2,11 @@
 import tasks
 import extra/tui
 import server/scenarios {
-  HostProcess, becomes_true, main_host, read_file, run_command, start_command, write_file,
+  HostProcess, becomes_true, main_host, read_file, remove_file, run_command, start_command,
+  write_file,
 }
+import ./example
+import ./plan { Plan, Upgrade }
 
 fn with_machine(scene: fn()) { scenarios.run(main, autostart: false, scene) }
 
@@ -149,5 +152,76 @@ test "each comparison is saved in a file of its own" with scenarios {
 
     main_host().edit_disk(disk => disk.free_bytes = 0)
     press(running, "s", "The comparison wasn't saved")
+  })
+}
+
+const house_file = "home/house.json"
+const spare_file = "home/unsaved-1.json"
+
+fn example_file() -> Text { saved.encode(Plan.new(example.row_house())) }
+
+fn file_with_glass() -> Text {
+  var current = Plan.new(example.row_house())
+  current.put_upgrade(0, Upgrade { part: 51, change: :u_value(1.2) })
+  saved.encode(current)
+}
+
+fn on_one_line(contents: Str) -> Text { contents.lines().map(line => line.trim()).join("") }
+
+fn start_with_example() -> HostProcess {
+  write_file(house_file, example_file())
+  start()
+}
+
+fn try_the_glass(running: HostProcess) {
+  press(running, "\r\x1b[Bt1.2\r", "With 1 upgrade ticked.")
+  expect becomes_true(5s, () => read_file(house_file) == file_with_glass())
+}
+
+test "if the older file is put back, her version goes in another as she quits" with scenarios {
+  with_machine(() => {
+    running = start_with_example()
+    try_the_glass(running)
+    theirs: Text = each(example_file(), `{`)
+    write_file(house_file, theirs)
+    running.type_text(each("q", "\x03"))
+    expect running.wait_for_exit(10s) == 1 and running.stderr().contains("unsaved-1.json")
+    expect read_file(house_file) == theirs
+
+    write_file(house_file, read_file(spare_file) else "")
+    next = start()
+    press(next, "", "52 °C water keeps every room warm. Held up by Bathroom.")
+    press(next, "", "With 1 upgrade ticked.")
+  })
+}
+
+test "a file that was deleted is written again as she quits" with scenarios {
+  with_machine(() => {
+    running = start_with_example()
+    try_the_glass(running)
+    remove_file(house_file)
+    expect quit(running) == 0 and read_file(spare_file) is none
+    press(start(), "", "52 °C water keeps every room warm.")
+  })
+}
+
+test "a file that only has other spacing is left as it is" with scenarios {
+  with_machine(() => {
+    running = start_with_example()
+    try_the_glass(running)
+    write_file(house_file, on_one_line(file_with_glass()))
+    expect quit(running) == 0 and read_file(spare_file) is none
+    expect read_file(house_file) == on_one_line(file_with_glass())
+  })
+}
+
+test "a run that only looks leaves an edit alone" with scenarios {
+  with_machine(() => {
+    running = start_with_example()
+    press(running, "\r", "‹ Living room ›")
+    edited = example_file().replace(`"temperature": 20.0`, `"temperature": 21`)
+    write_file(house_file, edited)
+    expect quit(running) == 0 and read_file(spare_file) is none
+    expect read_file(house_file) == edited and edited != example_file()
   })
 }
