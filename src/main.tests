@@ -6,6 +6,7 @@ import server/scenarios {
   write_file,
 }
 import ./example
+import ./house { House }
 import ./plan { Plan, Upgrade }
 
 fn with_machine(scene: fn()) { scenarios.run(main, autostart: false, scene) }
@@ -223,5 +224,93 @@ test "a run that only looks leaves an edit alone" with scenarios {
     write_file(house_file, edited)
     expect quit(running) == 0 and read_file(spare_file) is none
     expect read_file(house_file) == edited and edited != example_file()
+  })
+}
+
+type Work = only_looked | upgraded | undone | undone_before_saving | emptied
+type Fate = untouched | respaced | other_house | other_upgrades | damaged | unreadable | deleted
+
+table Stop | usual_code: Int {
+  q        | 0
+  ctrl_c   | 130
+  hup      | 129
+  int      | 130
+  quit     | 131
+  term     | 143
+}
+
+// Returns her house and upgrades, as they'd be saved.
+fn Work.carry_out(self, running: HostProcess) -> Text {
+  match self {
+    :only_looked => press(running, "\re\rv", "There are no upgrades yet.")
+    :upgraded => {
+      try_the_glass(running)
+      return file_with_glass()
+    }
+    :undone => {
+      try_the_glass(running)
+      press(running, "u", "Undone.")
+    }
+    :undone_before_saving => press(running, "du", "Undone.")
+    :emptied => {
+      press(running, "dddddd", "There are no rooms yet.")
+      return saved.encode(Plan.new(House.new()))
+    }
+  }
+
+  example_file()
+}
+
+// Returns what the file then has.
+fn Fate.befall(self, hers: Str) -> Text? {
+  var other = saved.decode(hers) catch invalid { panic("{invalid.reason}") }
+  other.set_home(example.row_house())
+  other.put_upgrade(0, Upgrade { part: 52, change: :u_value(0.7), is_ticked: false })
+  left: Text? = match self {
+    :untouched | :unreadable => hers
+    :respaced => on_one_line(hers)
+    :other_house => hers.replace(`"hottest": 55`, `"hottest": 56`)
+    :other_upgrades => saved.encode(other)
+    :damaged => ""
+    :deleted => none
+  }
+
+  if left is some(contents) { write_file(house_file, contents) } else { remove_file(house_file) }
+  if self is :unreadable { main_host().edit_disk(disk => disk.denied = [house_file]) }
+  left
+}
+
+fn Stop.send(self, running: HostProcess) {
+  match self {
+    :q => running.type_text("q")
+    :ctrl_c => running.type_text("\x03")
+    :hup => running.signal(:hup)
+    :int => running.signal(:int)
+    :quit => running.signal(:quit)
+    :term => running.signal(:term)
+  }
+}
+
+test "however a run ends, neither her work nor anyone else's is lost" with scenarios {
+  with_machine(() => {
+    (work, fate, stop) = (each(Work.all), each(Fate.all), each(Stop.all))
+    running = start_with_example()
+    hers = work.carry_out(running)
+    _ = tasks.sleep(1s)
+    expect read_file(house_file) == hers
+
+    left = fate.befall(hers)
+    stop.send(running)
+    code = running.wait_for_exit(10s)
+    main_host().edit_disk(disk => disk.denied = [])
+
+    has_worked = work is not :only_looked
+    expect read_file(house_file) == if has_worked and fate is :deleted { some(hers) } else { left }
+    if has_worked and fate is :other_house | :other_upgrades | :damaged | :unreadable {
+      expect read_file(spare_file) == hers and running.stderr().contains("is in unsaved-1.json")
+      expect code == if stop is :q | :ctrl_c { 1 } else { stop.usual_code }
+    } else {
+      expect read_file(spare_file) is none and running.stderr() == "" and code == stop.usual_code
+    }
   })
 }
