@@ -1,7 +1,6 @@
 # Notes
 
 ## Open questions
-- **Should quitting check that house.json still has what was saved?** It's only looked at when there's a change to save. So if an editor puts an older version over it, and she then quits, her work is gone without a word. Checking would keep it in unsaved-N.json, but would also leave such a file after every deliberate edit by hand.
 - **Should a file that was edited by hand be refused if a room has no name, or the name of another?** A form refuses both, but the file opens, so that the room can be renamed. Until then the answer can't say which room it means, though the table marks it.
 
 ## Rules that must always hold
@@ -10,7 +9,8 @@
 3. The recommended temperature keeps every room warm, my pump can make it, and no lower whole degree would do. I'm told "none" only if no degree that the pump can make would do.
 4. The room that's named as the limit really is too cold when the water is a degree cooler, or at the pump's hottest if the answer is "none".
 5. Trying an upgrade never changes the house that I entered.
-6. What I entered isn't lost: a file that can't be read, or that someone else has changed, is never written over.
+6. What I entered isn't lost: a file that can't be read, or that someone else has changed, is never written over, at quitting either.
+7. If I changed something, then when the program ends my house is in house.json, or I'm told where it is.
 
 ## Other rules
 - The pump has a coolest setting as well as a hottest, 20 and 55 °C at first. If the coolest is enough, that's the answer, and no room is the limit.
@@ -32,6 +32,10 @@
 - An upgrade changes a part that's there. To try an extra radiator, enter one of 0 W and upgrade that.
 - Undo goes back as far as the start of this run.
 - A saved comparison never replaces an earlier one.
-- If a save fails, the screen says so and it's tried again. If it still fails at exit, as when another program has changed house.json, the house goes into unsaved-N.json, or failing that is printed, and the exit code is 1.
+- If a save fails, the screen says so and it's tried again.
+- A run that changed something looks at house.json as it ends, by `q`, Ctrl-C or a signal that it can catch. If that opens as the same house and upgrades, whatever its spacing, nothing is written. If it's gone, it's written again.
+- If house.json then has someone else's version, or can't be read or saved, the house goes into unsaved-N.json, or failing that is printed. A message says which, and the exit code is 1, except that a run that a signal stopped still ends by that signal.
+- A change counts even if it was undone before it could be saved. A run that changed nothing writes nothing, whatever happened to the file.
+- Other spacing counts as someone else's change when there's something new to save, so that goes into unsaved-N.json.
 - Rule 6 is checked just before each save. Two copies of this program take turns, but an edit that another program makes in the very instant of a save may be lost.
 - Nothing larger than a house has to be quick. 100 rooms is plenty, though more aren't refused.

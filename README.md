@@ -17,6 +17,8 @@ Finds the lowest water temperature at which a heat pump keeps every room of your
 
 It wants a terminal of 80 columns. The house is saved as you go, in my-house/house.json, and the program can't touch anything outside that folder.
 
+If you've changed something, quitting checks that house.json still has it. A file that's gone is written again. One that has something else is left alone, and you're told that your version is in my-house/unsaved-1.json, or the next free number. To go on with that version, rename it to house.json.
+
 For a tour, press `x` to load an example row house, and Enter to open its living room. Press ↓ for the front window, then `t`, `1.2` and Enter to try HR++ glass: the answer drops to 52 °C, and the bathroom becomes the limit. Press `v` to compare the upgrades, and `s` to save that as my-house/comparison-1.txt. [test/comparison.txt](test/comparison.txt) is a sample.
 
 | Where | Keys |
@@ -67,6 +69,7 @@ These hold for every house, whenever the code returns. That it never crashes is 
 
 **Files**
 - Only saving the house can replace a file. It refuses to change contents that aren't on its list of what this run has read or may have written. Keeping that list is only tested, and an edit that another program makes in the very instant of a save can still be lost.
+- After a change, quitting only succeeds once it has read back your house and upgrades, or has saved them. Without a change, it saves nothing. Noticing a change, reading the right file, and keeping your version in unsaved-N.json when that fails are only tested.
 
 ## What's only tested
 
@@ -74,7 +77,7 @@ These hold for every house, whenever the code returns. That it never crashes is 
 - The whole calculation in the units above, against a plain model, on drawn houses with every kind of part, cold day, pump and upgrade.
 - The order of rooms that need the same degree, and the "after" columns of a saved comparison.
 - Reading what's typed, the keys, undo, deleting parts, and putting the results on the screen and in the saved comparison.
-- Saving and opening, which are tried with a failing disk, a power cut, other programs' edits and two copies running.
+- Saving and opening, which are tried with a failing disk, a power cut, other programs' edits, two copies running and each way of quitting.
 
 Numbers' ranges are checked as they come in. A room or a wall is checked each time that it's entered or read from a file, and refused if it would break a rule about ids, rooms or windows. So is an upgrade that's read from a file.
 

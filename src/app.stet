@@ -19,6 +19,8 @@ pub type App {
   pub readonly comparison: Comparison,
   // The plan before each change. These are frozen because an App is copied at each key.
   past: List<Frozen<Plan>> = [],
+  // Whether this run has changed the plan, even if that has been undone.
+  pub readonly has_changed: Bool = false,
   pub page: Page = :rooms,
   pub selected_room: Size = 0,
   pub selected_part: Size = 0,
@@ -47,6 +49,7 @@ fn App.set_plan(edit self, take next: Plan) {
   @result = assess(@tried)
   @comparison = compare(next)
   @plan = next
+  @has_changed = true
   if @selected_room >= @tried.rooms.size {
     @selected_room = max(@tried.rooms.size - 1, 0)
     @page = :rooms

@@ -24,8 +24,8 @@ const time_to_stop = 5s
 // How soon a change is saved, and how often a save that failed is tried again.
 const save_interval = 250ms
 
-// These two are the only ways to change a file, and each has claims about what it may replace.
-claim never uses files except [files.read, Storage.save, Storage.add_file]
+// The last two are the only ways to change a file, and each has claims about what it may replace.
+claim never uses files except [files.read, io.sync_parent, Storage.save, Storage.add_file]
 
 type State { app: App, files: Storage }
 
@@ -60,8 +60,18 @@ fn run_on_screen(edit state: State) -> ui.Ending {
 
 // If the house can't go in its own file, it goes in another, or as a last resort to the terminal.
 fn save_at_exit(edit state: State) {
-  if state.files.holds(state.app.plan) { return }
-  state.files.save(state.app.plan) catch failure {
+  // A run that changed nothing writes nothing.
+  claim if not old state.app.has_changed {
+    Storage.save never called and Storage.add_file never called
+  }
+
+  // After a change, it only ends quietly if the plan is in the house's file.
+  claim if old state.app.has_changed and succeeds {
+    any Storage.ensure_saved(_, kept) returned _ { kept == state.app.plan }
+  }
+
+  if not state.app.has_changed { return }
+  state.files.ensure_saved(state.app.plan) catch failure {
     contents = saved.encode(state.app.plan)
     name = state.files.add_file("unsaved", "json", contents) catch _ {
       Console.print(contents)

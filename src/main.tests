@@ -216,6 +216,22 @@ test "a file that only has other spacing is left as it is" with scenarios {
   })
 }
 
+test "other spacing isn't written over for a later change, which can be undone" with scenarios {
+  with_machine(() => {
+    running = start_with_example()
+    write_file(house_file, on_one_line(example_file()))
+    press(running, "\r\x1b[Bt1.2\r", "Not saved")
+    if each(false, true) {
+      press(running, "u", "Undone.")
+      expect quit(running) == 0 and read_file(spare_file) is none
+    } else {
+      expect quit(running) == 1 and read_file(spare_file) == file_with_glass()
+    }
+
+    expect read_file(house_file) == on_one_line(example_file())
+  })
+}
+
 test "a run that only looks leaves an edit alone" with scenarios {
   with_machine(() => {
     running = start_with_example()

@@ -10,7 +10,7 @@ pub data Failure { message: Text }
 
 pub type Storage {
   folder: Path,
-  // The plan that's known to be in the file, or none after a save that may or may not have worked.
+  // The plan that was last read or saved, or none after a save that may or may not have worked.
   stored: Plan?,
   // What this run has read or may have written. Anything else in the file is someone else's work.
   expected: List<List<u8>>,
@@ -67,6 +67,25 @@ pub fn Storage.save(edit self, current: Plan) {
   }
 
   (@stored, @expected) = (current, [bytes])
+}
+
+// Saves the plan, unless the file has it already. Unlike `holds`, this looks at the file, which
+// another program may have changed or deleted.
+pub fn Storage.ensure_saved(edit self, current: Plan) {
+  claim if succeeds {
+    any saved.decode(_) returned found { found == current }
+      or any Storage.save(_, written) returned _ { written == current }
+  }
+
+  // If the file can't be read, `save` writes it if it's missing, and otherwise says what's wrong.
+  file: Path = "{@folder}/{house_file}"
+  is_there = (saved.decode(io.read(file)) == current) catch _ { false }
+  if not is_there { return @save(current) }
+
+  // A save that failed late may have put it there without making it durable.
+  if not @holds(current) {
+    io.sync_parent(file) catch e { fail Failure { message: "{e}" } }
+  }
 }
 
 // Saves a new file such as comparison-3.txt, with the first number that's free, and returns its

@@ -96,3 +96,17 @@ test "a file that can't be read isn't taken for an empty house" {
   Fs.denied = ["home/house.json"]
   expect open("home") fails Failure { .. }
 }
+
+test "whatever the disk does, a plan that's found to be saved survives a power cut" {
+  (first, second) = (Plan.new(example.row_house()), sketches.lifelike(1).plan())
+  var files = open("home").0, is_saved = true
+  files.save(first)
+  simulate(() => {
+    files.save(second) catch _ {}
+    files.ensure_saved(second) catch _ { is_saved = false }
+  })
+
+  Disk.restart(Sim.below(9))
+  found = open("home").1
+  expect found == second or (found == first and not is_saved)
+}
