@@ -330,3 +330,40 @@ test "however a run ends, neither her work nor anyone else's is lost" with scena
     }
   })
 }
+
+// Returns what's said of the example with one name replaced.
+fn refusal_of(from: Str, to: Str) -> Text {
+  edited = example_file().replace(from, to)
+  write_file(house_file, edited)
+  ended = run_command("home")
+  expect ended.exit_code == 1 and read_file(house_file) == edited
+  ended.stderr.trim_prefix("heatsheet: ").trim()
+}
+
+test "a file in which two rooms have one name is refused, with their ids" with scenarios {
+  with_machine(() => {
+    expect refusal_of(`"Bathroom"`, `" living room "`)
+      == "house.json isn't valid: The rooms with id 1 and id 6 have the same name."
+  })
+}
+
+test "a file in which something has no name is refused, with its id" with scenarios {
+  with_machine(() => {
+    expect refusal_of(`"Living room"`, `"   "`)
+      == "house.json isn't valid: The room with id 1 has no name."
+    expect refusal_of(`"Front window"`, `""`)
+      == "house.json isn't valid: The window or door with id 51 has no name."
+  })
+}
+
+test "a line break in a name is shown as a space, and stays in the file" with scenarios {
+  with_machine(() => {
+    edited = example_file().replace(`"Bathroom"`, `"Bath\nroom"`)
+    write_file(house_file, edited)
+    running = start()
+    press(running, "", "Next is Bath room, at 52 °C.")
+    rows = screen(running).lines().filter(line => line.contains("■"))
+    expect rows.size == 6 and rows[5].contains("Bath room")
+    expect quit(running) == 0 and read_file(house_file) == edited
+  })
+}
