@@ -1,6 +1,7 @@
 // A house as its owner describes it.
 part proofs/house
 
+import unicode
 import ./loss
 import ./units {
   AirChanges, AirTemperature, Area, Exponent, Percent, RatedWatts, UValue, Volume, WaterDrop,
@@ -83,6 +84,9 @@ pub type House {
   // No two rooms, radiators, surfaces or windows have the same id.
   claim every id: Id { id_count(@rooms, @surfaces, id) <= 1 }
   claim has_unique_ids(@rooms)
+  // Every room has a name of its own, so the answer always says which room it means.
+  claim every room in @rooms { not is_blank(room.name) }
+  claim every room in @rooms { is_name_free(@rooms, room.id, room.name) }
   claim every surface in @surfaces { is_placed(surface, @rooms) }
   // No wall has more window than wall.
   claim every surface in @surfaces { windows_fit(surface) }
@@ -106,6 +110,19 @@ pub spec fn Surface.id_count(self, id: Id) -> Int {
 pub spec fn has_unique_ids(rooms: [Room]) -> Bool {
   every i in 0..rooms.size {
     every j in 0..rooms.size { i == j or rooms[i].id != rooms[j].id }
+  }
+}
+
+spec fn is_blank(name: Str) -> Bool { unicode.trim(name).is_empty() }
+
+spec fn is_name_free(rooms: [Room], id: Id, name: Str) -> Bool {
+  every other in rooms { other.id == id or names_differ(other.name, name) }
+}
+
+// With plain calls here, every proof about a house would assume that `name_key` returns.
+spec fn names_differ(first: Str, second: Str) -> Bool {
+  if unicode.name_key(first) returns key {
+    if unicode.name_key(second) returns other_key { key != other_key }
   }
 }
 

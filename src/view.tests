@@ -1,13 +1,16 @@
 // A Session runs the view with no terminal.
+import json
 import ./example
 import ./fixtures { house_of, radiator, room }
 import ./house { House, Id, Room, Surface }
 import ./parts
 import ./plan { Change, Plan, Upgrade }
+import ./saved
 import ./sheet
 import ./sketches { Sketch }
 import ./units { whole_watts }
 
+const up = "\x1b[A"
 const down = "\x1b[B"
 const right = "\x1b[C"
 const left = "\x1b[D"
@@ -470,4 +473,39 @@ test "each kind of form opens with the values that were entered" (seed: u32) {
   _ = user.press("ve\r")
   expected.put_upgrade(0, Upgrade { ..first, is_ticked: true })
   expect user.state.editor is none and user.state.plan == expected
+}
+
+// A name made of these is often blank, or another room's in another spelling.
+fn name_from(picks: [u8]) -> Text {
+  pieces = [" ", "\n", "\r", "\t", "\u{a0}", "\u{2028}", "CAFE\u{301}", "living\r\nroom", "a\n\rb"]
+  picks.first_items(3).map(pick => pieces[pick % pieces.size]).join("")
+}
+
+test "a name in the file is treated as its form would treat it if it were pasted there" (
+  picks: List<u8>,
+  any_text: Text,
+) {
+  name = each(name_from(picks), any_text)
+
+  // These fill in all but the name of a new room, wall, window or radiator, and go back to that.
+  keys = "x{down}eCafé\r"
+    + each("a\t\t9{up}{up}", "\rw\t\t9\t1{up}{up}{up}", "\rg\t1\t1{up}{up}", "\rr\t900{up}")
+  var earlier = User(), user = User()
+  _ = earlier.press("{keys}Unnamed\r")
+  file = saved.encode(earlier.state.plan).replace(`"Unnamed"`, json.encode(name))
+
+  // A part's form would use the name that it offers in place of a blank one.
+  _ = user.press(keys)
+  edit editor = user.state.editor else panic("the form is open")
+  editor.form.entries[0].current = ""
+
+  user.session.send_event(:paste(name))
+  _ = user.press("\r")
+  if user.state.editor is some(refused) {
+    expect refused.refusal?.field == some(:title)
+    expect saved.decode(file) fails saved.Invalid { .. }
+  } else {
+    expect saved.decode(file) == user.state.plan
+    expect saved.decode(saved.encode(user.state.plan)) == user.state.plan
+  }
 }
