@@ -1,7 +1,7 @@
 # Notes
 
 ## Open questions
-- **Should a file that was edited by hand be refused if a room has no name, or the name of another?** A form refuses both, but the file opens, so that the room can be renamed. Until then the answer can't say which room it means, though the table marks it.
+- **Should the forms be stricter about unusual characters in a name?** They turn a pasted CR, LF or CR LF into a space, but keep rarer breaks such as U+2028, which split a row, and accept a name of only invisible characters such as U+200B. The file is treated just the same, since a stricter rule could refuse a house that was entered through the forms.
 
 ## Rules that must always hold
 1. The heat that one room loses through a shared wall is exactly what the other room gains.
@@ -11,6 +11,7 @@
 5. Trying an upgrade never changes the house that I entered.
 6. What I entered isn't lost: a file that can't be read, or that someone else has changed, is never written over, at quitting either.
 7. If I changed something, then when the program ends my house is in house.json, or I'm told where it is.
+8. Every room has a name, and no two have the same one, however the house came in.
 
 ## Other rules
 - The pump has a coolest setting as well as a hottest, 20 and 55 °C at first. If the coolest is enough, that's the answer, and no room is the limit.
@@ -23,7 +24,9 @@
 - All fresh air comes from outside, and none from other rooms.
 - An Rc value becomes U = 1 / (Rc + 0.17), as for a wall, whatever the surface is.
 - A number with more decimals than its field keeps is refused, unless they're zeros. A point is never a thousands separator, so a volume of 1.200 is 1.2 m³. Only a product or a converted Rc is rounded.
-- A form refuses a room's name if another room has it.
+- Two rooms' names are the same if they differ only in case, or in how an accent was typed. Parts may share a name.
+- Each name in house.json is read as if it were pasted into its form: spaces around it go, and a line break becomes a space. That isn't a change, so the file keeps its spelling until something else is saved.
+- A file is refused if a room or a part has no name, or two rooms have the same one. The message gives the id, or both ids.
 - Deleting a room keeps the walls that it shared. They then face an unheated space at its old temperature, so no other room's loss changes.
 - The pages show the house with its ticked upgrades, but `e` always edits the house as it stands.
 - An upgrade holds the part's new values outright, so editing the part later doesn't change them. Deleting a part deletes its upgrades.

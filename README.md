@@ -64,6 +64,9 @@ These hold for every house, whenever the code returns. That it never crashes is 
 - Accepting an upgrade's form, or ticking or deleting an upgrade, leaves the house that you entered as it was.
 - The results that the pages are drawn from are always those of that house with its ticked upgrades. The comparison always has the results for each upgrade alone, and for each ticked one on top of the ticked ones before it.
 
+**Names**
+- Every room has a name that isn't just spaces, and no two have the same one, even in another case.
+
 **Forms**
 - Accepting any form but their own leaves the cold day and the pump as they were. So does deleting a room or a part, or loading the example.
 
@@ -77,9 +80,10 @@ These hold for every house, whenever the code returns. That it never crashes is 
 - The whole calculation in the units above, against a plain model, on drawn houses with every kind of part, cold day, pump and upgrade.
 - The order of rooms that need the same degree, and the "after" columns of a saved comparison.
 - Reading what's typed, the keys, undo, deleting parts, and putting the results on the screen and in the saved comparison.
+- That a name in the file is treated as its form would treat it, that parts have names, and that a refusal gives the right ids.
 - Saving and opening, which are tried with a failing disk, a power cut, other programs' edits, two copies running and each way of quitting.
 
-Numbers' ranges are checked as they come in. A room or a wall is checked each time that it's entered or read from a file, and refused if it would break a rule about ids, rooms or windows. So is an upgrade that's read from a file.
+Numbers' ranges are checked as they come in. A room or a wall is checked each time that it's entered or read from a file, and refused if it would break a rule about ids, names, rooms or windows. So is an upgrade that's read from a file.
 
 ## The code
 

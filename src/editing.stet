@@ -1,5 +1,4 @@
 // The form for each thing in a house, and what filling it in does to the house.
-import unicode
 import ./form { Choice, Entry, Field, Form, Refusal }
 import ./house {
   Beyond, Conditions, House, Id, Pump, Radiator, Rating, Room, Surface, Ventilation, Window,
@@ -247,11 +246,9 @@ fn read_conditions(filled: Form) -> Conditions {
 fn read_room(filled: Form, home: House, id: Id) -> Room {
   name = filled.name()
 
-  // Otherwise the answer wouldn't say which of them is the limit.
-  if home.rooms.any(
-    other => other.id != id and unicode.name_key(other.name) == unicode.name_key(name)
-  ) {
-    fail Refusal { field: :title, message: "Another room has that name." }
+  // The house would refuse this too, but only after the fields below had been read.
+  if home.namesake(id, name) is not none {
+    fail Refusal { field: :title, message: house.Problem.same_name.message }
   }
 
   Room {

@@ -74,6 +74,8 @@ pub table Problem | message: Str {
   no_such_room    | "A surface belongs to a room that isn't there."
   faces_itself    | "A surface has the same room on both sides."
   same_id         | "Two things have the same id."
+  no_name         | "A room has no name."
+  same_name       | "Another room has that name."
 }
 
 pub type House {
@@ -236,10 +238,29 @@ pub fn House.temperature_of(self, beyond: Beyond) -> AirTemperature {
   }
 }
 
+// Returns the id of another room that has this name, apart from case and how accents were typed.
+pub fn House.namesake(self, id: Id, name: Str) -> Id? {
+  claim (result is none) == is_name_free(@rooms, id, name)
+
+  key = unicode.name_key(name)
+  for other in @rooms {
+    if other.id != id and unicode.name_key(other.name) == key { return other.id }
+  }
+
+  none
+}
+
 // Replaces the room that has this id, or adds it if there's none.
 pub fn House.put_room(edit self, take room: Room) {
-  claim succeeds == every id: Id { id_count(with_room(old @rooms, room), @surfaces, id) <= 1 }
+  claim succeeds
+    == (not is_blank(room.name)
+      and is_name_free(old @rooms, room.id, room.name)
+      and every id: Id { id_count(with_room(old @rooms, room), @surfaces, id) <= 1 })
+
   claim if succeeds { @rooms == with_room(old @rooms, room) } else { self == old self }
+
+  if unicode.trim(room.name).is_empty() { fail Problem.no_name }
+  if @namesake(room.id, room.name) is not none { fail Problem.same_name }
 
   at = @rooms.find_where(other => other.id == room.id)
   freed: List<Id> = if at is some(replaced) { @rooms[replaced].ids() } else { [] }

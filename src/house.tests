@@ -38,3 +38,14 @@ test "no two things may have the same id" {
 
   expect home == house_of([study], [front]) and home.unused_id() == 5
 }
+
+test "a room needs a name that no other room has" {
+  var home = house_of([room(1, "Study", 20), room(2, "Hall", 15)], [])
+  for id in [Id(2), 3] {
+    expect home.put_room(room(id, " ", 15)) fails :no_name
+    expect home.put_room(room(id, "study", 15)) fails :same_name
+  }
+
+  home.put_room(room(1, "STUDY", 20))
+  expect home.rooms.map(kept => kept.name) == ["STUDY", "Hall"]
+}

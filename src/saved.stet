@@ -1,7 +1,8 @@
 // A plan as JSON. The file may have been edited by hand, so it's read into plain lists, and then
 // entered through the same methods as everything else.
 import json { Json }
-import ./house { Conditions, House, Room, Surface }
+import unicode
+import ./house { Conditions, House, Id, Room, Surface }
 import ./plan { Plan, Upgrade }
 
 data Saved {
@@ -28,7 +29,8 @@ pub fn encode(current: Plan) -> Text {
 }
 
 pub fn decode(bytes: [u8]) -> Plan {
-  saved = json.decode_saved<Saved>(bytes) catch e { fail Invalid { reason: "{e}" } }
+  var saved = json.decode_saved<Saved>(bytes) catch e { fail Invalid { reason: "{e}" } }
+  saved.tidy_names()
   var current = Plan.new(house_from(saved))
   for at, upgrade in saved.upgrades {
     if not upgrade.suits(current.home) {
@@ -41,6 +43,27 @@ pub fn decode(bytes: [u8]) -> Plan {
   current
 }
 
+fn Saved.tidy_names(edit self) {
+  for edit room in @rooms {
+    tidy_name(edit room.name, "room", room.id)
+    for edit radiator in room.radiators { tidy_name(edit radiator.name, "radiator", radiator.id) }
+  }
+
+  for edit surface in @surfaces {
+    tidy_name(edit surface.name, "surface", surface.id)
+    for edit window in surface.windows { tidy_name(edit window.name, "window or door", window.id) }
+  }
+}
+
+// Does what a form does with a name that's pasted into it.
+fn tidy_name(edit name: Text, kind: Str, id: Id) {
+  one_line = name.replace("\r\n", " ").replace("\r", " ").replace("\n", " ")
+  name = unicode.trim(one_line)
+  if name.is_empty() {
+    fail Invalid { reason: "The {kind} with id {id} has no name." }
+  }
+}
+
 fn house_from(saved: Saved) -> House {
   ids = house.ids_of(saved.rooms, saved.surfaces)
   if Set.of(ids).size != ids.size { fail Invalid { reason: "Two things have the same id." } }
@@ -48,6 +71,10 @@ fn house_from(saved: Saved) -> House {
   var home = House.new()
   home.conditions = saved.conditions
   for room in saved.rooms {
+    if home.namesake(room.id, room.name) is some(other) {
+      fail Invalid { reason: "The rooms with id {other} and id {room.id} have the same name." }
+    }
+
     home.put_room(room) catch problem { fail Invalid { reason: problem.message } }
   }
 

@@ -23,7 +23,7 @@ fn full_plan() -> Plan {
 test "a plan reads back as it was saved" (conditions: Conditions, room: Room) {
   var current = full_plan(), home = example.row_house()
   home.conditions = conditions
-  home.put_room(Room { ..room, id: 99, radiators: [] })
+  home.put_room(Room { ..room, id: 99, name: "{sketches.valid_name(room.name)} 7", radiators: [] })
   current.set_home(home)
   expect decode(encode(current)) == current
 }
@@ -48,6 +48,10 @@ test "a file that breaks a rule is refused, with the reason" {
   expect reason_after(`"u_value": 0.550`, `"u_value": -0.550`).contains("surfaces[0].u_value")
   expect reason_after(`"coolest": 20`, `"coolest": 56`).contains("above its hottest")
   expect reason_after(`"recovery"`, `"recovered"`).contains("rooms[0].ventilation.*")
+  expect reason_after(`"Towel radiator"`, `"\n"`) == "The radiator with id 17 has no name."
+  expect reason_after(`"Study wall"`, `"\u00a0"`) == "The surface with id 41 has no name."
+  expect reason_after(`"Hall"`, `"LIVING\r\nroom"`)
+    == "The rooms with id 1 and id 3 have the same name."
 }
 
 test "a damaged file is refused, or else can be assessed" (position: u16, digit: u8) {

@@ -1,5 +1,6 @@
 // Drawn houses with every kind of part and upgrade, for the tests of other modules.
 import random { Rng }
+import unicode
 import ./fixtures { house_of }
 import ./house {
   Beyond, Conditions, Id, Pump, Radiator, Rating, Room, Surface, Ventilation, Window,
@@ -23,18 +24,23 @@ pub fn Sketch.plan(self) -> Plan {
   made
 }
 
-// Gives everything an id of its own, points each wall and upgrade at something that's there, and
-// makes each wall large enough for its windows.
+// Gives everything an id of its own and a name that its form allows, points each wall and upgrade
+// at something that's there, and makes each wall large enough for its windows.
 pub fn Sketch.tidied(take self) -> Sketch {
   if @rooms.is_empty() { @surfaces.clear() }
   var next = Id(1), room_ids = List<Id>(), radiator_ids = List<Id>(), u_value_ids = List<Id>()
   for edit room in @rooms {
     room.id = new_id(edit next, edit room_ids)
-    for edit radiator in room.radiators { radiator.id = new_id(edit next, edit radiator_ids) }
+    room.name = "{valid_name(room.name)} {room_ids.size}"
+    for edit radiator in room.radiators {
+      radiator.id = new_id(edit next, edit radiator_ids)
+      radiator.name = valid_name(radiator.name)
+    }
   }
 
   for edit surface in @surfaces {
     surface.id = new_id(edit next, edit u_value_ids)
+    surface.name = valid_name(surface.name)
     surface.room = pick(room_ids, surface.room) else panic("there's a room")
     if surface.beyond is :room(drawn) {
       others = room_ids.filter(id => id != surface.room)
@@ -43,7 +49,10 @@ pub fn Sketch.tidied(take self) -> Sketch {
 
     while glass_units(surface) > 100_000 { _ = surface.windows.pop() }
     surface.area = SquareMeters.units(max(surface.area.units, glass_units(surface)))
-    for edit window in surface.windows { window.id = new_id(edit next, edit u_value_ids) }
+    for edit window in surface.windows {
+      window.id = new_id(edit next, edit u_value_ids)
+      window.name = valid_name(window.name)
+    }
   }
 
   @upgrades = @upgrades.filter_map(upgrade => {
@@ -57,6 +66,11 @@ pub fn Sketch.tidied(take self) -> Sketch {
   })
 
   self
+}
+
+pub fn valid_name(drawn: Str) -> Text {
+  name = unicode.trim(drawn).replace("\r", "").replace("\n", "")
+  if name.is_empty() { "Unnamed" } else { name }
 }
 
 fn new_id(edit next: Id, edit ids: List<Id>) -> Id {
@@ -86,17 +100,17 @@ pub fn lifelike(seed: u32) -> Sketch {
     },
   }
 
-  rooms = List.filled_by(1 + rng.below(4), at => draw_room(edit rng, "Room {at + 1}"))
+  rooms = List.filled_by(1 + rng.below(4), _ => draw_room(edit rng))
   surfaces = List.filled_by(rng.below(3 * rooms.size + 1), _ => draw_surface(edit rng))
   upgrades = List.filled_by(rng.below(6), _ => draw_upgrade(edit rng))
   Sketch { conditions, rooms, surfaces, upgrades }.tidied()
 }
 
-fn draw_room(edit rng: Rng, name: Str) -> Room {
+fn draw_room(edit rng: Rng) -> Room {
   radiator_count = if rng.below(12) == 0 { 0 } else { 1 + rng.below(3) }
   Room {
     id: 0,
-    name,
+    name: "Room",
     temperature: Celsius.units(120 + rng.below(120)),
     volume: CubicMeters.units(50 + rng.below(800)),
     ventilation: draw_ventilation(edit rng),
