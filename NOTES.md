@@ -1,6 +1,7 @@
 # Notes
 
 ## Open questions
+- **Should the next run mention an unsaved-N.json that it finds?** If the terminal's window is closed, that file is still written, but there's nowhere left to show the message that names it.
 - **Should the forms be stricter about unusual characters in a name?** They turn a pasted CR, LF or CR LF into a space, but keep rarer breaks such as U+2028, which split a row, and accept a name of only invisible characters such as U+200B. The file is treated just the same, since a stricter rule could refuse a house that was entered through the forms.
 
 ## Rules that must always hold
@@ -36,7 +37,7 @@
 - Undo goes back as far as the start of this run.
 - A saved comparison never replaces an earlier one.
 - If a save fails, the screen says so and it's tried again.
-- A run that changed something looks at house.json as it ends, by `q`, Ctrl-C or a signal that it can catch. If that opens as the same house and upgrades, whatever its spacing, nothing is written. If it's gone, it's written again.
+- A run that changed something looks at house.json as it ends, by `q`, Ctrl-C, SIGTERM, SIGINT, SIGHUP or SIGQUIT. If that opens as the same house and upgrades, whatever its spacing, nothing is written. If it's gone, it's written again.
 - If house.json then has someone else's version, or can't be read or saved, the house goes into unsaved-N.json, or failing that is printed. A message says which, and the exit code is 1, except that a run that a signal stopped still ends by that signal.
 - A change counts even if it was undone before it could be saved. A run that changed nothing writes nothing, whatever happened to the file.
 - Other spacing counts as someone else's change when there's something new to save, so that goes into unsaved-N.json.
