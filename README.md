@@ -17,7 +17,7 @@ Finds the lowest water temperature at which a heat pump keeps every room of your
 
 It wants a terminal of 80 columns. The house is saved as you go, in my-house/house.json, and the program can't touch anything outside that folder.
 
-If you've changed something, quitting checks that house.json still has it. A file that's gone is written again. One that has something else is left alone, and you're told that your version is in my-house/unsaved-1.json, or the next free number. To go on with that version, rename it to house.json.
+If you've changed something, quitting checks that house.json still has it. A file that's gone is written again. One that has something else is left alone, and you're told that your version is in my-house/unsaved-1.json, or the next free number. To go on with that version, rename it to house.json. Closing the terminal can leave such a file too, with no message, and the next run doesn't mention it.
 
 For a tour, press `x` to load an example row house, and Enter to open its living room. Press ↓ for the front window, then `t`, `1.2` and Enter to try HR++ glass: the answer drops to 52 °C, and the bathroom becomes the limit. Press `v` to compare the upgrades, and `s` to save that as my-house/comparison-1.txt. [test/comparison.txt](test/comparison.txt) is a sample.
 
