@@ -4,6 +4,17 @@
 pub type Celsius = Decimal(1)
 pub type AirTemperature = Celsius where -60 <= it <= 60
 
+// An unheated room's temperature is worked out, to a billionth of a degree. That's fine enough for
+// the largest wall to be out by much less than a milliwatt.
+pub type FineCelsius = Decimal(9)
+pub type FineTemperature = FineCelsius where -60 <= it <= 60
+
+pub const billionths_per_tenth = 100_000_000
+
+pub fn fine(temperature: AirTemperature) -> FineTemperature {
+  FineCelsius.units(temperature.units * billionths_per_tenth)
+}
+
 pub const boiling = 100
 
 // Water is always in whole degrees.
