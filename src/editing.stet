@@ -44,7 +44,7 @@ pub fn new_room(id: Id) -> Editor {
 pub fn edit_room(room: Room) -> Editor {
   entries = [
     entry(:title, room.name),
-    entry(:temperature, short(room.temperature)),
+    entry(:temperature, room.temperature.map(kept_at => short(kept_at)) else "unheated"),
     entry(:volume, short(room.volume)),
   ]
   editor(:room(room.id), "Edit the room", entries[..] + ventilation_entries(room.ventilation))

@@ -1,7 +1,8 @@
 // Estimates how much each unheated room warms up when the rooms are given some extra heat.
 //
-// This is Gaussian elimination. Each room in turn is taken out, and its neighbors are joined as they
-// were through it. Conductances are never subtracted, so a small one isn't lost beside a large one.
+// This is Gaussian elimination. Each room in turn is taken out, and its neighbors are joined as
+// they were through it. Conductances are never subtracted, so a small one isn't lost beside a large
+// one.
 import ./balance { Node }
 
 // Each room's conductances when it was taken out: to each later room, and in all. A sealed room's

@@ -3,7 +3,7 @@ import ./house { Beyond, House, Id, Radiator, Rating, Room, Surface, Ventilation
 import ./units { AirChanges, AirTemperature, Area, RatedWatts, UValue }
 
 // A room of 50 m³.
-pub fn room(id: Id, name: Str, temperature: AirTemperature, air_changes: AirChanges = 0) -> Room {
+pub fn room(id: Id, name: Str, temperature: AirTemperature?, air_changes: AirChanges = 0) -> Room {
   Room { id, name, temperature, volume: 50, ventilation: Ventilation { air_changes } }
 }
 

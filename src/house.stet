@@ -3,6 +3,7 @@ part proofs/house
 
 import unicode
 import ./loss
+import ./settling { settle }
 import ./units {
   AirChanges, AirTemperature, Area, Exponent, Percent, RatedWatts, UValue, Volume, WaterDrop,
   WaterTemperature,
@@ -39,11 +40,13 @@ pub data Radiator { id: Id, name: Text, rating: Rating }
 pub data Room {
   id: Id,
   name: Text,
-  temperature: AirTemperature,
+  temperature: AirTemperature?,  // This is none if the room is unheated.
   volume: Volume,
   ventilation: Ventilation,
   radiators: List<Radiator> = [],
 }
+
+pub fn Room.is_heated(self) -> Bool { @temperature is not none }
 
 pub type Beyond = outside | ground | neighbors | unheated(AirTemperature) | room(Id)
 
@@ -228,7 +231,8 @@ pub fn House.unused_id(self) -> Id {
   id
 }
 
-pub fn House.temperature_of(self, beyond: Beyond) -> AirTemperature {
+// Returns the temperature that was entered, so none for an unheated room.
+pub fn House.temperature_of(self, beyond: Beyond) -> AirTemperature? {
   match beyond {
     :outside => @conditions.outside
     :ground => @conditions.ground
@@ -391,15 +395,25 @@ pub fn House.set_ventilation(edit self, id: Id, ventilation: Ventilation) {
 }
 
 // A wall that the room shared stays with the other room, and then faces an unheated space that's as
-// warm as this room was. So the other room doesn't lose a wall, and its heat loss stays the same.
+// warm as this room was. So the other room doesn't lose a wall, and its heat loss stays the same,
+// but for an unheated room's temperature being rounded. If nothing settled that, its walls go too.
 pub fn House.remove_room(edit self, id: Id) {
   claim @rooms == (old @rooms).filter(room => room.id != id) and @conditions == old @conditions
-  claim every room in @rooms {
-    loss.exact_room_loss(self, room) == loss.exact_room_loss(old self, room)
+  claim if (old self).room(id).is_heated()
+      and settle(old self) returns was
+      and settle(self) returns now {
+    now == was and every room in @rooms {
+      loss.exact_room_loss(self, now, room) == loss.exact_room_loss(old self, was, room)
+    }
+  }
+
+  claim if settle(old self) returns was {
+    @surfaces == loss.all_remains(old @surfaces, id, was.rounded((old self).room(id)))
   }
 
   spec before = self
-  vacated: Beyond = :unheated(@room(id).temperature)
+  settled = settle(self)
+  vacated = settled.rounded(@room(id))
   rooms = @rooms.filter(room => room.id != id)
   var surfaces = List<Surface>()
   for at, surface in @surfaces {
@@ -410,15 +424,23 @@ pub fn House.remove_room(edit self, id: Id) {
 
     match surface.seen_from(id) {
       none => surfaces.push(surface)
-      some(:room(other)) => surfaces.push(Surface { ..surface, room: other, beyond: vacated })
+      some(:room(other)) => if vacated is some(temperature) {
+        surfaces.push(Surface { ..surface, room: other, beyond: :unheated(temperature) })
+      }
       some(_) => {}
     }
   }
 
   (@rooms, @surfaces) = (rooms, surfaces)
-  prove loss.is_vacated(before, self, id, vacated)
   prove @surfaces == loss.all_remains(before.surfaces, id, vacated)
-  proof loss.removal_keeps_losses(before, self, id, vacated)
+  prove if before.room(id).is_heated() {
+    every room in @rooms {
+      loss.exact_room_loss(self, settled, room) == loss.exact_room_loss(before, settled, room)
+    }
+  } by {
+    prove loss.is_vacated(before, self, id, vacated)
+    loss.removal_keeps_losses(before, self, settled, id, vacated)
+  }
 }
 
 pub fn House.remove_surface(edit self, id: Id) {

@@ -1,22 +1,28 @@
 import ./example
 import ./fixtures { house_of, room, wall, window }
+import ./settling { settle }
 import ./sketches
 import ./units { watts_text }
 
+fn loss_in(home: House, of: Room) -> Microwatts { room_loss(home, settle(home), of) }
+
+fn total_loss(home: House) -> Microwatts { house_loss(home, settle(home)) }
+
 fn losses(home: House) -> List<Text> {
-  home.rooms.map(each_room => watts_text(room_loss(home, each_room)))
+  home.rooms.map(each_room => watts_text(loss_in(home, each_room)))
 }
 
 test "ventilation costs 0.34 W for each m³ an hour and each degree" {
   var study = room(1, "Study", 20, air_changes: 0.5)
-  expect ventilation_loss(study, -10) == 255_000_000
+  expect ventilation_loss(Settled {}, study, -10) == 255_000_000
 
   study.ventilation.recovery = 80
-  expect watts_text(ventilation_loss(study, -10)) == "51 W"
+  expect watts_text(ventilation_loss(Settled {}, study, -10)) == "51 W"
 }
 
 test "air that's warmer than the room is a gain" {
-  expect watts_text(ventilation_loss(room(1, "Cellar", 10, air_changes: 1), 12)) == "-34 W"
+  expect watts_text(ventilation_loss(Settled {}, room(1, "Cellar", 10, air_changes: 1), 12))
+    == "-34 W"
 }
 
 test "each surface loses to what lies beyond it" {
@@ -47,8 +53,8 @@ test "a shared wall and its door warm the cooler room, whichever room it's store
 test "a wall between rooms doesn't change what the house loses" {
   rooms = [room(1, "Study", 20), room(2, "Hall", 15)]
   front = wall(3, 1, :outside, 10, 0.5)
-  expect house_loss(house_of(rooms, [front])) == 150_000_000
-  expect house_loss(house_of(rooms, [front, wall(4, 2, :room(1), 7.77, 2.345)])) == 150_000_000
+  expect total_loss(house_of(rooms, [front])) == 150_000_000
+  expect total_loss(house_of(rooms, [front, wall(4, 2, :room(1), 7.77, 2.345)])) == 150_000_000
 }
 
 test "removing a room leaves every other room's loss as it was" {
@@ -56,7 +62,7 @@ test "removing a room leaves every other room's loss as it was" {
   var after = copy before
   after.remove_room(before.rooms[each(0..6)].id)
   expect after.rooms.size == 5
-  for kept in after.rooms { expect room_loss(after, kept) == room_loss(before, kept) }
+  for kept in after.rooms { expect loss_in(after, kept) == loss_in(before, kept) }
 }
 
 test "so does removing a drawn house's rooms in turn, with its upgrades or without" (
@@ -71,9 +77,7 @@ test "so does removing a drawn house's rooms in turn, with its upgrades or witho
     after.set_home(home)
     for (now, was) in [(after.home, before.home), (after.tried(), before.tried())] {
       expect now.rooms.size == left
-      for kept in now.rooms {
-        expect room_loss(now, kept) == room_loss(was, was.room(kept.id))
-      }
+      for kept in now.rooms { expect loss_in(now, kept) == loss_in(was, was.room(kept.id)) }
     }
   }
 

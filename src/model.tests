@@ -1,50 +1,140 @@
-// The whole calculation as README.md describes it, in plain floats. It calls none of the code.
+// The whole calculation as README.md describes it, in plain floats and big integers. It calls none
+// of the code.
+import big { Integer }
 import ./app { App }
-import ./house { Id, Room, Surface }
+import ./house { Beyond, Id, Room, Surface }
 import ./plan { Upgrade }
 import ./sheet { Sheet, assess }
-import ./sketches { Sketch, lifelike }
+import ./sketches { Sketch, lifelike, partly_unheated }
 
 // The program rounds to microwatts. This keeps a float's own error from being rounded up to one.
 const noise = 0.001
 
-fn temperature_in(sketch: Sketch, id: Id) -> F64 {
-  F64(sketch.rooms.filter(room => room.id == id)[0].temperature)
-}
+// The temperature of each room that has one.
+type Temperatures = Map<Id, F64>
 
-fn flow_through(sketch: Sketch, wall: Surface) -> F64 {
-  beyond = match wall.beyond {
+fn temperature_of(sketch: Sketch, inside: Temperatures, beyond: Beyond) -> F64? {
+  match beyond {
     :outside => F64(sketch.conditions.outside)
     :ground => F64(sketch.conditions.ground)
     :neighbors => F64(sketch.conditions.neighbors)
     :unheated(temperature) => F64(temperature)
-    :room(id) => temperature_in(sketch, id)
+    :room(id) => inside.get(id)
   }
+}
 
+fn wall_per_degree(wall: Surface) -> F64 {
   var per_degree = F64(wall.area) * F64(wall.u_value)
   for window in wall.windows {
     per_degree += F64(window.area) * (F64(window.u_value) - F64(wall.u_value))
   }
 
-  (per_degree * (temperature_in(sketch, wall.room) - beyond) * 1e6).round()
+  per_degree
 }
 
-fn loss_of(sketch: Sketch, room: Room) -> F64 {
+fn air_per_degree(room: Room) -> F64 {
   airflow = F64(room.volume) * F64(room.ventilation.air_changes)
-  warming = F64(room.temperature) - F64(sketch.conditions.outside)
-  unrecovered = 1.0 - F64(room.ventilation.recovery) / 100.0
-  var total = (0.34 * airflow * warming * unrecovered * 1e6 - noise).ceil()
+  0.34 * airflow * (1.0 - F64(room.ventilation.recovery) / 100.0)
+}
+
+// What's beyond each of the room's walls, and the watts that pass for each degree.
+fn walls_of(sketch: Sketch, room: Room) -> List<(Beyond, F64)> {
+  var found = List<(Beyond, F64)>()
   for wall in sketch.surfaces {
-    if wall.room == room.id { total += flow_through(sketch, wall) }
-    if wall.beyond == :room(room.id) { total -= flow_through(sketch, wall) }
+    if wall.room == room.id { found.push((wall.beyond, wall_per_degree(wall))) }
+    if wall.beyond == :room(room.id) { found.push((:room(wall.room), wall_per_degree(wall))) }
+  }
+
+  found
+}
+
+fn billionths(value: F64) -> Integer {
+  Integer.from_float((value * 1e9).round()) else panic("{value} isn't finite")
+}
+
+fn quotient(dividend: Integer, divisor: Integer, rounding: Round) -> F64 {
+  dividend.div_rounded(divisor, rounding)?.to_float() else panic("the divisor is 0")
+}
+
+// The factor of each unheated room's temperature in this room's balance, and then what they add up
+// to.
+fn equation_of(sketch: Sketch, heated: Temperatures, unheated: [Room], at: Size) -> List<Integer> {
+  var terms = List.filled(unheated.size + 1, Integer.from_int(0))
+  var ways = walls_of(sketch, unheated[at])
+  ways.push((:outside, air_per_degree(unheated[at])))
+  for (beyond, per_degree) in ways {
+    factor = billionths(per_degree)
+    terms[at] = terms[at].add(factor)
+    if temperature_of(sketch, heated, beyond) is some(known) {
+      terms[unheated.size] = terms[unheated.size].add(factor.mul(billionths(known)))
+    }
+
+    for other, room in unheated {
+      if beyond == :room(room.id) { terms[other] = terms[other].sub(factor) }
+    }
+  }
+
+  terms
+}
+
+fn cancel_common_factor(edit terms: List<Integer>) {
+  var common = big.Nat.zero()
+  for term in terms { common = common.gcd(term.magnitude) }
+  for edit term in terms {
+    term = term.div_rounded(common.to_integer(), :down) else return
+  }
+}
+
+// Solves the equations as at school, and only rounds the answers, to a billionth of a degree.
+fn temperatures_in(sketch: Sketch) -> Temperatures {
+  var inside = Temperatures()
+  for room in sketch.rooms {
+    if room.temperature is some(kept_at) { inside[room.id] = F64(kept_at) }
+  }
+
+  unheated = sketch.rooms.filter(room => room.temperature is none)
+  count = unheated.size
+  var rows = List.filled_by(count, at => equation_of(sketch, inside, unheated, at))
+  for at in 0..count {
+    pivot = rows[at]
+    for other, edit row in rows {
+      factor = row[at]
+      if other == at or pivot[at].is_zero() or factor.is_zero() { continue }
+      for column, edit term in row { term = term.mul(pivot[at]).sub(pivot[column].mul(factor)) }
+      cancel_common_factor(edit row)
+    }
+  }
+
+  // A room is settled if its equation is left with its own temperature alone.
+  for at, row in rows {
+    if row[at].is_zero() or row[..count].count(term => not term.is_zero()) > 1 { continue }
+    inside[unheated[at].id] = quotient(row[count], row[at], :half_up) / 1e9
+  }
+
+  inside
+}
+
+fn microwatts(per_degree: F64, difference: F64, rounding: Round) -> F64 {
+  heat = billionths(per_degree).mul(billionths(difference))
+  quotient(heat, Integer.from_int(1_000_000_000_000), rounding)
+}
+
+fn loss_of(sketch: Sketch, inside: Temperatures, room: Room) -> F64 {
+  here = inside.get(room.id) else return 0.0
+  var total = microwatts(air_per_degree(room), here - F64(sketch.conditions.outside), :ceiling)
+  for (beyond, per_degree) in walls_of(sketch, room) {
+    there =
+      temperature_of(sketch, inside, beyond) else panic("a settled room settles its neighbors")
+    total += microwatts(per_degree, here - there, :half_up)
   }
 
   total
 }
 
 fn output_of(sketch: Sketch, room: Room, water: Int) -> F64 {
+  air = room.temperature else return 0.0
   drop = F64(sketch.conditions.pump.drop)
-  inlet = F64(water) - F64(room.temperature)
+  inlet = F64(water) - F64(air)
   excess = if inlet - drop > 0.01 { drop / (inlet / (inlet - drop)).ln() } else { 0.0 }
   var total = 0.0
   for radiator in room.radiators {
@@ -55,13 +145,13 @@ fn output_of(sketch: Sketch, room: Room, water: Int) -> F64 {
   total
 }
 
-fn is_warm(sketch: Sketch, room: Room, water: Int) -> Bool {
-  output_of(sketch, room, water) >= loss_of(sketch, room)
+fn is_warm(sketch: Sketch, inside: Temperatures, room: Room, water: Int) -> Bool {
+  room.temperature is none or output_of(sketch, room, water) >= loss_of(sketch, inside, room)
 }
 
-fn lowest_for(sketch: Sketch, rooms: [Room], hottest: Int) -> Int? {
+fn lowest_for(sketch: Sketch, inside: Temperatures, rooms: [Room], hottest: Int) -> Int? {
   for water in sketch.conditions.pump.coolest..=hottest {
-    if rooms.all(room => is_warm(sketch, room, water)) { return water }
+    if rooms.all(room => is_warm(sketch, inside, room, water)) { return water }
   }
 
   none
@@ -92,19 +182,29 @@ fn upgraded(take sketch: Sketch, upgrades: [Upgrade]) -> Sketch {
 // To within a hundredth of a milliwatt.
 fn is_close(heat: Int, modeled: F64) -> Bool { (F64(heat) - modeled).abs() <= 10.0 }
 
+// This allows a billionth of a degree and a microwatt for each wall, and for the ventilation.
+fn is_only_rounding(heat: Int, sketch: Sketch, room: Room) -> Bool {
+  walls = walls_of(sketch, room)
+  per_degree = air_per_degree(room) + walls.sum(wall => wall.1)
+  F64(heat.abs()) <= per_degree / 1000.0 + F64(walls.size + 1)
+}
+
 fn expect_sheet(result: Sheet, sketch: Sketch) {
   pump = sketch.conditions.pump
-  water = lowest_for(sketch, sketch.rooms, pump.hottest)
+  inside = temperatures_in(sketch)
+  water = lowest_for(sketch, inside, sketch.rooms, pump.hottest)
   expect result.water == water
 
   too_cool = (water else pump.hottest + 1) - 1
   var next_need: Int = pump.coolest
   for at, room in sketch.rooms {
     row = result.rows[at]
-    needs = lowest_for(sketch, [room], 100)
-    is_limit = too_cool >= pump.coolest and not is_warm(sketch, room, too_cool)
-    expect is_close(row.loss, loss_of(sketch, room))
+    needs = lowest_for(sketch, inside, [room], 100)
+    is_limit = too_cool >= pump.coolest and not is_warm(sketch, inside, room, too_cool)
+    expect result.settled.inside(room).map(fine => F64(fine.units) / 1e9) == inside.get(room.id)
+    expect is_close(row.loss, loss_of(sketch, inside, room))
     expect is_close(row.output, output_of(sketch, room, water else pump.hottest))
+    expect room.temperature is not none or is_only_rounding(row.loss, sketch, room)
     expect row.needs == needs
     expect result.limits.count(limit => limit == at) == if is_limit { 1 } else { 0 }
     if not is_limit { next_need = max(next_need, needs else 101) }
@@ -118,7 +218,9 @@ fn expect_sheet(result: Sheet, sketch: Sketch) {
 
   if water is not none and not sketch.rooms.is_empty() {
     expect result.rows.filter_map(row => row.needs).max() == water
-    expect result.rows.all(row => row.output >= row.loss)
+    for at, row in result.rows {
+      expect sketch.rooms[at].temperature is none or row.output >= row.loss
+    }
   }
 }
 
@@ -145,6 +247,8 @@ fn expect_app(sketch: Sketch) {
 
 test "a lifelike house and its upgrades match the model" (seed: u32) { expect_app(lifelike(seed)) }
 
+test "so does one with unheated rooms" (seed: u32) { expect_app(partly_unheated(seed)) }
+
 test "so does a house with any values that are allowed" (sketch: Sketch) {
   expect_app(sketch.tidied())
 }
@@ -157,4 +261,16 @@ test "the lifelike houses have every kind of answer, and upgrades that change it
   expect results.count(result => result.limits.is_empty()) >= 10
   expect results.count(result => result.limits.size > 1) >= 5
   expect drawn.count(shown => shown.result.water != shown.comparison.as_it_stands.water) >= 40
+}
+
+test "the unheated rooms border each other, are moved by upgrades, and aren't all settled" {
+  drawn = List.filled_by(200, seed => App.new(partly_unheated(u32(seed)).plan()))
+  expect drawn.count(shown => shown.result.settled.temperatures.has(none)) >= 20
+  expect drawn.count(shown => shown.result.settled != shown.comparison.as_it_stands.settled) >= 60
+  expect drawn.count(shown => {
+    ids = shown.result.settled.ids
+    shown.tried.surfaces.any(
+      wall => ids.has(wall.room) and wall.beyond is :room(id) and ids.has(id)
+    )
+  }) >= 40
 }

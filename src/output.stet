@@ -33,12 +33,15 @@ pub fn radiator_output(
 pub fn room_output(room: Room, water: WaterTemperature, drop: WaterDrop) -> Microwatts {
   claim result == exact_room_output(room, water, drop)
 
-  room.radiators.sum(radiator => radiator_output(radiator.rating, water, drop, room.temperature))
+  air = room.temperature else return 0
+  room.radiators.sum(radiator => radiator_output(radiator.rating, water, drop, air))
 }
 
-// Each of the room's radiators counts once, in air at the room's own temperature.
+// Each of the room's radiators counts once, in air at the room's own temperature. An unheated
+// room's are off.
 pub spec fn exact_room_output(room: Room, water: WaterTemperature, drop: WaterDrop) -> Int {
-  room.radiators.sum(radiator => by_the_curve(radiator.rating, water, drop, room.temperature))
+  air = room.temperature else return 0
+  room.radiators.sum(radiator => by_the_curve(radiator.rating, water, drop, air))
 }
 
 // The rating × (ΔT / ΔT at 75/65/20)ⁿ, where ΔT is a logarithmic mean, rounded down to a microwatt.

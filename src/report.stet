@@ -61,9 +61,10 @@ fn room_table(home: House, before: Sheet, after: Sheet) -> Text {
     ["Room", "Kept at", "Loses now", "Needs now", "Loses after", "Needs after"],
   ]
   for at, room in home.rooms {
+    kept_at = room.temperature else continue
     lines.push([
       room.name,
-      degrees_text(room.temperature),
+      degrees_text(kept_at),
       watts_text(before.rows[at].loss),
       words.needs_text(before.rows[at]),
       watts_text(after.rows[at].loss),

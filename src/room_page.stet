@@ -7,7 +7,8 @@ import ./house { Beyond, House, Room, Surface }
 import ./loss
 import ./output { radiator_output }
 import ./parts { Part, far_side, parts_of }
-import ./units { Microwatts, SquareMeters, WaterTemperature, degrees_text, short, watts_text }
+import ./settling { Settled }
+import ./units { Microwatts, SquareMeters, WaterTemperature, short, watts_text }
 import ./widgets { cell, cell_table, number_column }
 import ./words
 
@@ -23,14 +24,15 @@ const columns = [
 pub fn show(edit state: App) {
   room = state.tried.rooms[state.selected_room]
   row = state.result.rows[state.selected_room]
+  settled = state.result.settled
   water = state.result.shown_water(state.tried)
   balance = "loses {watts_text(row.loss)}, gets {watts_text(row.output)} at {water} °C"
-  summary = " at {degrees_text(room.temperature)} {balance}, and needs {words.needs_text(row)}."
+  summary = " at {words.temperature_text(settled.inside(room))} {balance}, and needs {words.needs_text(row)}."
   ui.styled_text([cell("‹ {room.name} ›", Style { bold: true }), cell(summary)])
 
   rows = parts_of(state.tried, room).map(part => {
     is_upgraded = state.plan.is_upgraded(part.id(room))
-    var texts = cell_texts(state.tried, room, part, water)
+    var texts = cell_texts(state.tried, settled, room, part, water)
     if is_upgraded { texts[0].add(" *") }
     texts.map(text => cell(text, if is_upgraded { widgets.good } else { widgets.plain }))
   })
@@ -64,14 +66,20 @@ fn keys(edit state: App) {
   if ui.is_pressed(:escape, help: "back") { state.page = :rooms }
 }
 
-fn cell_texts(home: House, room: Room, part: Part, water: WaterTemperature) -> List<Text> {
+fn cell_texts(
+  home: House,
+  settled: Settled,
+  room: Room,
+  part: Part,
+  water: WaterTemperature,
+) -> List<Text> {
   match part {
     :surface(surface) => [
       surface.name,
-      beyond_text(home, far_side(surface, room)),
+      beyond_text(home, settled, far_side(surface, room)),
       "{SquareMeters.units(surface.solid_area())}",
       short(surface.u_value),
-      watts_text(loss_through(home, room, surface, loss.solid_conductance(surface))),
+      watts_text(loss_through(home, settled, room, surface, loss.solid_conductance(surface))),
       "",
     ]
     :window(surface, window) => [
@@ -79,7 +87,7 @@ fn cell_texts(home: House, room: Room, part: Part, water: WaterTemperature) -> L
       "in a wall of {short(surface.area)} m²",
       "{window.area}",
       short(window.u_value),
-      watts_text(loss_through(home, room, surface, loss.window_conductance(window))),
+      watts_text(loss_through(home, settled, room, surface, loss.window_conductance(window))),
       "",
     ]
     :ventilation => [
@@ -87,7 +95,7 @@ fn cell_texts(home: House, room: Room, part: Part, water: WaterTemperature) -> L
       "{short(room.volume)} m³, {words.ventilation_text(room.ventilation)}",
       "",
       "",
-      watts_text(loss.ventilation_loss(room, home.conditions.outside)),
+      watts_text(loss.ventilation_loss(settled, room, home.conditions.outside)),
       "",
     ]
     :radiator(radiator) => [
@@ -96,17 +104,25 @@ fn cell_texts(home: House, room: Room, part: Part, water: WaterTemperature) -> L
       "",
       "",
       "",
-      watts_text(
-        radiator_output(radiator.rating, water, home.conditions.pump.drop, room.temperature)
-      ),
+      if room.temperature is some(air) {
+        watts_text(radiator_output(radiator.rating, water, home.conditions.pump.drop, air))
+      } else {
+        "off"
+      },
     ]
   }
 }
 
-fn loss_through(home: House, room: Room, surface: Surface, conductance: Int) -> Microwatts {
-  loss.loss_to(home, room, far_side(surface, room), conductance)
+fn loss_through(
+  home: House,
+  settled: Settled,
+  room: Room,
+  surface: Surface,
+  conductance: Int,
+) -> Microwatts {
+  loss.loss_to(home, settled, room, far_side(surface, room), conductance)
 }
 
-fn beyond_text(home: House, beyond: Beyond) -> Text {
-  "{words.beyond_name(home, beyond)}, {degrees_text(home.temperature_of(beyond))}"
+fn beyond_text(home: House, settled: Settled, beyond: Beyond) -> Text {
+  "{words.beyond_name(home, beyond)}, {words.temperature_text(settled.beyond(home, beyond))}"
 }

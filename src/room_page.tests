@@ -9,10 +9,11 @@ fn adds_up_to(lines: [List<Text>], column: Size, total: Microwatts) -> Bool {
 }
 
 test "a room's parts add up to its loss and its output" (seed: u32) {
-  home = sketches.lifelike(seed).plan().tried()
+  home = each(sketches.lifelike(seed), sketches.partly_unheated(seed)).plan().tried()
   result = assess(home)
   for at, room in home.rooms {
-    lines = parts_of(home, room).map(part => cell_texts(home, room, part, result.shown_water(home)))
+    lines = parts_of(home, room)
+      .map(part => cell_texts(home, result.settled, room, part, result.shown_water(home)))
     expect adds_up_to(lines, 4, result.rows[at].loss)
     expect adds_up_to(lines, 5, result.rows[at].output)
   }

@@ -5,7 +5,7 @@ import ./app { App }
 import ./editing
 import ./house { House, Pump }
 import ./sheet { Row, Sheet }
-import ./units { degrees_text, watts_text, whole_watts }
+import ./units { watts_text, whole_watts }
 import ./widgets { cell, cell_table, number_column }
 import ./words
 
@@ -59,7 +59,7 @@ fn cells(home: House, result: Sheet, at: Size) -> List<Run> {
   [
     cell(if is_limit { "▶" } else { "" }, style),
     cell(room.name, style),
-    cell(degrees_text(room.temperature), style),
+    cell(words.temperature_text(result.settled.inside(room)), style),
     cell(watts_text(row.loss), style),
     cell(watts_text(row.output), style),
     cell("{spare_watts(row)} W", style),

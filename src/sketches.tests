@@ -87,7 +87,7 @@ fn glass_units(surface: Surface) -> Int { surface.windows.sum(window => window.a
 
 // Generated values favor the ends of their ranges, where the answer is mostly none or the pump's
 // coolest. These are like a real house's, so that the answer depends on all of them.
-pub fn lifelike(seed: u32) -> Sketch {
+pub fn lifelike(seed: u32, max_rooms: Size = 4) -> Sketch {
   var rng = random.new(seed)
   conditions = Conditions {
     outside: Celsius.units(-200 + rng.below(250)),
@@ -100,10 +100,27 @@ pub fn lifelike(seed: u32) -> Sketch {
     },
   }
 
-  rooms = List.filled_by(1 + rng.below(4), _ => draw_room(edit rng))
+  rooms = List.filled_by(1 + rng.below(max_rooms), _ => draw_room(edit rng))
   surfaces = List.filled_by(rng.below(3 * rooms.size + 1), _ => draw_surface(edit rng))
   upgrades = List.filled_by(rng.below(6), _ => draw_upgrade(edit rng))
   Sketch { conditions, rooms, surfaces, upgrades }.tidied()
+}
+
+// A lifelike house with more rooms, of which the first and about half the others are unheated. Many
+// of those have no ventilation loss, so that nothing settles some of them.
+pub fn partly_unheated(seed: u32) -> Sketch {
+  var sketch = lifelike(seed, max_rooms: 6), rng = random.new(~seed)
+  for at, edit room in sketch.rooms {
+    if at > 0 and rng.below(2) == 0 { continue }
+    room.temperature = none
+    match rng.below(4) {
+      0 => room.ventilation.air_changes = 0
+      1 => room.ventilation.recovery = 100
+      else => {}
+    }
+  }
+
+  sketch
 }
 
 fn draw_room(edit rng: Rng) -> Room {

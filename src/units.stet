@@ -15,6 +15,16 @@ pub fn fine(temperature: AirTemperature) -> FineTemperature {
   FineCelsius.units(temperature.units * billionths_per_tenth)
 }
 
+// Halves round away from zero.
+pub fn nearest_tenth(temperature: FineTemperature) -> AirTemperature {
+  claim (result.units * 100_000_000 - temperature.units).abs() <= 50_000_000
+
+  Celsius.from_decimal(temperature, :half_up) else panic("a temperature fits")
+}
+
+expect nearest_tenth(12.75) == 12.8 and nearest_tenth(12.749999999) == 12.7
+expect nearest_tenth(-0.05) == -0.1 and degrees_text(nearest_tenth(-0.04)) == "0 °C"
+
 pub const boiling = 100
 
 // Water is always in whole degrees.
@@ -41,7 +51,7 @@ pub type RatedWatts = Int where 0 <= it <= 100_000
 pub type Power = Decimal(2)
 pub type Exponent = Power where 1 <= it <= 2
 
-// An area times a U-value times a temperature difference is a whole number of these.
+// An area times a U-value times a difference in tenths of a degree is a whole number of these.
 pub type Microwatts = Int
 
 pub const microwatts_per_watt = 1_000_000

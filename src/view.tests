@@ -328,7 +328,8 @@ fn keys_for_house(sketch: Sketch) -> Text {
   var keys = "c{day.outside}\t{day.ground}\t{day.neighbors}\t"
   keys.add("{pump.coolest}\t{pump.hottest}\t{pump.drop}\r")
   for drawn in sketch.rooms {
-    keys.add("a{drawn.name}\t{drawn.temperature}\t{drawn.volume}\t")
+    kept_at = drawn.temperature.map(degrees => "{degrees}") else "unheated"
+    keys.add("a{drawn.name}\t{kept_at}\t{drawn.volume}\t")
     keys.add("{keys_for_values(:ventilation(drawn.ventilation))}\r")
     for heater in drawn.radiators { keys.add("r\t{keys_for_values(:rating(heater.rating))}") }
     keys.add(escape)
@@ -389,7 +390,7 @@ test "the screen has each room's own results, for a drawn house with its ticked 
 
   for at, row in result.rows {
     start = if result.limits.has(at) { "▶ {names[at]}" } else { names[at] }
-    kept_at = units.short(current.home.rooms[at].temperature)
+    kept_at = units.short(current.home.rooms[at].temperature else panic("these rooms are heated"))
     balance = "{start} {kept_at} °C {whole_watts(row.loss)} W {whole_watts(row.output)} W "
     needs = row.needs.map(water => " W {water} °C") else " W >100 °C"
     expect screen.lines().any(line => line.starts_with(balance) and line.contains(needs))

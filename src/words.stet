@@ -4,7 +4,7 @@ import ./house { Beyond, Conditions, House, Rating, Room, Ventilation }
 import ./parts { Part, parts_of }
 import ./plan { Change, Upgrade }
 import ./sheet { Row, Sheet }
-import ./units { boiling, degrees_text, short }
+import ./units { FineTemperature, boiling, degrees_text, nearest_tenth, short }
 
 // A longer list of rooms ends in "and 3 more".
 const max_named_rooms = 3
@@ -18,6 +18,11 @@ pub fn answer_text(result: Sheet) -> Text {
 
 pub fn needs_text(row: Row) -> Text {
   if row.needs is some(degrees) { "{degrees} °C" } else { ">{boiling} °C" }
+}
+
+// There's no temperature for a room that nothing settles.
+pub fn temperature_text(temperature: FineTemperature?) -> Text {
+  degrees_text(nearest_tenth(temperature else return "?"))
 }
 
 pub fn conditions_text(conditions: Conditions) -> Text {
