@@ -44,7 +44,7 @@ pub fn new_room(id: Id) -> Editor {
 pub fn edit_room(room: Room) -> Editor {
   entries = [
     entry(:title, room.name),
-    entry(:temperature, room.temperature.map(kept_at => short(kept_at)) else "unheated"),
+    entry(:temperature, room.temperature.map(kept_at => short(kept_at)) else form.unheated_word),
     entry(:volume, short(room.volume)),
   ]
   editor(:room(room.id), "Edit the room", entries[..] + ventilation_entries(room.ventilation))
@@ -254,7 +254,7 @@ fn read_room(filled: Form, home: House, id: Id) -> Room {
   Room {
     id,
     name,
-    temperature: filled.air_temperature(:temperature),
+    temperature: filled.kept_at(),
     volume: filled.volume(),
     ventilation: read_ventilation(filled),
     radiators: home.rooms.first_where(room => room.id == id)?.radiators else [],

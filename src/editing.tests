@@ -9,7 +9,7 @@ fn Editor.with_typed(take self, field: Field, typed: Str) -> Editor {
 }
 
 test "a part's form changes just what's typed, from whichever room it's opened" (seed: u32) {
-  before = sketches.lifelike(seed).plan()
+  before = each(sketches.lifelike(seed), sketches.partly_unheated(seed)).plan()
   for room in before.home.rooms {
     for part in parts.parts_of(before.home, room) {
       opened = edit_part(before.home, room, part)

@@ -12,9 +12,12 @@ const area = "0.01 to 1000, in hundredths"
 const u_values = "0.001 to 20, or an Rc value"
 const water = "a whole number from 0 to 100"
 
+// This is typed in place of a room's temperature.
+pub const unheated_word = "unheated"
+
 pub table Field | label: Str              | allowed: Str {
   title         | "Name"                  | "a name"
-  temperature   | "Kept at, °C"           | air
+  temperature   | "Kept at, °C"           | "-60 to 60, in tenths, or unheated"
   volume        | "Volume, m³"            | "0.1 to 10000, in tenths"
   air_changes   | "Air changes an hour"   | "0 to 50, in hundredths"
   recovery      | "Heat recovered, %"     | "a whole number from 0 to 100"
@@ -70,6 +73,12 @@ pub fn Form.name(self) -> Text {
 pub fn Form.air_temperature(self, field: Field) -> AirTemperature {
   value = numbers.decimal<Celsius>(@text(field)) else fail invalid(field)
   AirTemperature.of(value) else fail invalid(field)
+}
+
+// Returns none for an unheated room.
+pub fn Form.kept_at(self) -> AirTemperature? {
+  if @text(:temperature).equals_no_case_ascii(unheated_word) { return none }
+  @air_temperature(:temperature)
 }
 
 pub fn Form.volume(self) -> Volume {

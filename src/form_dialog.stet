@@ -84,7 +84,7 @@ fn chooser(edit filled: Form) -> Bool {
 
 table hint_for(field: Field) -> Str {
   :title       => "Whatever you'll know it by."
-  :temperature => "Often 20 to live in, 18 to sleep in and 22 for a bathroom."
+  :temperature => "Living room 20, bedroom 18, bathroom 22. Or type unheated."
   :volume      => "You can multiply, as in 4 x 5 x 2.6."
   :air_changes => "With drafts. Often 0.5, or 1 to 1.5 for a kitchen or bathroom."
   :recovery    => "0 unless the air passes through a heat recovery unit (WTW)."

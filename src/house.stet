@@ -1,6 +1,7 @@
 // A house as its owner describes it.
 part proofs/house
 
+import json { Json }
 import unicode
 import ./loss
 import ./settling { settle }
@@ -45,6 +46,8 @@ pub data Room {
   ventilation: Ventilation,
   radiators: List<Radiator> = [],
 }
+
+pub Room is Json { writes_null = true }
 
 pub fn Room.is_heated(self) -> Bool { @temperature is not none }
 

@@ -51,6 +51,18 @@ test "the house and its upgrades are there the next time" with scenarios {
   })
 }
 
+test "an unheated room is there the next time" with scenarios {
+  with_machine(() => {
+    first = start()
+    first.type_text("x\x1b[B\x1b[Be\tunheated\r")
+    expect quit(first) == 0
+
+    next = start()
+    press(next, "", "The whole house loses 5204 W.")
+    press(next, "", "12.8 °C")
+  })
+}
+
 test "nothing is written until something is entered" with scenarios {
   with_machine(() => {
     expect quit(start()) == 0 and read_file("home/house.json") is none

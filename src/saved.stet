@@ -30,6 +30,7 @@ pub fn encode(current: Plan) -> Text {
 
 pub fn decode(bytes: [u8]) -> Plan {
   var saved = json.decode_saved<Saved>(bytes) catch e { fail Invalid { reason: "{e}" } }
+  require_temperatures(bytes) catch e { fail Invalid { reason: "{e}" } }
   saved.tidy_names()
   var current = Plan.new(house_from(saved))
   for at, upgrade in saved.upgrades {
@@ -41,6 +42,15 @@ pub fn decode(bytes: [u8]) -> Plan {
   }
 
   current
+}
+
+// An unheated room's temperature is null. A line that has gone missing mustn't turn the heating
+// off.
+fn require_temperatures(bytes: [u8]) {
+  file = json.parse(bytes)
+  for room in file.at("rooms").items() {
+    if room.get("temperature") is none { fail room.at("temperature").error("is needed") }
+  }
 }
 
 fn Saved.tidy_names(edit self) {

@@ -54,6 +54,12 @@ test "a file that breaks a rule is refused, with the reason" {
     == "The rooms with id 1 and id 3 have the same name."
 }
 
+test "an unheated room's temperature is null, and one that's left out is still refused" {
+  unheated = encode(full_plan()).replace(`"temperature": 15.0`, `"temperature": null`)
+  expect decode(unheated).home.rooms[2].temperature is none and encode(decode(unheated)) == unheated
+  expect reason_after(`"temperature": 15.0,`, "") == `"rooms[2].temperature": is needed`
+}
+
 test "a damaged file is refused, or else can be assessed" (position: u16, digit: u8) {
   var bytes = encode(full_plan()).into_bytes()
   digits = List.filled_by(bytes.size, at => at).filter(at => bytes[at].is_digit())

@@ -510,3 +510,28 @@ test "a name in the file is treated as its form would treat it if it were pasted
     expect saved.decode(saved.encode(user.state.plan)) == user.state.plan
   }
 }
+
+const unheated_hall = "x{down}{down}e\tunheated\r"
+
+test "a room is made unheated in any case, as the hint says, and that can be undone" {
+  var user = User()
+  expect user.press("x{down}{down}e\t").contains("Or type unheated.")
+  _ = user.press(each("unheated", "Unheated", " UNHEATED ") + "\r")
+  expect user.state.room() == Room { ..example.row_house().rooms[2], temperature: none }
+
+  _ = user.press("u")
+  expect user.state.plan.home == example.row_house()
+}
+
+test "no other word is a room's temperature, and no other temperature can be unheated" {
+  var user = User()
+  expect user.press("xe\tcold\r").contains("Kept at, °C: enter -60 to 60, in tenths, or unheated.")
+  expect user.press("{escape}cunheated\r").contains("Outside, °C: enter -60 to 60, in tenths.")
+}
+
+test "a room that has no radiator can be made unheated, and the screen says so" {
+  var user = User()
+  expect user.press("x{down}{down}\r{end}d")
+    .contains(`Hall has no radiator. You can make it unheated, in "Kept at".`)
+  expect user.press("{escape}e\tunheated\r").contains("54 °C water keeps")
+}

@@ -118,7 +118,10 @@ pub fn outlook(home: House, result: Sheet) -> Text {
   worst = result.limits.first() else return ""
   if result.water is none {
     room = home.rooms[worst]
-    if room.radiators.is_empty() { return "{room.name} has no radiator." }
+    if room.radiators.is_empty() {
+      return "{room.name} has no radiator. You can make it unheated, in \"Kept at\"."
+    }
+
     return "{room.name} would need {needs_text(result.rows[worst])}."
   }
 
