@@ -8,6 +8,7 @@ import ./loss
 import ./output { radiator_output }
 import ./parts { Part, far_side, parts_of }
 import ./settling { Settled }
+import ./sheet { Row }
 import ./units { Microwatts, SquareMeters, WaterTemperature, short, watts_text }
 import ./widgets { cell, cell_table, number_column }
 import ./words
@@ -23,11 +24,9 @@ const columns = [
 
 pub fn show(edit state: App) {
   room = state.tried.rooms[state.selected_room]
-  row = state.result.rows[state.selected_room]
   settled = state.result.settled
   water = state.result.shown_water(state.tried)
-  balance = "loses {watts_text(row.loss)}, gets {watts_text(row.output)} at {water} °C"
-  summary = " at {words.temperature_text(settled.inside(room))} {balance}, and needs {words.needs_text(row)}."
+  summary = summary_text(settled, room, state.result.rows[state.selected_room], water)
   ui.styled_text([cell("‹ {room.name} ›", Style { bold: true }), cell(summary)])
 
   rows = parts_of(state.tried, room).map(part => {
@@ -40,6 +39,18 @@ pub fn show(edit state: App) {
   state.selected_part = cell_table("parts", columns, rows, state.selected_part)
 
   keys(edit state)
+}
+
+fn summary_text(settled: Settled, room: Room, row: Row, water: WaterTemperature) -> Text {
+  temperature = words.temperature_text(settled.inside(room))
+  if room.is_heated() {
+    balance = "loses {watts_text(row.loss)}, gets {watts_text(row.output)} at {water} °C"
+    " at {temperature} {balance}, and needs {words.needs_text(row)}."
+  } else if settled.inside(room) is none {
+    " at {temperature} is unheated, and no heat can get in or out to settle it."
+  } else {
+    " at {temperature} is unheated, and gains as much as it loses."
+  }
 }
 
 fn keys(edit state: App) {

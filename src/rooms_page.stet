@@ -52,6 +52,11 @@ fn welcome(edit state: App) {
 
 fn cells(home: House, result: Sheet, at: Size) -> List<Run> {
   room = home.rooms[at]
+  temperature = words.temperature_text(result.settled.inside(room))
+  if not room.is_heated() {
+    return ["", room.name, temperature, "unheated", "", "", "", ""].map(text => cell(text))
+  }
+
   row = result.rows[at]
   alarm = if result.water is none { widgets.bad } else { widgets.tight }
   is_limit = result.limits.has(at)
@@ -59,7 +64,7 @@ fn cells(home: House, result: Sheet, at: Size) -> List<Run> {
   [
     cell(if is_limit { "▶" } else { "" }, style),
     cell(room.name, style),
-    cell(words.temperature_text(result.settled.inside(room)), style),
+    cell(temperature, style),
     cell(watts_text(row.loss), style),
     cell(watts_text(row.output), style),
     cell("{spare_watts(row)} W", style),
