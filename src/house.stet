@@ -184,6 +184,9 @@ pub fn House.room(self, id: Id) -> read Room {
   @rooms.first_where(room => room.id == id) else panic("that id is one of this house's rooms")
 }
 
+// Such a house needs no water, so none is recommended.
+pub fn House.is_all_unheated(self) -> Bool { @rooms.all(room => not room.is_heated()) }
+
 pub fn House.surface(self, id: Id) -> read Surface {
   @surfaces.first_where(surface => surface.id == id)
     else panic("that id is one of this house's surfaces")

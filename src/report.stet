@@ -44,7 +44,7 @@ fn outcome_row(home: House, name: Str, change: Str, result: Sheet) -> List<Text>
   [
     name,
     change,
-    words.answer_text(result),
+    words.answer_text(home, result),
     watts_text(result.loss),
     words.limits_text(home, result),
   ]

@@ -14,7 +14,8 @@ const bar_width = 14
 pub fn show(edit state: App) {
   if state.tried.rooms.is_empty() { return welcome(edit state) }
 
-  output_title = "At {state.result.shown_water(state.tried)} °C"
+  water = state.result.shown_water(state.tried)
+  output_title = if state.tried.is_all_unheated() { "Gets" } else { "At {water} °C" }
   columns = [
     ui.TableColumn { title: "", width: :fixed(1) },
     ui.TableColumn { title: "Room" },

@@ -16,6 +16,7 @@ pub data Row {
 }
 
 pub data Sheet {
+  // If no room is heated, this is the pump's coolest, which isn't shown.
   water: WaterTemperature?,
   // The positions of the rooms that hold the temperature up, the worst first.
   limits: List<Size>,

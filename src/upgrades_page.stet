@@ -61,7 +61,7 @@ fn cells(state: App, at: Size) -> List<Run> {
 }
 
 fn outcome_cell(home: House, result: Sheet, before: Sheet) -> Run {
-  var answer = words.answer_text(result), style = widgets.plain
+  var answer = words.answer_text(home, result), style = widgets.plain
   if result.water is some(water) {
     if before.water is some(was) and water != was { answer.add(" ({words.signed(water - was)})") }
     if before.water.map(was => water < was) else true { style = widgets.good }

@@ -76,10 +76,12 @@ fn header(state: App) {
 
   ticked = state.plan.upgrades.count(upgrade => upgrade.is_ticked)
   if ticked > 0 {
-    without = words.answer_text(state.comparison.as_it_stands)
-    ui.label(
-      "* With {ticked.with_noun("upgrade", "upgrades")} ticked. As the house stands: {without}.",
-      style: widgets.good,
-    )
+    home = state.plan.home
+    var line = "* With {ticked.with_noun("upgrade", "upgrades")} ticked."
+    if not home.is_all_unheated() {
+      line.add(" As the house stands: {words.answer_text(home, state.comparison.as_it_stands)}.")
+    }
+
+    ui.label(line, style: widgets.good)
   }
 }

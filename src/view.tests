@@ -421,7 +421,9 @@ test "an upgrade's form foretells the answer that accepting it gives" (seed: u32
   _ = user.press("\r")
   result = user.state.result
   worst = result.limits.first().map(at => sketch.rooms[at].name) else "the pump's minimum"
-  expect foretold.contains("With this: {words.answer_text(result)}, held up by {worst}")
+  expect foretold.contains(
+    "With this: {words.answer_text(user.state.tried, result)}, held up by {worst}"
+  )
 }
 
 test "at 80 columns, no page cuts off a name or a number of a drawn house" (seed: u32, length: u8) {
@@ -635,4 +637,35 @@ test "such a room's walls are deleted with it, even if an upgrade had settled it
   expect user.press("d").contains("Box ? unheated")
   expect user.state.plan.home.surfaces == example.row_house().surfaces
   expect user.state.plan.upgrades.is_empty()
+}
+
+test "an unheated study leaves the bathroom cold, and a house may have no heated room" {
+  var user = User()
+  study = user.press("x{end}{up}e\tunheated\r")
+  expect study.contains("Study 8.2 °C unheated") and study.contains("▶ Bathroom 22 °C 723 W")
+  expect study.contains(
+    "None: the pump's 55 °C isn't enough for Bathroom.\nBathroom would need 58 °C."
+  )
+
+  cold = user.press(top + "e\tunheated\r{down}".repeat(6))
+  expect cold.contains("\nNo room is heated.\n") and cold.contains("The whole house loses 0 W.")
+  expect cold.contains("Living room 2.1 °C unheated") and cold.contains("Hall -0.7 °C unheated")
+}
+
+// Goes through each page and an upgrade's form. The top line is left out, since it has the pump.
+fn screens_with_pump(take sketch: Sketch, pump: house.Pump) -> List<Text> {
+  sketch.conditions.pump = pump
+  var user = User.with_plan(sketch.plan())
+  ["", "\r", "t4", "\rv"].map(keys => user.press(keys).lines()[1..].join("\n"))
+}
+
+test "with no heated room, the pump's water shows nowhere below the top line" (seed: u32) {
+  var sketch = sketches.lifelike(seed)
+  for edit drawn in sketch.rooms { drawn.temperature = none }
+  screens = screens_with_pump(sketch, house.Pump {})
+  expect screens == screens_with_pump(sketch, house.Pump { coolest: 31, hottest: 67 })
+  expect screens.all(screen => screen.starts_with("No room is heated.\n"))
+  expect screens[2].contains("With this: no room is heated.")
+  expect screens[3].contains("As the house stands: no room is heated.")
+  expect not screens[3].contains("minimum")
 }

@@ -9,9 +9,12 @@ import ./units { FineTemperature, boiling, degrees_text, nearest_tenth, short }
 // A longer list of rooms ends in "and 3 more".
 const max_named_rooms = 3
 
+const not_applicable = "–"
+
 // If there's no answer, this adds what the worst room would need, so that two can still be
 // compared.
-pub fn answer_text(result: Sheet) -> Text {
+pub fn answer_text(home: House, result: Sheet) -> Text {
+  if home.is_all_unheated() { return not_applicable }
   if result.water is some(water) { return "{water} °C" }
   "none ({needs_text(result.rows[result.limits[0]])})"
 }
@@ -50,6 +53,7 @@ pub fn rating_text(rating: Rating) -> Text {
 }
 
 pub fn limits_text(home: House, result: Sheet) -> Text {
+  if home.is_all_unheated() { return not_applicable }
   if result.limits.is_empty() { return "the pump's minimum" }
   var names = result.limits.first_items(max_named_rooms).map(at => home.rooms[at].name)
   if result.limits.size > max_named_rooms {
@@ -67,7 +71,8 @@ pub fn worst_limit_text(home: House, result: Sheet) -> Text {
 }
 
 pub fn outcome_text(home: House, result: Sheet) -> Text {
-  "{answer_text(result)}, held up by {limits_text(home, result)}"
+  if home.is_all_unheated() { return "no room is heated" }
+  "{answer_text(home, result)}, held up by {limits_text(home, result)}"
 }
 
 pub fn signed(number: Int) -> Text {
@@ -111,6 +116,7 @@ pub fn every_room_text(home: House) -> Str {
 }
 
 pub fn verdict(home: House, result: Sheet) -> Text {
+  if home.is_all_unheated() { return "No room is heated." }
   if result.water is some(water) {
     "{water} °C water keeps {every_room_text(home)} warm. Held up by {limits_text(home, result)}."
   } else {
