@@ -184,6 +184,8 @@ pub fn House.room(self, id: Id) -> read Room {
   @rooms.first_where(room => room.id == id) else panic("that id is one of this house's rooms")
 }
 
+pub fn House.is_all_heated(self) -> Bool { @rooms.all(room => room.is_heated()) }
+
 // Such a house needs no water, so none is recommended.
 pub fn House.is_all_unheated(self) -> Bool { @rooms.all(room => not room.is_heated()) }
 

@@ -18,12 +18,17 @@ pub fn comparison_text(current: Plan, compared: Comparison) -> Text {
     if trial.stacked is some(result) { stacked.push(outcome_row(home, "+ {name}", change, result)) }
   }
 
-  sections = [
-    introduction(home.conditions),
+  (before, after) = (compared.as_it_stands, compared.with_ticked())
+  var sections: List<Text> = [
+    introduction(home.conditions) + legend(home),
     "EACH UPGRADE ALONE\n{outcome_table(alone)}",
     "THE TICKED UPGRADES, ONE AFTER ANOTHER\n{outcome_table(stacked)}",
-    "ROOM BY ROOM\n{room_table(home, compared.as_it_stands, compared.with_ticked())}",
+    "ROOM BY ROOM\n{room_table(home, before, after)}",
   ]
+  if not home.is_all_heated() {
+    sections.push("UNHEATED ROOMS\n{unheated_table(home, before, after)}")
+  }
+
   sections.join("\n")
 }
 
@@ -34,10 +39,24 @@ fn introduction(conditions: Conditions) -> Text {
 
     The cold day: {degrees_text(conditions.outside)} outside, the ground at {degrees_text(conditions.ground)}, the neighbors at {degrees_text(conditions.neighbors)}.
     The pump: water from {pump.coolest} to {pump.hottest} °C, which returns {pump.drop} °C cooler.
-    "Water" is the lowest whole degree that keeps every room warm. Where the pump
-    can't make that, it says "none", and then what the coldest room would need.
 
     """
+}
+
+fn legend(home: House) -> Str {
+  if home.is_all_heated() {
+    """
+      "Water" is the lowest whole degree that keeps every room warm. Where the pump
+      can't make that, it says "none", and then what the coldest room would need.
+
+      """
+  } else {
+    """
+      "Water" is the lowest whole degree that keeps every heated room warm. Where the
+      pump can't make that, it says "none", and then what the coldest room would need.
+
+      """
+  }
 }
 
 fn outcome_row(home: House, name: Str, change: Str, result: Sheet) -> List<Text> {
@@ -73,4 +92,18 @@ fn room_table(home: House, before: Sheet, after: Sheet) -> Text {
   }
 
   unicode.format_table(lines, [:left, :right, :right, :right, :right, :right])
+}
+
+fn unheated_table(home: House, before: Sheet, after: Sheet) -> Text {
+  var lines: List<List<Text>> = [["Room", "Temperature now", "Temperature after"]]
+  for room in home.rooms {
+    if room.is_heated() { continue }
+    lines.push([
+      room.name,
+      words.temperature_text(before.settled.inside(room)),
+      words.temperature_text(after.settled.inside(room)),
+    ])
+  }
+
+  unicode.format_table(lines, [:left, :right, :right])
 }

@@ -1,6 +1,7 @@
 import ./comparison { compare }
 import ./example
-import ./house { Rating }
+import ./fixtures
+import ./house { Id, Rating, Room, Ventilation }
 import ./plan { Upgrade }
 
 fn text_for(take home: House) -> Text {
@@ -32,4 +33,48 @@ test "the comparison says which cold day and pump it's for" {
   written = text_for(home)
   expect written.contains("-7.5 °C outside, the ground at 10 °C, the neighbors at 18 °C.")
   expect written.contains("water from 25 to 60 °C, which returns 8 °C cooler.")
+}
+
+// The example with these rooms unheated, and a better front door ticked.
+fn plan_with_unheated(ids: [Id]) -> Plan {
+  var home = example.row_house()
+  for id in ids {
+    home.put_room(Room { ..home.room(id), temperature: none }) catch e { panic("{e.message}") }
+  }
+
+  var current = Plan.new(home)
+  current.put_upgrade(0, Upgrade { part: 54, change: :u_value(1) })
+  current
+}
+
+// Returns the lines with single spaces between their words.
+fn lines_for(current: Plan) -> List<Text> {
+  written = comparison_text(current, compare(current))
+  expect written.lines().all(line => unicode.display_width(line) <= 80)
+  written.lines().map(line => line.words().list().join(" "))
+}
+
+test "an unheated room is in a last table of its own, now and after" {
+  lines = lines_for(plan_with_unheated([3]))
+  expect lines[4].contains("keeps every heated room warm.")
+  expect lines.has("As the house stands 54 °C 5204 W Living room")
+  expect lines.has("Hall: Front door U 3.4 → U 1 53 °C 5108 W Living room")
+
+  rooms = lines.find("ROOM BY ROOM") else panic("there's no such table")
+  expect lines[rooms + 2..rooms + 7].map(line => line.cut(' ').0).join(" ")
+    == "Living Kitchen Bedroom Study Bathroom"
+  expect lines[rooms + 7..].join("\n")
+    == "\nUNHEATED ROOMS\nRoom Temperature now Temperature after\nHall 12.8 °C 14.8 °C"
+}
+
+test "a room that only an upgrade settles has a question mark for now" {
+  var current = Plan.new(fixtures.house_of([fixtures.room(1, "Box", none)], []))
+  current.put_upgrade(0, Upgrade { part: 1, change: :ventilation(Ventilation { air_changes: 1 }) })
+  expect lines_for(current).has("Box ? -10 °C")
+}
+
+test "with no heated room, no line has a water temperature" {
+  lines = lines_for(plan_with_unheated([1, 2, 3, 4, 5, 6]))
+  expect lines.count(line => line == "As the house stands – 0 W –") == 2
+  expect lines.count(line => line.ends_with("Hall: Front door U 3.4 → U 1 – 0 W –")) == 2
 }

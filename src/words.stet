@@ -110,15 +110,11 @@ fn value_text(change: Change) -> Text {
   }
 }
 
-// Returns which rooms the answer keeps warm.
-pub fn every_room_text(home: House) -> Str {
-  if home.rooms.all(room => room.is_heated()) { "every room" } else { "every heated room" }
-}
-
 pub fn verdict(home: House, result: Sheet) -> Text {
   if home.is_all_unheated() { return "No room is heated." }
   if result.water is some(water) {
-    "{water} °C water keeps {every_room_text(home)} warm. Held up by {limits_text(home, result)}."
+    rooms = if home.is_all_heated() { "every room" } else { "every heated room" }
+    "{water} °C water keeps {rooms} warm. Held up by {limits_text(home, result)}."
   } else {
     "None: the pump's {home.conditions.pump.hottest} °C isn't enough for {limits_text(home, result)}."
   }
