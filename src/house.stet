@@ -441,12 +441,9 @@ pub fn House.remove_room(edit self, id: Id) {
 
   (@rooms, @surfaces) = (rooms, surfaces)
   prove @surfaces == loss.all_remains(before.surfaces, id, vacated)
-  prove if before.room(id).is_heated() {
-    every room in @rooms {
-      loss.exact_room_loss(self, settled, room) == loss.exact_room_loss(before, settled, room)
-    }
-  } by {
+  proof if before.room(id).is_heated() {
     prove loss.is_vacated(before, self, id, vacated)
+    settling.removal_keeps_temperatures(before, self, id, vacated)
     loss.removal_keeps_losses(before, self, settled, id, vacated)
   }
 }
