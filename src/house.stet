@@ -407,7 +407,8 @@ pub fn House.set_ventilation(edit self, id: Id, ventilation: Ventilation) {
 // but for an unheated room's temperature being rounded. If nothing settled that, its walls go too.
 pub fn House.remove_room(edit self, id: Id) {
   claim @rooms == (old @rooms).filter(room => room.id != id) and @conditions == old @conditions
-  claim if (old self).room(id).is_heated()
+  claim if (old self).room(id) returns gone
+      and gone.is_heated()
       and settle(old self) returns was
       and settle(self) returns now {
     now == was and every room in @rooms {
@@ -415,8 +416,8 @@ pub fn House.remove_room(edit self, id: Id) {
     }
   }
 
-  claim if settle(old self) returns was {
-    @surfaces == loss.all_remains(old @surfaces, id, was.rounded((old self).room(id)))
+  claim if (old self).room(id) returns gone and settle(old self) returns was {
+    @surfaces == loss.all_remains(old @surfaces, id, was.rounded(gone))
   }
 
   spec before = self

@@ -39,7 +39,14 @@ pub fn Settled.inside(self, room: Room) -> FineTemperature? {
   try @temperatures.get(try @ids.find(room.id))
 }
 
-pub fn Settled.rounded(self, room: Room) -> AirTemperature? { nearest_tenth(try @inside(room)) }
+pub fn Settled.rounded(self, room: Room) -> AirTemperature? {
+  claim (result is none) == (@inside(room) is none)
+  claim if result is some(tenth) and @inside(room) is some(exact) {
+    (tenth.units * 100_000_000 - exact.units).abs() <= 50_000_000
+  }
+
+  nearest_tenth(try @inside(room))
+}
 
 pub fn Settled.beyond(self, home: House, beyond: Beyond) -> FineTemperature? {
   if beyond is :room(id) { @inside(home.room(id)) } else { fine(try home.temperature_of(beyond)) }
@@ -76,7 +83,7 @@ fn far_end(home: House, unheated: [Id], beyond: Beyond) -> Far {
   :known(home.temperature_of(beyond) else panic("only an unheated room has no temperature"))
 }
 
-pub spec fn unheated_rooms(home: House) -> [Room] {
+spec fn unheated_rooms(home: House) -> [Room] {
   home.rooms.filter(room => room.temperature is none)
 }
 

@@ -50,3 +50,20 @@ test "deleting a room changes the others by no more than its temperature is roun
     }
   }
 }
+
+test "deleting a heated room changes nothing in the others with the upgrades ticked either" (
+  seed: u32,
+) {
+  before = sketches.partly_unheated(seed).plan()
+  was = assess(before.tried())
+  for at, gone in before.home.rooms {
+    if not gone.is_heated() { continue }
+    var after = copy before, home = before.home, losses = was.rows.map(row => row.loss)
+    home.remove_room(gone.id)
+    after.set_home(home)
+    losses.remove(at)
+
+    now = assess(after.tried())
+    expect now.settled == was.settled and now.rows.map(row => row.loss) == losses
+  }
+}
