@@ -45,13 +45,14 @@ def example_over_two_runs():
     assert Path("home/comparison-1.txt").read_bytes() == expected
 
 
-def mansion(count):
+def write_house(folder, count, unheated=0):
     """Each room has ten walls with a window in each, one of them to the next room, and an upgrade."""
     rooms, surfaces, upgrades = [], [], []
     for number in range(count):
         room = 100 * number
         radiator = {"id": room + 1, "name": "Radiator", "rating": {"watts": 3000 + number}}
-        rooms.append({"id": room, "name": f"Room {number}", "temperature": 20, "volume": 50,
+        kept_at = None if number < unheated else 20
+        rooms.append({"id": room, "name": f"Room {number}", "temperature": kept_at, "volume": 50,
                       "ventilation": {"air_changes": 0.5}, "radiators": [radiator]})
         for wall in range(10):
             beyond = {"room": 100 * ((number + 1) % count)} if wall == 0 else "outside"
@@ -60,9 +61,13 @@ def mansion(count):
                              "area": 3, "u_value": 0.5, "windows": [window]})
         upgrades.append({"part": room + 21, "change": {"u_value": 1}})
 
-    os.mkdir("mansion")
+    os.mkdir(folder)
     house = {"conditions": {}, "rooms": rooms, "surfaces": surfaces, "upgrades": upgrades}
-    Path("mansion/house.json").write_text(json.dumps(house))
+    Path(folder, "house.json").write_text(json.dumps(house))
+
+
+def mansion(count):
+    write_house("mansion", count)
     started = time.monotonic()
     run("mansion", f"v{DOWN * 50}  s")
     print(f"{count} rooms: start, 50 moves, two changes and a save in {time.monotonic() - started:.2f} s")
@@ -72,5 +77,34 @@ def mansion(count):
     assert f" {1065 * count} W" in comparison and f" {1035 * count} W" in comparison
 
 
+def seconds_to_untick(count, unheated):
+    """Unticks the first upgrade and checks the results. Returns the whole run's processor time,
+    which doesn't depend on what else the machine is doing."""
+    folder = f"unheated-{unheated}"
+    write_house(folder, count, unheated)
+    before = os.times()
+    run(folder, "v s")
+    after = os.times()
+    seconds = after.children_user - before.children_user + after.children_system - before.children_system
+    print(f"{count} rooms, {unheated} unheated: start, a change and a save in {seconds:.2f} s")
+
+    # A room loses 35.5 W/K to the outside, or 1 less with its upgrade, and 3 W/K to each neighbor.
+    to_outside = [35.5] + [34.5] * (count - 1)
+    inside = [20] * count
+    for _ in range(30):
+        for at in range(unheated):
+            neighbors = inside[at - 1] + inside[(at + 1) % count]
+            inside[at] = (3 * neighbors - 10 * to_outside[at]) / (6 + to_outside[at])
+
+    comparison = Path(folder, "comparison-1.txt").read_text(encoding="utf-8")
+    loss = sum(per_degree * (degrees + 10) for per_degree, degrees in zip(to_outside, inside))
+    assert f" {round(loss)} W" in comparison.split("\n\nROOM BY ROOM")[0].splitlines()[-1]
+    shown = [float(line.split()[-2]) for line in comparison.splitlines()[-unheated:]]
+    assert shown == [round(degrees, 1) for degrees in inside[:unheated]]
+    return seconds
+
+
 example_over_two_runs()
 mansion(100)
+assert seconds_to_untick(30, unheated=10) < 0.5
+seconds_to_untick(100, unheated=99)
