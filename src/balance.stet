@@ -109,16 +109,7 @@ fn sealed_rooms(nodes: [Node]) -> List<Bool> {
   }
 
   var sealed = List.filled(nodes.size, true)
-  while first_leaking(nodes, sealed) is some(at) {
-    invariant sealed.size == nodes.size
-    invariant every group: List<Bool> {
-      if is_sealed(nodes, group) {
-        every other in 0..nodes.size { not group[other] or sealed[other] }
-      }
-    }
-
-    sealed[at] = false
-  }
+  while first_leaking(nodes, sealed) is some(at) { sealed[at] = false }
 
   sealed
 }

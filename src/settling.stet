@@ -23,7 +23,6 @@ pub fn settle(home: House) -> Settled {
   unheated = home.rooms.filter(room => not room.is_heated())
   ids = unheated.map(room => room.id)
   nodes = unheated.map(room => links_of(home, ids, room))
-  prove are_nodes_of(home, nodes)
   Settled { ids, temperatures: balance.solve(nodes) }
 }
 

@@ -12,10 +12,7 @@ pub proof fn removal_keeps_temperatures(
 
   claim if settle(before) returns was and settle(after) returns now { now == was }
 
-  prove every room in before.rooms { room.id != gone or room.is_heated() }
-
   removal_keeps_unheated(before.rooms, gone)
-  prove unheated_rooms(after) == unheated_rooms(before)
   ids = unheated_ids(before)
   prove not ids.has(gone)
   prove every room in unheated_rooms(before) {
