@@ -34,6 +34,7 @@ None.
 - Two rooms' names are the same if they differ only in case, or in how an accent was typed. Parts may share a name.
 - Each name in house.json is read as if it were pasted into its form: spaces around it go, and a line break becomes a space. That isn't a change, so the file keeps its spelling until something else is saved.
 - Names are lenient, in the forms and the file alike. Rare line breaks such as U+2028 are kept, and a name may have only invisible characters such as U+200B.
+- A room whose temperature is left out of house.json isn't taken for unheated. The file is refused.
 - A file is refused if a room or a part has no name, or two rooms have the same one. The message gives the id, or both ids.
 - Deleting a heated room keeps the walls that it shared. They then face an unheated space at its old temperature, so no other room's loss changes.
 - Deleting an unheated room does the same, with the temperature that it had with no upgrades, to the nearest tenth. If that was "?", its walls go with it, even if a ticked upgrade had settled it.
@@ -42,6 +43,7 @@ None.
 - A new or edited upgrade is ticked, and ticking one unticks any other for the same part. Ticked upgrades stack in the order that they were added.
 - The comparison lists a shared wall under the room that it was entered from. If several of a room's parts have the same name, it counts them down the room's page, as in "Window (2 of 3)".
 - An upgrade changes a part that's there. To try an extra radiator, enter one of 0 W and upgrade that.
+- A column of numbers on the screen grows to fit its longest, and the names give way.
 - Undo goes back as far as the start of this run.
 - A saved comparison never replaces an earlier one.
 - If a save fails, the screen says so and it's tried again.

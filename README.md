@@ -1,6 +1,6 @@
 # Room by Room Heat Sheet
 
-Finds the lowest water temperature at which a heat pump keeps every room of your house warm, and names the room that holds it up. Enter your rooms, walls, windows and radiators, try better glass or a larger radiator to see which room is the limit next, and save a comparison of the upgrades.
+Finds the lowest water temperature at which a heat pump keeps every heated room of your house warm, and names the room that holds it up. Enter your rooms, walls, windows and radiators, try better glass or a larger radiator to see which room is the limit next, and save a comparison of the upgrades.
 
     53 °C water keeps every room warm. Held up by Living room.
     Next is Bathroom, at 52 °C.
@@ -31,11 +31,14 @@ For a tour, press `x` to load an example row house, and Enter to open its living
 
 Numbers may have a decimal comma. An area or a volume can be typed as `5,4 x 2,6`, and a U-value as `Rc 3,5`. Enter a wall between two rooms from either side, and it appears in both.
 
+For a room with no heating, such as a landing or an attic, type `unheated` in "Kept at". Its temperature is then worked out, again for each set of upgrades, and its radiators are off. It shows "?" if no heat can get in or out to settle it. In house.json, its temperature is `null`.
+
 ## How it calculates
 
 - A wall, floor, roof or window loses its area × its U-value × the temperature difference. A wall's area is what's left after its windows.
 - Ventilation loses 0.34 W for each m³ an hour and each degree above the outside air, less what's recovered.
 - A radiator gives its 75/65/20 rating × (ΔT / 49.83)ⁿ, where ΔT is the logarithmic mean of how far its water is above the room.
+- An unheated room settles where it gains as much as it loses, through its surfaces and its ventilation. That's shown to the nearest tenth, but losses use it to a billionth of a degree.
 
 An Rc value becomes U = 1 / (Rc + 0.17). That 0.17 is a wall's, and is used for every surface, so a bare roof's loss comes out about 8% low. Typing its U-value avoids this.
 
@@ -48,13 +51,20 @@ These hold for every house, whenever the code returns. That it never crashes is 
 **Heat**
 - What one room loses through a shared wall is exactly what the other gains, and the rooms' losses add up to exactly what leaves the house.
 - Each window takes the place of its own area of wall, and no wall has more window than wall.
-- Ventilation and radiators follow the formulas above, and each of a room's radiators counts once. Colder air never warms a room. The proof says nothing of what a logarithm or a power comes to, so the size of a radiator's output is only tested.
-- Deleting a room changes no other room's loss in the house that you entered. With upgrades ticked, that's only tested.
+- Ventilation and radiators follow the formulas above, and each of a heated room's radiators counts once. Colder air never warms a room. The proof says nothing of what a logarithm or a power comes to, so the size of a radiator's output is only tested.
+- Between temperatures that you entered, a wall's loss isn't rounded at all.
+- Deleting a heated room changes no other room's loss or temperature in the house that you entered. With upgrades ticked, that's only tested.
+
+**Unheated rooms**
+- Their temperatures are within a billionth of a degree of those at which they all balance exactly. This is checked on every call, in exact arithmetic, and the proof is that the check is enough. That the search always gets there is only tested.
+- A room has no temperature exactly if it's one of a group of unheated rooms that have no ventilation loss, and walls only to each other. No heat crosses those walls.
+- An unheated room's radiators give nothing, and it never holds the temperature up or is next.
+- Deleting one leaves its shared walls facing its temperature to the nearest tenth, or removes them if it had none. That only this rounding changes other rooms' losses is only tested.
 
 **The answer**
-- The recommended temperature is in the pump's range, and at it every room's radiators cover its loss. No lower whole degree in that range would do, and the answer is "none" only if none of them would.
+- The recommended temperature is in the pump's range, and at it every heated room's radiators cover its loss. No lower whole degree in that range would do, and the answer is "none" only if none of them would.
 - The rooms that are found to hold it up are exactly those that fall short one degree lower, or at the pump's hottest if the answer is "none". There are none only if the pump's coolest water is enough. They're in order of the water that they need, warmest first.
-- What a room needs is the lowest whole degree, from the pump's coolest to 100, that keeps it warm. No room needs more than the recommended temperature.
+- What a heated room needs is the lowest whole degree, from the pump's coolest to 100, that keeps it warm. No room needs more than the recommended temperature.
 - Unless the pump's coolest water is enough, the rooms that hold the temperature up are exactly those that need all of it, or more than the pump can make if the answer is "none". This supposes that warmer water never gives less heat, which is tested at every exponent, drop and temperature difference.
 - The room that's found to be next needs less than the recommended temperature and more than the pump's coolest. Only the rooms that hold it up now need more.
 
@@ -77,9 +87,9 @@ These hold for every house, whenever the code returns. That it never crashes is 
 ## What's only tested
 
 - The radiator curve, against values that were worked out separately and bounds that need no logarithm.
-- The whole calculation in the units above, against a plain model, on drawn houses with every kind of part, cold day, pump and upgrade.
+- The whole calculation in the units above, against a plain model, on drawn houses with every kind of part, cold day, pump and upgrade. The model solves for unheated rooms in exact fractions.
 - The order of rooms that need the same degree, and the "after" columns of a saved comparison.
-- Reading what's typed, the keys, undo, deleting parts, and putting the results on the screen and in the saved comparison.
+- Reading what's typed, the keys, undo, deleting parts, and putting the results on the screen and in the saved comparison, which includes showing no water when no room is heated.
 - That a name in the file is treated as its form would treat it, that parts have names, and that a refusal gives the right ids.
 - Saving and opening, which are tried with a failing disk, a power cut, other programs' edits, two copies running and each way of quitting.
 
@@ -91,6 +101,7 @@ Numbers' ranges are checked as they come in. A room or a wall is checked each ti
 |-|-|
 | units, house, parts | What a house is, and the rules that it keeps |
 | loss, output, sheet | Heat loss, radiator output, and the search for the answer |
+| settling, balance, elimination | Unheated rooms: their links to what's around them, the exact check, and the estimate |
 | plan, comparison | Upgrades |
 | numbers, form, editing, app | What's typed, and what it does |
 | view, \*_page, form_dialog, widgets, words | The screen and its keys |
