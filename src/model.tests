@@ -2,13 +2,11 @@
 // of the code.
 import big { Integer }
 import ./app { App }
+import ./fixtures
 import ./house { Beyond, Id, Room, Surface }
 import ./plan { Upgrade }
 import ./sheet { Sheet, assess }
 import ./sketches { Sketch, lifelike, partly_unheated }
-
-// The program rounds to microwatts. This keeps a float's own error from being rounded up to one.
-const noise = 0.001
 
 // The temperature of each room that has one.
 type Temperatures = Map<Id, F64>
@@ -131,15 +129,17 @@ fn loss_of(sketch: Sketch, inside: Temperatures, room: Room) -> F64 {
   total
 }
 
+// This counts in tenths of a degree, which a float holds exactly.
 fn output_of(sketch: Sketch, room: Room, water: Int) -> F64 {
   air = room.temperature else return 0.0
-  drop = F64(sketch.conditions.pump.drop)
-  inlet = F64(water) - F64(air)
-  excess = if inlet - drop > 0.01 { drop / (inlet / (inlet - drop)).ln() } else { 0.0 }
+  drop = F64(10 * sketch.conditions.pump.drop)
+  inlet = F64(10 * water - air.units)
+  excess = if inlet > drop { drop / (inlet / (inlet - drop)).ln() } else { 0.0 }
+  rated_excess = 100.0 / (55.0 / 45.0).ln()
   var total = 0.0
   for radiator in room.radiators {
-    share = (excess / 49.83288654563971).pow(F64(radiator.rating.exponent))
-    total += (F64(radiator.rating.watts) * share * 1e6 + noise).floor()
+    share = (excess / rated_excess).pow(F64(radiator.rating.exponent))
+    total += (F64(radiator.rating.watts) * 1e6 * share).floor()
   }
 
   total
@@ -251,6 +251,13 @@ test "so does one with unheated rooms" (seed: u32) { expect_app(partly_unheated(
 
 test "so does a house with any values that are allowed" (sketch: Sketch) {
   expect_app(sketch.tidied())
+}
+
+test "and so do radiators that each give a hair less than a whole number of microwatts" {
+  heater = house.Radiator { id: 0, name: "", rating: house.Rating { watts: 8, exponent: 1.07 } }
+  rooms = [Room { ..fixtures.room(0, "Shed", -16.7), radiators: List.filled(11, heater) }]
+  conditions = house.Conditions { pump: house.Pump { coolest: 5, hottest: 5, drop: 11 } }
+  expect_app(Sketch { conditions, rooms, surfaces: [], upgrades: [] }.tidied())
 }
 
 test "the lifelike houses have every kind of answer, and upgrades that change it" {
