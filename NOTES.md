@@ -1,11 +1,12 @@
 # Notes
 
 ## Open questions
-None.
+- Should a larger window be allowed if it only fits once another in its wall is made smaller? It's refused for now, since the comparison also shows each upgrade alone, and that line would break rule 2.
+- Should an upgrade that only changes a window's size follow a later correction of its U-value? For now it keeps the U-value that was in its form, and then reads as a change of both.
 
 ## Rules that must always hold
 1. The heat that one room loses through a shared wall is exactly what the other room gains.
-2. A window is counted in place of its part of the wall, never on top of it, and a wall never has more window than wall.
+2. A window is counted in place of its part of the wall, never on top of it, and a wall never has more window than wall, on any page or line of the comparison.
 3. The recommended temperature keeps every heated room warm, my pump can make it, and no lower whole degree would do. I'm told "none" only if no degree that the pump can make would do.
 4. The room that's named as the limit really is too cold when the water is a degree cooler, or at the pump's hottest if the answer is "none".
 5. Trying an upgrade never changes the house that I entered.
@@ -14,6 +15,8 @@ None.
 8. Every room has a name, and no two have the same one, however the house came in.
 9. An unheated room's temperature is the one at which it gains as much as it loses, to within 0.001 °C.
 10. A house with no unheated room gets exactly the numbers and the saved comparison that it got before rooms could be unheated.
+11. A window that I try gives the same numbers as if I had entered it in the house.
+12. A file from before upgrades could have a size opens with exactly the numbers and the saved comparison that it had then.
 
 ## Other rules
 - The pump has a coolest setting as well as a hottest, 20 and 55 °C at first. If the coolest is enough, that's the answer, and no room is the limit.
@@ -40,6 +43,8 @@ None.
 - Deleting an unheated room does the same, with the temperature that it had with no upgrades, to the nearest tenth. If that was "?", its walls go with it, even if a ticked upgrade had settled it.
 - The pages show the house with its ticked upgrades, but `e` always edits the house as it stands.
 - An upgrade holds the part's new values outright, so editing the part later doesn't change them. Deleting a part deletes its upgrades.
+- A window's upgrade has no size if its form is accepted with the window's own area, typed or not, and then follows the window. One that has a size keeps it, even while the window is that size too.
+- A window's tried size has to fit its wall by itself, ticked or not, and if it's ticked, with the ticked upgrades before it. Whatever would break that is refused, names the upgrade and changes nothing: a form for an upgrade, a wall or a window, or ticking, unticking or deleting an upgrade. So is a file that breaks it.
 - A new or edited upgrade is ticked, and ticking one unticks any other for the same part. Ticked upgrades stack in the order that they were added.
 - The comparison lists a shared wall under the room that it was entered from. If several of a room's parts have the same name, it counts them down the room's page, as in "Window (2 of 3)".
 - An upgrade changes a part that's there. To try an extra radiator, enter one of 0 W and upgrade that.
