@@ -7,6 +7,7 @@ import ./house { House, Room }
 import ./parts { Part, parts_of }
 import ./plan { Plan }
 import ./sheet { Sheet, assess }
+import ./words
 
 pub type Page = rooms | room | upgrades
 
@@ -64,13 +65,14 @@ fn App.change(edit self, take next: Plan) {
   @set_plan(next)
 }
 
+// This is for deleting things, or filling an empty house.
 fn App.change_home(edit self, take home: House) {
   // The cold day and the pump are only changed by their own form, or by undoing that.
   proved require home.conditions == @plan.home.conditions
   claim @plan.home == home
 
   var next = @plan
-  next.set_home(home)
+  next.set_home(home) catch _ { panic("the upgrades that are left still fit") }
   @change(next)
 }
 
@@ -178,20 +180,33 @@ fn App.removed(edit self, name: Str, take changed: House) {
 
 pub fn App.toggle_upgrade(edit self) {
   claim @plan.home == old @plan.home
-  claim @plan.upgrades[@selected_upgrade].is_ticked
-    != (old @plan).upgrades[@selected_upgrade].is_ticked
+  claim if (old @plan).can_toggle(@selected_upgrade) {
+    @plan.upgrades[@selected_upgrade].is_ticked != (old @plan).upgrades[@selected_upgrade].is_ticked
+  } else {
+    @plan == old @plan
+  }
 
   var next = @plan
-  next.toggle_upgrade(@selected_upgrade)
+  next.toggle_upgrade(@selected_upgrade) catch misfit {
+    return @notice.add(words.misfit_text(misfit))
+  }
+
   @change(next)
 }
 
 pub fn App.remove_upgrade(edit self) {
   claim @plan.home == old @plan.home
-  claim @plan.upgrades == (old @plan).upgrades.without(@selected_upgrade)
+  claim if plan.every_trial_fits(@plan.home, (old @plan).upgrades.without(@selected_upgrade)) {
+    @plan.upgrades == (old @plan).upgrades.without(@selected_upgrade)
+  } else {
+    @plan == old @plan
+  }
 
   var next = @plan
-  next.remove_upgrade(@selected_upgrade)
+  next.remove_upgrade(@selected_upgrade) catch misfit {
+    return @notice.add(words.misfit_text(misfit))
+  }
+
   @change(next)
   @notice = "Deleted the upgrade. Press u to undo."
 }

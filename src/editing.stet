@@ -4,7 +4,7 @@ import ./house {
   Beyond, Conditions, House, Id, Pump, Radiator, Rating, Room, Surface, Ventilation, Window,
 }
 import ./parts { Part }
-import ./plan { Change, Plan, Upgrade }
+import ./plan { Change, Misfit, Plan, Upgrade }
 import ./units { short }
 import ./words
 
@@ -150,6 +150,7 @@ fn upgrade_editor(at: Size, room: Room, part: Part, change: Change) -> Editor {
     :u_value(u_value) => [entry(u_value_field(part), short(u_value))]
     :rating(rating) => rating_entries(rating)
     :ventilation(ventilation) => ventilation_entries(ventilation)
+    :resized(opening) => [entry(:window_u, short(opening.u_value))]
   }
 
   editor(:upgrade(at, part.id(room)), "Try an upgrade of {part.name()}", entries)
@@ -195,12 +196,22 @@ pub fn Editor.applied_to(self, take current: Plan) -> Plan {
       room.put_radiator(Radiator { id, name: @form.name(), rating: read_rating(@form) })
       put_room(edit home, room)
     }
-    :upgrade(at, part) =>
-      current.put_upgrade(at, Upgrade { part, change: read_change(@form, current, part) })
+    :upgrade(at, part) => {
+      upgrade = Upgrade { part, change: read_change(@form, current, part) }
+      current.put_upgrade(at, upgrade) catch misfit { fail @refusal_for(misfit) }
+    }
   }
 
-  current.set_home(home)
+  current.set_home(home) catch misfit { fail @refusal_for(misfit) }
   current
+}
+
+// Only the form of a wall, a window or a window's upgrade can leave an upgrade too little space.
+fn Editor.refusal_for(self, misfit: Misfit) -> Refusal {
+  Refusal {
+    field: if @subject is :surface(_, _) { :wall_area } else { :window_area },
+    message: words.misfit_text(misfit),
+  }
 }
 
 fn read_change(filled: Form, current: Plan, id: Id) -> Change {

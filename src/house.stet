@@ -150,6 +150,12 @@ pub spec fn has_surface_or_window(surfaces: [Surface], id: Id) -> Bool {
   }
 }
 
+pub spec fn has_window(surfaces: [Surface], id: Id) -> Bool {
+  any surface in surfaces {
+    any window in surface.windows { window.id == id }
+  }
+}
+
 // The surface is in one of these rooms, and any room beyond it is another of them.
 pub spec fn is_placed(surface: Surface, rooms: [Room]) -> Bool {
   has_room(rooms, surface.room)
@@ -367,6 +373,41 @@ fn Surface.set_u_value(edit self, id: Id, u_value: UValue) {
   if @id == id { @u_value = u_value }
   for edit window in @windows {
     if window.id == id { window.u_value = u_value }
+  }
+}
+
+// The wall's whole size stays.
+pub fn House.set_window_area(edit self, id: Id, area: Area) {
+  proved require every surface in @surfaces { surface.has_space_for(id, area) }
+
+  claim @rooms == old @rooms
+    and @conditions == old @conditions
+    and @surfaces.size == old @surfaces.size
+  claim every at, was in old @surfaces { @surfaces[at].is_with_window_area(was, id, area) }
+
+  for edit surface in @surfaces { surface.set_window_area(id, area) }
+}
+
+pub spec fn Surface.has_space_for(self, id: Id, area: Area) -> Bool {
+  @windows.sum(window => if window.id == id { area.units } else { window.area.units })
+    <= @area.units
+}
+
+spec fn Surface.is_with_window_area(self, before: Surface, id: Id, area: Area) -> Bool {
+  self == Surface { ..before, windows: @windows }
+    and @windows.size == before.windows.size
+    and every at, was in before.windows {
+      @windows[at] == if was.id == id { Window { ..was, area } } else { was }
+    }
+}
+
+fn Surface.set_window_area(edit self, id: Id, area: Area) {
+  claim @is_with_window_area(old self, id, area)
+  claim every other: Id { @id_count(other) == (old self).id_count(other) }
+  claim windows_fit(self) == (old self).has_space_for(id, area)
+
+  for edit window in @windows {
+    if window.id == id { window.area = area }
   }
 }
 

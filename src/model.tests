@@ -172,6 +172,9 @@ fn upgraded(take sketch: Sketch, upgrades: [Upgrade]) -> Sketch {
       if wall.id == part and change is :u_value(value) { wall.u_value = value }
       for edit window in wall.windows {
         if window.id == part and change is :u_value(value) { window.u_value = value }
+        if window.id == part and change is :resized(value) {
+          (window.area, window.u_value) = (value.area, value.u_value)
+        }
       }
     }
   }

@@ -4,10 +4,14 @@ part proofs/plan
 
 import ./house { House, Id, Radiator, Rating, Room, Surface, Ventilation, Window }
 import ./parts { Part }
-import ./units { UValue }
+import ./units { Area, UValue }
 
-// What a part would be like after the upgrade.
-pub type Change = u_value(UValue) | rating(Rating) | ventilation(Ventilation)
+// What a part would be like after the upgrade. A window that only gets a `u_value` has whatever
+// area it has in the house.
+pub type Change = u_value(UValue) | rating(Rating) | ventilation(Ventilation) | resized(Opening)
+
+// A window or a door with a size of its own.
+pub data Opening { u_value: UValue, area: Area }
 
 // Returns the change that would leave this part as it is.
 pub fn unchanged(room: Room, part: Part) -> Change {
@@ -27,6 +31,7 @@ pub spec fn is_for_a_part(upgrade: Upgrade, home: House) -> Bool {
     :u_value(_) => house.has_surface_or_window(home.surfaces, upgrade.part)
     :rating(_) => house.has_radiator(home.rooms, upgrade.part)
     :ventilation(_) => house.has_room(home.rooms, upgrade.part)
+    :resized(_) => house.has_window(home.surfaces, upgrade.part)
   }
 }
 
@@ -42,6 +47,7 @@ table is_change_for(change: Change, part: Part) -> Bool {
   :u_value(_)     | :surface(_) or :window(_, _) => true
   :rating(_)      | :radiator(_)                 => true
   :ventilation(_) | :ventilation                 => true
+  :resized(_)     | :window(_, _)                => true
   _               | _                            => false
 }
 
@@ -49,6 +55,7 @@ pub type Plan { pub readonly home: House, pub readonly upgrades: List<Upgrade> =
   // Two upgrades of one part are alternatives, so they're never ticked together.
   claim has_no_ticked_rivals(@upgrades)
   claim every upgrade in @upgrades { is_for_a_part(upgrade, @home) }
+  claim every_trial_fits(@home, @upgrades)
 
 spec fn has_no_ticked_rivals(upgrades: [Upgrade]) -> Bool {
   every i in 0..upgrades.size {
@@ -61,15 +68,71 @@ spec fn has_no_ticked_rivals(upgrades: [Upgrade]) -> Bool {
   }
 }
 
+// No wall has more window than wall in any house that's compared: with an upgrade alone, or with
+// the ticked ones up to it.
+pub spec fn every_trial_fits(home: House, upgrades: [Upgrade]) -> Bool {
+  every at, upgrade in upgrades {
+    windows_fit_with(home, [Upgrade { ..upgrade, is_ticked: true }])
+      and windows_fit_with(home, upgrades[..at + 1])
+  }
+}
+
+pub spec fn windows_fit_with(home: House, upgrades: [Upgrade]) -> Bool {
+  every surface in home.surfaces { glass_with(upgrades, surface) <= surface.area.units }
+}
+
+spec fn glass_with(upgrades: [Upgrade], surface: Surface) -> Int {
+  surface.windows.sum(window => area_with(upgrades, window).units)
+}
+
+// An upgrade that leaves a wall with too much window, alone or after the ticked ones before it.
+pub data Misfit { window_name: Text, area: Area, is_alone: Bool }
+
+fn check_fit(home: House, upgrades: [Upgrade]) {
+  claim succeeds == every_trial_fits(home, upgrades)
+
+  for at, upgrade in upgrades {
+    :resized(Opening { area, .. }) = upgrade.change else continue
+    for surface in home.surfaces {
+      window = surface.windows.first_where(other => other.id == upgrade.part) else continue
+      fits_alone = has_space_with(surface, [Upgrade { ..upgrade, is_ticked: true }])
+      if not fits_alone or not has_space_with(surface, upgrades[..at + 1]) {
+        fail Misfit { window_name: window.name, area, is_alone: not fits_alone }
+      }
+    }
+  }
+}
+
+fn has_space_with(surface: Surface, upgrades: [Upgrade]) -> Bool {
+  claim result == (glass_with(upgrades, surface) <= surface.area.units)
+
+  surface.windows.sum(window => tried_area(window, upgrades).units) <= surface.area.units
+}
+
+fn tried_area(window: Window, upgrades: [Upgrade]) -> Area {
+  claim result == area_with(upgrades, window)
+
+  var area = window.area
+  for upgrade in upgrades {
+    if upgrade.is_ticked and upgrade.part == window.id and upgrade.change is :resized(opening) {
+      area = opening.area
+    }
+  }
+
+  area
+}
+
 pub fn Plan.new(take home: House) -> Plan { Plan { home } }
 
 // Upgrades of parts that are no longer there go with them.
 pub fn Plan.set_home(edit self, take home: House) {
-  claim @home == home
-  claim @upgrades == (old @upgrades).filter(upgrade => is_for_a_part(upgrade, home))
+  spec remaining = (old @upgrades).filter(upgrade => is_for_a_part(upgrade, old home))
+  claim succeeds == every_trial_fits(home, remaining)
+  claim if succeeds { @home == home and @upgrades == remaining } else { self == old self }
 
-  @upgrades.retain(upgrade => upgrade.suits(home))
-  @home = home
+  kept = @upgrades.filter(upgrade => upgrade.suits(home))
+  check_fit(home, kept)
+  (@home, @upgrades) = (home, kept)
 }
 
 // Replaces the upgrade at this position, or adds one at the end.
@@ -78,44 +141,63 @@ pub fn Plan.put_upgrade(edit self, at: Size, upgrade: Upgrade) {
   proved require is_for_a_part(upgrade, @home)
 
   claim @home == old @home
-  claim @upgrades[at] == upgrade
+  claim succeeds == every_trial_fits(@home, with_upgrade(old @upgrades, at, upgrade))
+  claim @upgrades == if succeeds { with_upgrade(old @upgrades, at, upgrade) } else { old @upgrades }
 
-  // The others stay as they were, except that a ticked upgrade unticks its rivals.
-  claim @upgrades.size == max(old @upgrades.size, at + 1)
-  claim every other, was in old @upgrades {
-    other == at
-      or @upgrades[other] == Upgrade {
-        ..was,
-        is_ticked: was.is_ticked and not (upgrade.is_ticked and was.part == upgrade.part),
-      }
-  }
-
+  var upgrades = @upgrades
   if upgrade.is_ticked {
-    for edit other in @upgrades {
+    for edit other in upgrades {
       if other.part == upgrade.part { other.is_ticked = false }
     }
   }
 
-  if at < @upgrades.size { @upgrades[at] = upgrade } else { @upgrades.push(upgrade) }
+  if at < upgrades.size { upgrades[at] = upgrade } else { upgrades.push(upgrade) }
+  check_fit(@home, upgrades)
+  @upgrades = upgrades
+}
+
+// The others stay as they were, except that a ticked upgrade unticks its rivals.
+spec fn with_upgrade(upgrades: [Upgrade], at: Size, upgrade: Upgrade) -> [Upgrade] {
+  others = upgrades.map(was => Upgrade {
+    ..was,
+    is_ticked: was.is_ticked and not (upgrade.is_ticked and was.part == upgrade.part),
+  })
+
+  if at < others.size { others.with_item_at(at, upgrade) } else { others + [upgrade] }
 }
 
 pub fn Plan.toggle_upgrade(edit self, at: Size) {
   require at < @upgrades.size
 
   claim @home == old @home
-  claim @upgrades[at]
-    == Upgrade { ..(old @upgrades)[at], is_ticked: not (old @upgrades)[at].is_ticked }
+  claim succeeds == (old self).can_toggle(at)
+  claim if succeeds {
+    @upgrades[at] == Upgrade { ..(old @upgrades)[at], is_ticked: not (old @upgrades)[at].is_ticked }
+  } else {
+    self == old self
+  }
 
   @put_upgrade(at, Upgrade { ..@upgrades[at], is_ticked: not @upgrades[at].is_ticked })
 }
 
+pub spec fn Plan.can_toggle(self, at: Size) -> Bool {
+  was = @upgrades.get(at) else return false
+  toggled = Upgrade { ..was, is_ticked: not was.is_ticked }
+  every_trial_fits(@home, with_upgrade(@upgrades, at, toggled))
+}
+
+// This fails if later upgrades need the space that a smaller window gave them.
 pub fn Plan.remove_upgrade(edit self, at: Size) {
   require at < @upgrades.size
 
   claim @home == old @home
-  claim @upgrades == (old @upgrades).without(at)
+  claim succeeds == every_trial_fits(@home, (old @upgrades).without(at))
+  claim @upgrades == if succeeds { (old @upgrades).without(at) } else { old @upgrades }
 
-  @upgrades.remove(at)
+  var upgrades = @upgrades
+  upgrades.remove(at)
+  check_fit(@home, upgrades)
+  @upgrades = upgrades
 }
 
 pub fn Plan.is_upgraded(self, part: Id) -> Bool {
@@ -157,6 +239,7 @@ pub fn Upgrade.target(self, home: House) -> (Room, Part) {
 // Applies the upgrade whether or not it's ticked.
 pub fn Upgrade.applied_to(self, take home: House) -> House {
   proved require is_for_a_part(self, home)
+  proved require windows_fit_with(home, [Upgrade { ..self, is_ticked: true }])
 
   // Its own part gets the new values, and nothing else changes.
   claim is_with_upgrades(result, old home, [Upgrade { ..self, is_ticked: true }])
@@ -166,6 +249,10 @@ pub fn Upgrade.applied_to(self, take home: House) -> House {
     :u_value(u_value) => home.set_u_value(@part, u_value)
     :rating(rating) => home.set_rating(@part, rating)
     :ventilation(ventilation) => home.set_ventilation(@part, ventilation)
+    :resized(opening) => {
+      home.set_window_area(@part, opening.area)
+      home.set_u_value(@part, opening.u_value)
+    }
   }
 
   home
@@ -203,8 +290,20 @@ spec fn is_surface_with(after: Surface, before: Surface, upgrades: [Upgrade]) ->
 }
 
 spec fn is_window_with(after: Window, before: Window, upgrades: [Upgrade]) -> Bool {
-  after == Window { ..before, u_value: after.u_value }
-    and value_with(upgrades, before.id, :u_value(before.u_value)) == :u_value(after.u_value)
+  after == Window { ..before, u_value: after.u_value, area: area_with(upgrades, before) }
+    and match value_with(upgrades, before.id, :u_value(before.u_value)) {
+      :u_value(u_value) => after.u_value == u_value
+      :resized(opening) => after.u_value == opening.u_value
+      :rating(_) | :ventilation(_) => false
+    }
+}
+
+// A window has its own area, unless a ticked upgrade gives it a size.
+spec fn area_with(upgrades: [Upgrade], window: Window) -> Area {
+  sized = upgrades.last_where(
+    upgrade => upgrade.is_ticked and upgrade.part == window.id and upgrade.change is :resized(_)
+  )
+  if sized?.change is some(:resized(opening)) { opening.area } else { window.area }
 }
 
 spec fn value_with(upgrades: [Upgrade], part: Id, present: Change) -> Change {

@@ -84,3 +84,25 @@ test "the last stacked trial is the house with all that's ticked" (picks: List<(
     .map(((pick, is_ticked)) => Upgrade { ..candidates[pick % candidates.size], is_ticked }))
   expect compare(current).with_ticked() == assess(current.tried())
 }
+
+fn resized(part: Id, area: Area) -> Upgrade {
+  Upgrade { part, change: :resized(Opening { u_value: 1.2, area }) }
+}
+
+test "a window of another size is as if it had been entered, up to the whole of its wall" {
+  area: Area = each(0.01, 3.5, 9.4)
+  var current = plan_with([]), entered = example.row_house()
+  current.put_upgrade(0, resized(front_window, area))
+
+  var front = entered.surfaces[0]
+  (front.windows[0].area, front.windows[0].u_value) = (area, 1.2)
+  entered.put_surface(front)
+  expect current.tried() == entered and current.home == example.row_house()
+}
+
+test "one that's larger than its wall is refused, ticked or not, and unticks nothing" {
+  var current = plan_with([better_glass])
+  too_large = Upgrade { ..resized(front_window, 9.41), is_ticked: each(true, false) }
+  expect current.put_upgrade(1, too_large) fails Misfit { is_alone: true, .. }
+  expect current == plan_with([better_glass])
+}

@@ -4,6 +4,7 @@ import json { Json }
 import unicode
 import ./house { Conditions, House, Id, Room, Surface }
 import ./plan { Plan, Upgrade }
+import ./words
 
 data Saved {
   conditions: Conditions,
@@ -38,7 +39,9 @@ pub fn decode(bytes: [u8]) -> Plan {
       fail Invalid { reason: "Upgrade {at + 1} isn't for a part of that kind in this house." }
     }
 
-    current.put_upgrade(at, upgrade)
+    current.put_upgrade(at, upgrade) catch misfit {
+      fail Invalid { reason: "Upgrade {at + 1}: {words.misfit_text(misfit)}" }
+    }
   }
 
   current

@@ -34,7 +34,8 @@ test "so does a plan with any parts and upgrades" (sketch: Sketch) {
 }
 
 fn reason_after(from: Str, to: Str) -> Text {
-  _ = decode(encode(full_plan()).replace(from, to)) catch invalid { return invalid.reason }
+  edited = encode(full_plan()).replace(from, to)
+  _ = decode(edited) catch invalid { return invalid.reason }
   "accepted"
 }
 
@@ -66,4 +67,17 @@ test "a damaged file is refused, or else can be assessed" (position: u16, digit:
   bytes[digits[position % digits.size]] = '0' + digit % 10
   current = decode(bytes) catch _ { return }
   expect assess(current.tried()).rows.size == 6
+}
+
+test "a size in the file has to be a window's, and to fit its wall" {
+  glass = `"u_value": 1.200`
+  expect reason_after(glass, `"resized": {"u_value": 1.2, "area": 9.4}`) == "accepted"
+  expect reason_after(glass, `"resized": {"u_value": 1.2, "area": 9.41}`)
+    .starts_with("Upgrade 1: The windows would be larger than their wall.")
+  expect reason_after(glass, `"resized": {"u_value": 1.2, "area": 0}`).contains("resized.area")
+
+  sized = encode(full_plan()).replace(glass, `"resized": {"u_value": 1.2, "area": 6}`)
+  expect decode(sized.replace(`"part": 51`, `"part": 21`)) fails Invalid {
+    reason: "Upgrade 1 isn't for a part of that kind in this house.",
+  }
 }

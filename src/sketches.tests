@@ -5,7 +5,7 @@ import ./fixtures { house_of }
 import ./house {
   Beyond, Conditions, Id, Pump, Radiator, Rating, Room, Surface, Ventilation, Window,
 }
-import ./plan { Change, Plan, Upgrade }
+import ./plan { Change, Opening, Plan, Upgrade }
 import ./units { Celsius, CubicMeters, PerHour, Power, SquareMeters, Transmittance, UValue }
 
 // A plan as plain lists, which keep no rules until they're tidied.
@@ -25,7 +25,8 @@ pub fn Sketch.plan(self) -> Plan {
 }
 
 // Gives everything an id of its own and a name that its form allows, points each wall and upgrade
-// at something that's there, and makes each wall large enough for its windows.
+// at something that's there, and makes each wall large enough for its windows. A tried size is cut
+// down to its window's share of the wall, since a plan refuses one that doesn't fit.
 pub fn Sketch.tidied(take self) -> Sketch {
   if @rooms.is_empty() { @surfaces.clear() }
   var next = Id(1), room_ids = List<Id>(), radiator_ids = List<Id>(), u_value_ids = List<Id>()
@@ -55,17 +56,31 @@ pub fn Sketch.tidied(take self) -> Sketch {
     }
   }
 
+  window_ids = @surfaces.flat_map(surface => surface.windows.map(window => window.id))
   @upgrades = @upgrades.filter_map(upgrade => {
     found = match upgrade.change {
       :u_value(_) => pick(u_value_ids, upgrade.part)
       :rating(_) => pick(radiator_ids, upgrade.part)
       :ventilation(_) => pick(room_ids, upgrade.part)
+      :resized(_) => pick(window_ids, upgrade.part)
     }
 
-    found.map(part => Upgrade { ..upgrade, part })
+    found.map(part => cut_to_fit(Upgrade { ..upgrade, part }, @surfaces))
   })
 
   self
+}
+
+fn cut_to_fit(upgrade: Upgrade, surfaces: [Surface]) -> Upgrade {
+  :resized(opening) = upgrade.change else return upgrade
+  for surface in surfaces {
+    window = surface.windows.first_where(other => other.id == upgrade.part) else continue
+    share = (surface.area.units - glass_units(surface)) / surface.windows.size
+    area = SquareMeters.units(min(opening.area.units, window.area.units + share))
+    return Upgrade { ..upgrade, change: :resized(Opening { ..opening, area }) }
+  }
+
+  panic("that upgrade is of a window")
 }
 
 pub fn valid_name(drawn: Str) -> Text {

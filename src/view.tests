@@ -305,6 +305,7 @@ fn keys_for_values(change: Change) -> Text {
     :u_value(u_value) => "{u_value}\r"
     :rating(rating) => "{rating.watts}\t{rating.exponent}\r"
     :ventilation(air) => "{air.air_changes}\t{air.recovery}\r"
+    :resized(opening) => "{opening.u_value}\t{opening.area}\r"
   }
 }
 

@@ -2,7 +2,7 @@
 import unicode
 import ./house { Beyond, Conditions, House, Rating, Room, Ventilation }
 import ./parts { Part, parts_of }
-import ./plan { Change, Upgrade }
+import ./plan { Change, Misfit, Upgrade }
 import ./sheet { Row, Sheet }
 import ./units { FineTemperature, boiling, degrees_text, nearest_tenth, short }
 
@@ -99,7 +99,15 @@ pub fn change_text(home: House, upgrade: Upgrade) -> Text {
   proved require plan.is_for_a_part(upgrade, home)
 
   (room, part) = upgrade.target(home)
-  "{value_text(plan.unchanged(room, part))} → {value_text(upgrade.change)}"
+  values = "{value_text(plan.unchanged(room, part))} → {value_text(upgrade.change)}"
+  if part is :window(_, window)
+      and upgrade.change is :resized(tried)
+      and tried.area != window.area {
+    areas = "{short(window.area)} → {short(tried.area)} m²"
+    return if tried.u_value == window.u_value { areas } else { "{values}, {areas}" }
+  }
+
+  values
 }
 
 fn value_text(change: Change) -> Text {
@@ -107,7 +115,14 @@ fn value_text(change: Change) -> Text {
     :u_value(u_value) => "U {short(u_value)}"
     :rating(rating) => rating_text(rating)
     :ventilation(ventilation) => ventilation_text(ventilation)
+    :resized(opening) => "U {short(opening.u_value)}"
   }
+}
+
+pub fn misfit_text(misfit: Misfit) -> Text {
+  upgrade = "The upgrade of {misfit.window_name} to {short(misfit.area)} m²"
+  trial = if misfit.is_alone { "by itself" } else { "with those ticked before it" }
+  "{house.Problem.too_much_window.message} {upgrade} has to fit {trial}."
 }
 
 pub fn verdict(home: House, result: Sheet) -> Text {

@@ -26,3 +26,15 @@ test "if the pump can't do it, the room that needs the most is named, with what 
   expect worst_limit_text(home, result) == "Bathroom +2"
   expect outlook(home, result) == "Bathroom would need 52 °C."
 }
+
+fn doors_text(u_value: units.UValue, area: units.Area) -> Text {
+  upgrade = Upgrade { part: 52, change: :resized(plan.Opening { u_value, area }) }
+  change_text(example.row_house(), upgrade)
+}
+
+test "an upgrade with a size names just what differs from the window" {
+  expect doors_text(2.8, 6.9) == "4.6 → 6.9 m²"
+  expect doors_text(1.2, 6.9) == "U 2.8 → U 1.2, 4.6 → 6.9 m²"
+  expect doors_text(1.2, 4.6) == "U 2.8 → U 1.2"
+  expect doors_text(2.8, 4.6) == "U 2.8 → U 2.8"
+}
