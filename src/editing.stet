@@ -4,7 +4,7 @@ import ./house {
   Beyond, Conditions, House, Id, Pump, Radiator, Rating, Room, Surface, Ventilation, Window,
 }
 import ./parts { Part }
-import ./plan { Change, Misfit, Plan, Upgrade }
+import ./plan { Change, Misfit, Opening, Plan, Upgrade }
 import ./units { short }
 import ./words
 
@@ -147,17 +147,21 @@ pub fn edit_upgrade(current: Plan, at: Size) -> Editor {
 
 fn upgrade_editor(at: Size, room: Room, part: Part, change: Change) -> Editor {
   entries: List<Entry> = match change {
-    :u_value(u_value) => [entry(u_value_field(part), short(u_value))]
+    :u_value(u_value) => if part is :window(_, window) {
+      opening_entries(Opening { u_value, area: window.area })
+    } else {
+      [entry(:wall_u, short(u_value))]
+    }
     :rating(rating) => rating_entries(rating)
     :ventilation(ventilation) => ventilation_entries(ventilation)
-    :resized(opening) => [entry(:window_u, short(opening.u_value))]
+    :resized(opening) => opening_entries(opening)
   }
 
   editor(:upgrade(at, part.id(room)), "Try an upgrade of {part.name()}", entries)
 }
 
-fn u_value_field(part: Part) -> Field {
-  if part is :window(_, _) { :window_u } else { :wall_u }
+fn opening_entries(opening: Opening) -> List<Entry> {
+  [entry(:window_u, short(opening.u_value)), entry(:window_area, short(opening.area))]
 }
 
 // Returns the plan as it would be with this form accepted. Fields are read from the top down, so a
@@ -221,7 +225,8 @@ fn read_change(filled: Form, current: Plan, id: Id) -> Change {
 
   (room, part) = parts.locate(current.home, id) else panic("a form is about a part of the house")
   change: Change = match part {
-    :surface(_) | :window(_, _) => :u_value(filled.u_value(u_value_field(part)))
+    :surface(_) => :u_value(filled.u_value(:wall_u))
+    :window(_, window) => read_window_change(filled, window)
     :radiator(_) => :rating(read_rating(filled))
     :ventilation => :ventilation(read_ventilation(filled))
   }
@@ -234,6 +239,13 @@ fn read_change(filled: Form, current: Plan, id: Id) -> Change {
   }
 
   change
+}
+
+// With the window's own area, the upgrade has no size, so that it follows the window.
+fn read_window_change(filled: Form, window: Window) -> Change {
+  u_value = filled.u_value(:window_u)
+  area = filled.area(:window_area)
+  if area == window.area { :u_value(u_value) } else { :resized(Opening { u_value, area }) }
 }
 
 fn read_conditions(filled: Form) -> Conditions {

@@ -17,7 +17,8 @@ test "a part's form changes just what's typed, from whichever room it's opened" 
 
       var expected = copy before.home
       expected.set_u_value(part.id(room), 7)
-      expect opened.with_typed(u_value_field(part), "7").applied_to(before).home == expected
+      field: Field = if part is :window(_, _) { :window_u } else { :wall_u }
+      expect opened.with_typed(field, "7").applied_to(before).home == expected
     }
   }
 }

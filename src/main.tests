@@ -51,6 +51,19 @@ test "the house and its upgrades are there the next time" with scenarios {
   })
 }
 
+test "so is an upgrade's size" with scenarios {
+  with_machine(() => {
+    first = start()
+    first.type_text("x\r\x1b[B\x1b[B\x1b[Bt\t3 x 2,3\rve1.2\r")
+    expect quit(first) == 0
+
+    next = start()
+    press(next, "", "52 °C water keeps every room warm. Held up by Bathroom.")
+    press(next, "", "The whole house loses 5073 W.")
+    press(next, "v", "U 2.8 → U 1.2, 4.6 → 6.9 m²")
+  })
+}
+
 test "an unheated room is there the next time" with scenarios {
   with_machine(() => {
     first = start()

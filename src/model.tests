@@ -159,8 +159,9 @@ fn lowest_for(sketch: Sketch, inside: Temperatures, rooms: [Room], hottest: Int)
 
 // Of two upgrades for one part, the later one wins.
 fn upgraded(take sketch: Sketch, upgrades: [Upgrade]) -> Sketch {
-  for upgrade in upgrades {
+  for at, upgrade in upgrades {
     (part, change) = (upgrade.part, upgrade.change)
+    if upgrades[at + 1..].any(later => later.part == part) { continue }
     for edit room in sketch.rooms {
       if room.id == part and change is :ventilation(value) { room.ventilation = value }
       for edit radiator in room.radiators {

@@ -117,7 +117,12 @@ pub fn lifelike(seed: u32, max_rooms: Size = 4) -> Sketch {
 
   rooms = List.filled_by(1 + rng.below(max_rooms), _ => draw_room(edit rng))
   surfaces = List.filled_by(rng.below(3 * rooms.size + 1), _ => draw_surface(edit rng))
-  upgrades = List.filled_by(rng.below(6), _ => draw_upgrade(edit rng))
+  var upgrades = List.filled_by(rng.below(6), _ => draw_upgrade(edit rng))
+  for _ in 0..rng.below(4) {
+    at = rng.below(upgrades.size + 1)
+    upgrades.insert(at, draw_resizing(edit rng))
+  }
+
   Sketch { conditions, rooms, surfaces, upgrades }.tidied()
 }
 
@@ -187,6 +192,12 @@ fn draw_upgrade(edit rng: Rng) -> Upgrade {
   }
 
   Upgrade { part: Id(rng.below(1000)), change, is_ticked: rng.below(4) > 0 }
+}
+
+fn draw_resizing(edit rng: Rng) -> Upgrade {
+  area = SquareMeters.units(20 + rng.below(600))
+  opening = Opening { u_value: draw_u_value(edit rng), area }
+  Upgrade { part: Id(rng.below(1000)), change: :resized(opening), is_ticked: rng.below(4) > 0 }
 }
 
 fn draw_u_value(edit rng: Rng) -> UValue { Transmittance.units(100 + rng.below(2900)) }

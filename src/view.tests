@@ -5,6 +5,7 @@ import ./fixtures { house_of, radiator, room }
 import ./house { House, Id, Room, Surface }
 import ./parts
 import ./plan { Change, Plan, Upgrade }
+import ./report
 import ./saved
 import ./sheet
 import ./sketches { Sketch }
@@ -343,6 +344,18 @@ fn keys_for_house(sketch: Sketch) -> Text {
   keys
 }
 
+// A form takes the window's own area for no size.
+fn as_accepted(upgrade: Upgrade, part: parts.Part) -> Upgrade {
+  var change = upgrade.change
+  if part is :window(_, window)
+      and upgrade.change is :resized(tried)
+      and tried.area == window.area {
+    change = :u_value(tried.u_value)
+  }
+
+  Upgrade { part: upgrade.part, change, is_ticked: true }
+}
+
 test "a drawn house and its upgrades are typed in, and then all undone" (seed: u32) {
   sketch = sketches.lifelike(seed)
   home = sketch.plan().home
@@ -352,11 +365,12 @@ test "a drawn house and its upgrades are typed in, and then all undone" (seed: u
 
   for upgrade in sketch.upgrades {
     (owner, part) = parts.locate(home, upgrade.part) else panic("the sketch is tidy")
-    if upgrade.change == plan.unchanged(owner, part) { continue }  // The form refuses this.
+    accepted = as_accepted(upgrade, part)
+    if accepted.change == plan.unchanged(owner, part) { continue }  // The form refuses this.
 
     _ = user.press(keys_to_select(sketch, upgrade.part))
     _ = user.press("t{keys_for_values(upgrade.change)}{escape}")
-    expected.put_upgrade(expected.upgrades.size, Upgrade { ..upgrade, is_ticked: true })
+    expected.put_upgrade(expected.upgrades.size, accepted)
     expect user.state.plan == expected
   }
 
@@ -472,10 +486,11 @@ test "each kind of form opens with the values that were entered" (seed: u32) {
 
   first = expected.upgrades.first() else return
   (owner, part) = first.target(expected.home)
-  if first.change == plan.unchanged(owner, part) { return }  // The form refuses this.
+  accepted = as_accepted(first, part)
+  if accepted.change == plan.unchanged(owner, part) { return }  // The form refuses this.
 
   _ = user.press("ve\r")
-  expected.put_upgrade(0, Upgrade { ..first, is_ticked: true })
+  expected.put_upgrade(0, accepted)
   expect user.state.editor is none and user.state.plan == expected
 }
 
@@ -669,4 +684,94 @@ test "with no heated room, the pump's water shows nowhere below the top line" (s
   expect screens[2].contains("With this: no room is heated.")
   expect screens[3].contains("As the house stands: no room is heated.")
   expect not screens[3].contains("minimum")
+}
+
+// These end on the living room's page and on the upgrades page.
+const wider_doors = "x\r{down}{down}{down}t\t3 x 2,3\r"
+const wider_better_doors = "{wider_doors}ve1.2\r"
+
+test "only a window's upgrade asks for an area, below the U-value" {
+  var user = User()
+  expect not user.press("x\rt").contains("Area, m²")
+  lines = user.press("{escape}{down}t").lines()
+  at = lines.find_where(line => line.contains("U-value, W/m²K 2.8")) else panic("no U-value")
+  expect lines[at + 1].contains("Area, m² 5.2")
+}
+
+test "wider doors take more of their wall, until that's undone or deleted" {
+  var user = User()
+  living = user.press(wider_doors)
+  expect living.contains("55 °C water keeps every room warm. Held up by Living room.")
+  expect living.contains("‹ Living room › at 20 °C loses 2374 W")
+  expect living.contains("Back wall outside, -10 °C 1.40 0.55 23 W")
+  expect living.contains("└ Garden doors * in a wall of 8.3 m² 6.90 2.8 580 W")
+  expect user.press("v").contains("\n4.6 → 6.9 m² Living room")
+  expect user.state.plan.home == example.row_house()
+
+  _ = user.press(each("u", "d"))
+  expect user.state.plan == Plan.new(example.row_house())
+}
+
+test "an upgrade keeps its size when its U-value is edited, and is unticked like any other" {
+  var user = User()
+  expect user.press(wider_better_doors).contains("\nU 2.8 → U 1.2, 4.6 → 6.9 m² Bathroom")
+  ticked = user.press("v")
+  expect ticked.contains("52 °C water keeps every room warm. Held up by Bathroom.")
+  expect ticked.contains("house loses 5073 W.")
+
+  unticked = user.press("v v")
+  expect unticked.contains("53 °C water keeps") and unticked.contains("house loses 5249 W.")
+  expect user.press("\r").contains("└ Garden doors in a wall of 8.3 m² 4.60 2.8")
+}
+
+fn User.saved_comparison(self) -> Text {
+  report.comparison_text(@state.plan, @state.comparison).words().list().join(" ")
+}
+
+test "each line of the saved comparison has its own areas" {
+  var user = User()
+  _ = user.press("{wider_better_doors}v\r{down}t\t3.5\r")
+  (alone, some(stacked)) = user.saved_comparison().cut_text(" THE TICKED") else panic("no table")
+  expect alone.contains("Garden doors U 2.8 → U 1.2, 4.6 → 6.9 m² 52 °C 5073 W Bathroom")
+  expect alone.ends_with("Front window 5.2 → 3.5 m² 52 °C 5134 W Living room and Bathroom")
+
+  // This is exactly 4958.5 W.
+  expect stacked.contains("Front window 5.2 → 3.5 m² 52 °C 4959 W Bathroom ROOM BY ROOM")
+}
+
+test "an upgrade with the window's own area follows it, whether that was left, typed or put back" {
+  var user = User()
+  _ = user.press("x\r{down}t1.2" + each("\r", "\t2 x 2,6\r", "\t3\rve\t5.2\rv\r{down}"))
+  expect user.press("e\t6\r").contains("└ Front window * in a wall of 9.4 m² 6.00 1.2")
+  expect user.saved_comparison().contains("As the house stands 54 °C 5303 W")
+  expect user.saved_comparison().contains("Front window U 2.8 → U 1.2 52 °C 5015 W")
+  expect user.press("ve").contains("Area, m² 6 ")
+}
+
+test "one with another area keeps it, even after the window has been that size too" {
+  var user = User()
+  _ = user.press("x\r{down}t\t3.5\r" + each("", "e\t3.5\r") + "e\t6\r")
+  rooms = user.press(escape)
+  expect rooms.contains("52 °C water keeps") and rooms.contains("house loses 5134 W.")
+  expect user.press("v").contains("\n6 → 3.5 m² ")
+}
+
+test "an area that's no size, too large or nothing new is refused, and adds no upgrade" {
+  (typed, message) = each(
+    ("0", "Area, m²: enter 0.01 to 1000, in hundredths."),
+    ("wide", "Area, m²: enter 0.01 to 1000, in hundredths."),
+    ("9.41", "The windows would be larger than their wall."),
+    ("", "That's how it is now."),
+    ("5,20", "That's how it is now."),
+  )
+  var user = User()
+  expect user.press("x\r{down}t\t{typed}\r").contains(message)
+  expect user.state.editor is not none and user.state.plan == Plan.new(example.row_house())
+}
+
+test "the longest change of a window is all there at 80 columns" {
+  var user = User()
+  screen = user.press("x\re\t\t1000\r{down}e\t999.98\t19.998\rt19.999\t999.99\rv")
+  expect screen.contains("U 19.998 → U 19.999, 999.98") and screen.contains("999.99 m²")
+  expect not screen.contains("…")
 }
