@@ -37,3 +37,20 @@ test "a wall faces what's chosen for it, from whichever room it's opened" (seed:
     }
   }
 }
+
+test "trying a window gives the house that entering it would, or both are refused" (seed: u32) {
+  before = Plan.new(each(sketches.lifelike(seed), sketches.partly_unheated(seed)).plan().home)
+  area = each("0,1", "2 x 2.5")
+  for room in before.home.rooms {
+    for part in parts.parts_of(before.home, room) {
+      if part is not :window(_, _) { continue }
+      forms = [new_upgrade(before, room, part), edit_part(before.home, room, part)]
+      houses = forms.map(opened => {
+        filled = opened.with_typed(:window_u, "7").with_typed(:window_area, area)
+        some(filled.applied_to(before).tried()) catch _ { none }
+      })
+
+      expect houses[0] == houses[1]
+    }
+  }
+}

@@ -3,6 +3,7 @@ import ./example
 import ./fixtures
 import ./house { Id, Rating, Room, Ventilation }
 import ./plan { Upgrade }
+import ./saved
 
 fn text_for(take home: House) -> Text {
   var current = Plan.new(home)
@@ -16,6 +17,18 @@ const expected: [u8] = embed "../test/comparison.txt"
 
 test "the comparison has every upgrade alone, the ticked ones stacked, and each room" {
   expect text_for(example.row_house()) == expected
+}
+
+test "it's the same from a file that was saved before upgrades could have a size" {
+  upgrades = [
+    `{"part": 51, "change": {"u_value": 1.200}, "is_ticked": false}`,
+    `{"part": 51, "change": {"u_value": 0.700}, "is_ticked": true}`,
+    `{"part": 17, "change": {"rating": {"watts": 2000, "exponent": 1.30}}, "is_ticked": true}`,
+  ]
+  file = saved.encode(Plan.new(example.row_house()))
+    .replace(`"upgrades": []`, "\"upgrades\": [{upgrades.join(",")}]")
+  current = saved.decode(file)
+  expect comparison_text(current, compare(current)) == expected
 }
 
 test "an upgrade that brings the house within the pump's reach stands out" {

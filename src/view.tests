@@ -1,5 +1,6 @@
 // A Session runs the view with no terminal.
 import json
+import random
 import ./example
 import ./fixtures { house_of, radiator, room }
 import ./house { House, Id, Room, Surface }
@@ -774,4 +775,108 @@ test "the longest change of a window is all there at 80 columns" {
   screen = user.press("x\re\t\t1000\r{down}e\t999.98\t19.998\rt19.999\t999.99\rv")
   expect screen.contains("U 19.998 → U 19.999, 999.98") and screen.contains("999.99 m²")
   expect not screen.contains("…")
+}
+
+test "a larger door warms an unheated hall, and is on both rooms' pages" {
+  var user = User()
+  before = user.press("{unheated_hall}{top}\r{down.repeat(6)}gDoor\t2\t5\r")
+  expect before.contains("Hall wall Hall, 13.4 °C") and before.contains("loses 2296 W")
+
+  living = user.press("t\t4\r")
+  expect living.contains("Hall wall Hall, 13.8 °C 7.20") and living.contains("loses 2317 W")
+
+  hall = user.press(right + right)
+  expect hall.contains("Hall wall Living room, 20 °C 7.20")
+  for page in [living, hall] { expect page.contains("└ Door * in a wall of 11.2 m² 4.00") }
+}
+
+// Types keys that have to change nothing, and returns the screen's words on one line.
+fn User.refused(edit self, keys: Str) -> Text {
+  before = @state.plan
+  screen = @press(keys)
+  expect @state.plan == before and screen.contains("The windows would be larger than their wall.")
+  screen.replace("│", " ").words().list().join(" ")
+}
+
+test "an edit can't take the space that an upgrade needs, even one that isn't ticked" {
+  var user = User()
+  _ = user.press("{wider_doors}v{each("", " ")}v\r{down}{down}")
+
+  // After the refusal, what's typed goes into the area.
+  (too_tight, mended) = each(("e\t\t6.89\t\r", "\x7f\x7f9\r"), ("g\t1.41\t1\r", "\x7f\r"))
+  expect user.refused(too_tight).contains("to 6.9 m² has to fit by itself.")
+  _ = user.press(mended)
+  expect user.state.editor is none and user.state.plan.upgrades.size == 1
+}
+
+// A wall of 10 m² with windows A, B and C of 2 m² each. This ends with A selected.
+const three_windows = "aStudy\t\t50\r\rw\t\t10\t1\rgA\t2\t3\rgB\t2\t3\rgC\t2\t3\r{up}{up}"
+
+test "two larger windows that don't fit together can be compared, but not both ticked" {
+  var user = User()
+  _ = user.press("{three_windows}t\t5\r{down}")
+  expect user.refused("t\t5\r").contains("has to fit with those ticked before it.")
+
+  _ = user.press("{escape}v v\r{down}{down}t\t5\rv{top}")
+  expect user.state.plan.upgrades.map(upgrade => upgrade.is_ticked) == [false, true]
+  expect user.refused(each(" ", "e\r")).contains("The upgrade of B to")
+}
+
+test "a window can't count on another being made smaller, since it's also compared alone" {
+  var user = User()
+  _ = user.press("{three_windows}t\t1\r{down}")
+  expect user.refused("t\t7\r").contains("has to fit by itself.")
+}
+
+test "a smaller window stays while two larger ones need its space, unless it's deleted itself" {
+  var user = User()
+  _ = user.press("{three_windows}t\t1\r{down}t\t4.5\r{down}t\t4.5\rv{top}")
+  expect user.refused(each(" ", "d", "e\t1.01\r", "v\r{down}t1.2\r"))
+    .contains("The upgrade of C to")
+  expect user.press("{escape}{escape}\r{down}d").contains("Wall outside, -10 °C 1.00")
+}
+
+// Returns the area that the windows leave of the first wall with these upgrades, which may be less
+// than none.
+fn left_of_wall(home: House, upgrades: [Upgrade]) -> Int {
+  wall = home.surfaces[0]
+  var left_over = wall.solid_area()
+  for upgrade in upgrades {
+    window = wall.windows.first_where(other => other.id == upgrade.part) else continue
+    if upgrade.change is :resized(tried) { left_over -= tried.area.units - window.area.units }
+  }
+
+  left_over
+}
+
+test "whatever is done to a crowded wall, all that's compared fits it, and opens again" (
+  seed: u32,
+) {
+  var user = User(), rng = random.new(seed)
+  _ = user.press(three_windows + escape)
+  for _ in 0..20 {
+    (row, size) = (down.repeat(rng.below(3)), 1 + rng.below(6))
+    actions = [
+      "\r{down}{row}t\t{size}\r",
+      "\r{down}{row}t1\t{size}\r",
+      "\r{down}{row}t1\r",
+      "\r{down}{row}e\t{size}\r",
+      "\r{down}{row}d{top}g\t1\t3\r",
+      "\re\t\t{6 + size}\r",
+      "v{top}{row} ",
+      "v{top}{row}e\t{size}\r",
+      "v{top}{row}d",
+    ]
+    _ = user.press("{actions[rng.below(actions.size)]}{escape}{escape}")
+
+    current = user.state.plan
+    var ticked = List<Upgrade>()
+    for upgrade in current.upgrades {
+      if upgrade.is_ticked { ticked.push(upgrade) }
+      expect left_of_wall(current.home, [upgrade]) >= 0 and left_of_wall(current.home, ticked) >= 0
+    }
+
+    expect user.state.tried.surfaces[0].solid_area() == left_of_wall(current.home, ticked)
+    expect saved.decode(saved.encode(current)) == current
+  }
 }
