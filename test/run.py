@@ -45,7 +45,7 @@ def example_over_two_runs():
     assert Path("home/comparison-1.txt").read_bytes() == expected
 
 
-def write_house(folder, count, unheated=0):
+def write_house(folder, count, unheated=0, change={"u_value": 1}):
     """Each room has ten walls with a window in each, one of them to the next room, and an upgrade."""
     rooms, surfaces, upgrades = [], [], []
     for number in range(count):
@@ -59,22 +59,22 @@ def write_house(folder, count, unheated=0):
             window = {"id": room + 20 + wall, "name": "Window", "area": 1, "u_value": 2}
             surfaces.append({"id": room + 10 + wall, "name": "Wall", "room": room, "beyond": beyond,
                              "area": 3, "u_value": 0.5, "windows": [window]})
-        upgrades.append({"part": room + 21, "change": {"u_value": 1}})
+        upgrades.append({"part": room + 21, "change": change})
 
     os.mkdir(folder)
     house = {"conditions": {}, "rooms": rooms, "surfaces": surfaces, "upgrades": upgrades}
     Path(folder, "house.json").write_text(json.dumps(house))
 
 
-def mansion(count):
-    write_house("mansion", count)
+def mansion(folder, count, change, watts_saved):
+    write_house(folder, count, change=change)
     started = time.monotonic()
-    run("mansion", f"v{DOWN * 50}  s")
-    print(f"{count} rooms: start, 50 moves, two changes and a save in {time.monotonic() - started:.2f} s")
+    run(folder, f"v{DOWN * 50}  s")
+    print(f"{count} rooms, {folder}: start, 50 moves, two changes and a save in {time.monotonic() - started:.2f} s")
 
-    # Each room loses 255 W to air and 9 × 90 W through its walls, and each upgrade saves 30 W.
-    comparison = Path("mansion/comparison-1.txt").read_text(encoding="utf-8")
-    assert f" {1065 * count} W" in comparison and f" {1035 * count} W" in comparison
+    # Each room loses 255 W to air and 9 × 90 W through its walls.
+    comparison = Path(folder, "comparison-1.txt").read_text(encoding="utf-8")
+    assert f" {1065 * count} W" in comparison and f" {(1065 - watts_saved) * count} W" in comparison
 
 
 def seconds_to_untick(count, unheated):
@@ -105,6 +105,7 @@ def seconds_to_untick(count, unheated):
 
 
 example_over_two_runs()
-mansion(100)
+mansion("reglazed", 100, {"u_value": 1}, watts_saved=30)
+mansion("resized", 100, {"resized": {"u_value": 1, "area": 2}}, watts_saved=15)
 assert seconds_to_untick(30, unheated=10) < 0.5
 seconds_to_untick(100, unheated=99)
