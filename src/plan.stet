@@ -91,7 +91,16 @@ pub data Misfit { window_name: Text, area: Area, is_alone: Bool }
 fn check_fit(home: House, upgrades: [Upgrade]) {
   claim succeeds == every_trial_fits(home, upgrades)
 
+  // This never refuses a file from before upgrades could have a size.
+  claim if fails {
+    any upgrade in upgrades { upgrade.change is :resized(_) }
+  }
+
   for at, upgrade in upgrades {
+    invariant every_trial_fits(home, upgrades[..at]) and windows_fit_with(home, upgrades[..at])
+
+    proof other_walls_stay(home, [], Upgrade { ..upgrade, is_ticked: true })
+    proof other_walls_stay(home, upgrades[..at], upgrade)
     :resized(Opening { area, .. }) = upgrade.change else continue
     for surface in home.surfaces {
       window = surface.windows.first_where(other => other.id == upgrade.part) else continue
@@ -224,6 +233,7 @@ pub fn Plan.stack(self, at: Size, take so_far: House) -> House {
   upgrade = @upgrades[at]
   spec before = so_far
   proof parts_stay(before, @home, @upgrades[..at], upgrade)
+  proof next_fits(@home, before, @upgrades[..at], upgrade)
   if upgrade.is_ticked { so_far = upgrade.applied_to(so_far) }
   proof upgrades_stack(@home, before, so_far, @upgrades[..at], upgrade)
   so_far

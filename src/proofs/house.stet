@@ -6,6 +6,7 @@ pub proof fn id_has_one_kind(home: House, id: Id) {
   claim not (has_room(home.rooms, id) and has_radiator(home.rooms, id))
   claim not (has_surface_or_window(home.surfaces, id)
     and (has_room(home.rooms, id) or has_radiator(home.rooms, id)))
+  claim not (has_window(home.surfaces, id) and any surface in home.surfaces { surface.id == id })
 
   prove id_count(home.rooms, home.surfaces, id) <= 1
 }
