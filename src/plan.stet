@@ -99,7 +99,7 @@ fn check_fit(home: House, upgrades: [Upgrade]) {
   for at, upgrade in upgrades {
     invariant every_trial_fits(home, upgrades[..at]) and windows_fit_with(home, upgrades[..at])
 
-    proof other_walls_stay(home, [], Upgrade { ..upgrade, is_ticked: true })
+    // Only the wall of a resized window needs another look.
     proof other_walls_stay(home, upgrades[..at], upgrade)
     :resized(Opening { area, .. }) = upgrade.change else continue
     for surface in home.surfaces {
@@ -140,6 +140,7 @@ pub fn Plan.set_home(edit self, take home: House) {
   claim if succeeds { @home == home and @upgrades == remaining } else { self == old self }
 
   kept = @upgrades.filter(upgrade => upgrade.suits(home))
+  prove kept == remaining  // Without this, the proof needs the longer search.
   check_fit(home, kept)
   (@home, @upgrades) = (home, kept)
 }

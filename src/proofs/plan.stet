@@ -52,8 +52,4 @@ proof fn glass_stacks(first: Surface, middle: Surface, earlier: [Upgrade], next:
   require is_surface_with(middle, first, earlier)
 
   claim glass_with([next], middle) == glass_with(earlier + [next], first)
-
-  prove every at, was in first.windows {
-    area_with([next], middle.windows[at]) == area_with(earlier + [next], was)
-  }
 }
