@@ -1,6 +1,6 @@
 # Room by Room Heat Sheet
 
-Finds the lowest water temperature at which a heat pump keeps every heated room of your house warm, and names the room that holds it up. Enter your rooms, walls, windows and radiators, try better glass or a larger radiator to see which room is the limit next, and save a comparison of the upgrades.
+Finds the lowest water temperature at which a heat pump keeps every heated room of your house warm, and names the room that holds it up. Enter your rooms, walls, windows and radiators, try better glass, a window of another size or a larger radiator to see which room is the limit next, and save a comparison of the upgrades.
 
     53 °C water keeps every room warm. Held up by Living room.
     Next is Bathroom, at 52 °C.
@@ -30,6 +30,8 @@ For a tour, press `x` to load an example row house, and Enter to open its living
 | A form | Type to replace a value, ↑ ↓ or Tab other fields, ← → choose what's beyond a wall, Enter accept, Esc cancel |
 
 Numbers may have a decimal comma. An area or a volume can be typed as `5,4 x 2,6`, and a U-value as `Rc 3,5`. Enter a wall between two rooms from either side, and it appears in both.
+
+An upgrade of a window or a door can change its U-value, its area or both. The wall's whole size stays. If you leave the area at the window's own, the upgrade follows the window when you correct that later. A size has to fit its wall on every line of the comparison, so both by itself and with the upgrades that are ticked before it. Whatever would break that is refused, such as making the wall too small for it.
 
 For a room with no heating, such as a landing or an attic, type `unheated` in "Kept at". Its temperature is then worked out, again for each set of upgrades, and its radiators are off. It shows "?" if no heat can get in or out to settle it. In house.json, its temperature is `null`.
 
@@ -70,7 +72,8 @@ These hold for every house, whenever the code returns. That it never crashes is 
 
 **Upgrades**
 - No two rooms, walls, windows or radiators have the same id. Each upgrade is for a part that's there and of the right kind, and two upgrades of one part are never ticked together.
-- An upgrade gives its own part the new values, and changes nothing else.
+- An upgrade gives its own part the new values, and changes nothing else. So a window gets the upgrade's size, or keeps its own if there's none, and its wall's whole size stays.
+- Every wall has space for its windows with each upgrade alone, and with each ticked one on top of the ticked ones before it. The check for this refuses a change only if that would be false, so never if no upgrade has a size. Your house and upgrades then stay as they were. That deleting a room or a part always passes it is only tested.
 - Accepting an upgrade's form, or ticking or deleting an upgrade, leaves the house that you entered as it was.
 - The results that the pages are drawn from are always those of that house with its ticked upgrades. The comparison always has the results for each upgrade alone, and for each ticked one on top of the ticked ones before it.
 
@@ -90,10 +93,12 @@ These hold for every house, whenever the code returns. That it never crashes is 
 - The whole calculation in the units above, against a plain model, on drawn houses with every kind of part, cold day, pump and upgrade. The model solves for unheated rooms in exact fractions.
 - The order of rooms that need the same degree, and the "after" columns of a saved comparison.
 - Reading what's typed, the keys, undo, deleting parts, and putting the results on the screen and in the saved comparison, which includes showing no water when no room is heated.
+- That an upgrade's form gives a window the same values as its own form would, and no size if the area is the window's own.
+- That a file from before upgrades could have a size gives the same comparison.
 - That a name in the file is treated as its form would treat it, that parts have names, and that a refusal gives the right ids.
 - Saving and opening, which are tried with a failing disk, a power cut, other programs' edits, two copies running and each way of quitting.
 
-Numbers' ranges are checked as they come in. A room or a wall is checked each time that it's entered or read from a file, and refused if it would break a rule about ids, names, rooms or windows. So is an upgrade that's read from a file.
+Numbers' ranges are checked as they come in. A room or a wall is checked each time that it's entered or read from a file, and refused if it would break a rule about ids, names, rooms or windows. So is an upgrade that's read from a file, and tried sizes are checked against their walls at every change.
 
 ## The code
 
