@@ -112,6 +112,9 @@ pub fn App.accept_form(edit self) {
     @plan.home.conditions == old @plan.home.conditions
   }
 
+  // A form that's refused stays open, and changes nothing.
+  claim if @editor is not none { @plan == old @plan }
+
   edit editor = @editor else return
   changed = editor.applied_to(@plan) catch refusal {
     editor.refusal = refusal
