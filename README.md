@@ -58,10 +58,10 @@ These hold for every house, whenever the code returns. That it never crashes is 
 - Deleting a heated room changes no other room's loss or temperature in the house that you entered. With upgrades ticked, that's only tested.
 
 **Unheated rooms**
-- Their temperatures are within a billionth of a degree of those at which they all balance exactly. This is checked on every call, in exact arithmetic, and the proof is that the check is enough. That the search always gets there is only tested.
-- A room has no temperature exactly if it's one of a group of unheated rooms that have no ventilation loss, and walls only to each other. No heat crosses those walls.
+- Their temperatures are within a billionth of a degree of those at which they all balance exactly. This is checked on every call, and it's proved that the check lets no wrong temperature through. That the program always finds temperatures that pass is only tested.
+- A room's temperature is "?" exactly if it's one of a group of unheated rooms that have no ventilation loss, and walls only to each other. No heat crosses those walls.
 - An unheated room's radiators give nothing, and it never holds the temperature up or is next.
-- Deleting one leaves its shared walls facing its temperature to the nearest tenth, or removes them if it had none. That only this rounding changes other rooms' losses is only tested.
+- Deleting one leaves its shared walls facing the temperature that it had with no upgrades, to the nearest tenth, or removes them if that was "?". In the house that you entered, other rooms' losses change just by that rounding, which is only tested. With upgrades ticked they can change by more, and so can the answer.
 
 **The answer**
 - The recommended temperature is in the pump's range, and at it every heated room's radiators cover its loss. No lower whole degree in that range would do, and the answer is "none" only if none of them would.
@@ -73,19 +73,22 @@ These hold for every house, whenever the code returns. That it never crashes is 
 **Upgrades**
 - No two rooms, walls, windows or radiators have the same id. Each upgrade is for a part that's there and of the right kind, and two upgrades of one part are never ticked together.
 - An upgrade gives its own part the new values, and changes nothing else. So a window gets the upgrade's size, or keeps its own if there's none, and its wall's whole size stays.
-- Every wall has space for its windows with each upgrade alone, and with each ticked one on top of the ticked ones before it. The check for this refuses a change only if that would be false, so never if no upgrade has a size. Your house and upgrades then stay as they were. That deleting a room or a part always passes it is only tested.
-- Accepting an upgrade's form, or ticking or deleting an upgrade, leaves the house that you entered as it was.
-- The results that the pages are drawn from are always those of that house with its ticked upgrades. The comparison always has the results for each upgrade alone, and for each ticked one on top of the ticked ones before it.
+- Every wall has space for its windows on every line of the comparison.
+- A change is refused for lack of space only if some line would have more window than wall. That deleting a room or a part never leads to that is only tested.
+- Adding, editing, ticking or deleting an upgrade leaves the house that you entered as it was. If it's refused, your upgrades stay as they were too.
+- The results behind the pages are always those of your house with its ticked upgrades. The comparison always has the results for each upgrade alone, and for each ticked one on top of the ticked ones before it.
 
 **Names**
-- Every room has a name that isn't just spaces, and no two have the same one, even in another case.
+- Every room has a name that isn't just spaces, and no two have the same one, even with different capitals.
 
 **Forms**
-- Accepting any form but their own leaves the cold day and the pump as they were. So does deleting a room or a part, or loading the example.
+- A form that's refused changes nothing.
+- No form changes the cold day or the pump, except the one for them. Nor does deleting a room or a part, or loading the example.
 
 **Files**
-- Only saving the house can replace a file. It refuses to change contents that aren't on its list of what this run has read or may have written. Keeping that list is only tested, and an edit that another program makes in the very instant of a save can still be lost.
-- After a change, quitting only succeeds once it has read back your house and upgrades, or has saved them. Without a change, it saves nothing. Noticing a change, reading the right file, and keeping your version in unsaved-N.json when that fails are only tested.
+- Only saving the house can replace a file, and it only writes over contents that this run remembers reading or writing. That it remembers the right ones is only tested, and an edit that another program makes in the very instant of a save can still be lost.
+- After a change, the check at quitting only passes once it has read back your house and upgrades, or has saved them. Without a change, it saves nothing.
+- The rest is only tested: that a saved file has all of your house and upgrades, that every way of quitting runs that check, that it notices a change and reads the right file, and that your version goes into unsaved-N.json if it fails.
 
 ## What's only tested
 
