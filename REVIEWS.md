@@ -27,3 +27,28 @@ These follow NOTES.md, but could mislead or hinder. Each starts from the example
    - Add a window of 3 m² to Living room's Back wall, try 1 m² for it, and then try 6 m² for Garden doors. That's refused, though 7 m² fits in 8.3.
    - The order counts too. In that wall add A of 1 m² and B of 2 m² instead, and try B at 0.5, A at 1.7 and the doors at 5.3. A second upgrade of B, at U 1.2 and the same 0.5 m², is refused, and the message names the doors. Editing B's first upgrade to those values works, but the two can't be compared.
 3. **Should a number that looks like Dutch thousands be refused?** A volume of `1.200` for Living room is taken as 1.2 m³ without a word, and the answer falls from 53 to 52 °C. Few rooms are that large, but most radiators' ratings are.
+
+## 2027-01-08, at a165476
+
+A second look, mostly at the screen. One cosmetic bug, and no wrong number, lost work or panic.
+
+### What I tried
+All of this was typed into the built program.
+- 200 runs of up to 120 random steps from an empty house: adding, editing and deleting rooms and every kind of part, pointing a wall elsewhere from either side, the cold day, upgrades other than sizes, and undo. After each step, and after reopening, the headline and the page on the screen matched a separate model with losses in exact fractions.
+- 700 runs of 300 random keys, forms and clicks, resizing down to a few cells meanwhile. A panic in the view doesn't end the program, so I looked for its message. There was none.
+- At 80 × 24: long and wide names, a room named "outside", and scrolling through 29 upgrades.
+- 41 odd ways to write an area or a U-value, pasting on a page and in a form, and 16 radiators that give exactly what their room loses.
+- 30 hand-edited files, with other encodings, a repeated key, missing lines and extreme ids.
+- 12 odd folder names and links, moving the folder while in use, a folder or a link in place of comparison-N.txt, a save that's cut short, four signals just after a change, and no terminal.
+
+### Bugs
+1. **Undoing a room's deletion turns the open page to an unrelated room (cosmetic).**
+   - Input: in the example, delete Kitchen, open Study, and press `u`.
+   - Right answer: the page stays on Study, or else shows Kitchen, since that's all that was undone.
+   - What it did: the page became Bedroom's, with just "Undone." The house and its numbers are right, but the next `e` or `d` acts on Bedroom.
+
+### For the owner to decide
+Each starts from the example.
+1. **Should the screen warn of a room that's kept colder than it would be with no heating?** Keep Hall at 5 °C, as a frost setting. The answer is "none", for Bathroom and Living room, because Hall is held at 5 °C while it gains 550 W. It would really settle at 12.8 °C, and 54 °C would do, as typing `unheated` shows. NOTES.md has this rule, but the only sign of it is Hall's negative loss.
+2. **Should a file with a missing line be refused?** A missing room temperature is, but some other lines get a default without a word, and the answer can come out too low. Set the cold day to -15 °C and remove `"outside"` from house.json: it opens at -10 °C, with 53 °C in place of 55. Or remove Front wall's `"windows"`: it opens with 52 °C in place of 53. Similarly, if two upgrades of one part are ticked by hand, the first is silently unticked.
+3. **Should a wall that's entered from both sides get a warning?** In Hall, add a wall to Living room of 11.2 m² at U 2.2, just like the one that's there. Both count, and the answer goes from 53 to 54 °C. The form's hint does say to enter it once, and two rooms may really share two walls.
