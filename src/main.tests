@@ -64,6 +64,19 @@ test "so is an upgrade's size" with scenarios {
   })
 }
 
+test "an upgrade of only the size still follows its window's U-value the next time" with scenarios {
+  with_machine(() => {
+    first = start()
+    first.type_text("x\r\x1b[Bt\t3.5\r")
+    expect quit(first) == 0
+    press(
+      start(),
+      "\r\x1b[Be\t\t5.2\r",
+      "54 °C water keeps every room warm. Held up by Living room.",
+    )
+  })
+}
+
 test "an unheated room is there the next time" with scenarios {
   with_machine(() => {
     first = start()

@@ -880,3 +880,59 @@ test "whatever is done to a crowded wall, all that's compared fits it, and opens
     expect saved.decode(saved.encode(current)) == current
   }
 }
+
+test "an upgrade of only a window's area follows a correction of its U-value" {
+  var user = User()
+  rooms = user.press("x\r{down}t\t3.5\re\t\t5.2\r{escape}")
+  expect rooms.contains("54 °C water keeps every room warm. Held up by Living room.")
+  expect rooms.contains("house loses 5386 W.")
+  expect user.press("v").contains("\n5.2 → 3.5 m² ")
+  expect user.press("e").contains("U-value, W/m²K 5.2 ")
+}
+
+test "one with a U-value of its own keeps it" {
+  var user = User()
+  rooms = user.press("x\r{down}t1.2\t3.5\re\t\t5.2\r{escape}")
+  expect rooms.contains("52 °C water keeps") and rooms.contains("house loses 4966 W.")
+}
+
+const living_ventilation = "x\r{end}{up}{up}"
+const back_radiator = "x\r{end}"
+
+test "an upgrade of one value of the ventilation follows a correction of the other" {
+  var recovering = User(), sealing = User()
+  living = recovering.press("{living_ventilation}t\t80\re\t\t\t1.5\r")
+  expect living.contains("loses 1980 W") and living.contains("and needs 51 °C.")
+  expect recovering.press("v").contains("\n1.5/h → 1.5/h, 80% back ")
+  expect sealing.press("{living_ventilation}t0.4\re\t\t\t\t50\r").contains("loses 1900 W")
+}
+
+test "so does an upgrade of one value of a radiator" {
+  var larger = User(), fanned = User()
+  expect larger.press("{back_radiator}t2200\re\t\t1.5\r").contains("53 °C water keeps")
+  expect larger.press("v").contains("\n2000 W, n 1.5 → 2200 W, n 1.5 ")
+  expect fanned.press("{back_radiator}t\t1.1\re\t1500\r").contains("55 °C water keeps")
+}
+
+// An upgrade used to be saved with all of its form's values, as in `change`.
+fn User.with_older_file(part: Id, change: Str) -> User {
+  upgrade = "\{\"part\": {part}, \"change\": {change}, \"is_ticked\": true}"
+  file = saved.encode(Plan.new(example.row_house()))
+    .replace(`"upgrades": []`, "\"upgrades\": [{upgrade}]")
+  User.with_plan(saved.decode(file))
+}
+
+test "an older file's upgrade keeps both its values, until its form is accepted again" {
+  smaller = `{"resized": {"u_value": 2.800, "area": 3.50}}`
+  correction = "\r{down}e\t\t5.2\r{escape}"
+  var user = User.with_older_file(51, smaller)
+  for keys in ["", correction] {
+    rooms = user.press(keys)
+    expect rooms.contains("52 °C water keeps") and rooms.contains("house loses 5134 W.")
+  }
+
+  expect user.press("v  ").contains("\nU 5.2 → U 2.8, 5.2 → 3.5 m² ")
+
+  var accepting = User.with_older_file(51, smaller)
+  expect accepting.press("ve\rv{correction}").contains("house loses 5386 W.")
+}
