@@ -175,6 +175,11 @@ pub fn Editor.applied_to(self, take current: Plan) -> Plan {
       and upgrade.is_ticked
   }
 
+  // It holds no value that's the part's own, so it can't cancel a later correction of one.
+  claim if succeeds and @subject is :upgrade(at, _) {
+    result.upgrades.get(at) is some(upgrade) and has_only_new_values(upgrade, (old current).home)
+  }
+
   claim if succeeds and @subject is not :conditions {
     result.home.conditions == (old current).home.conditions
   }
@@ -208,6 +213,21 @@ pub fn Editor.applied_to(self, take current: Plan) -> Plan {
 
   current.set_home(home) catch misfit { fail @refusal_for(misfit) }
   current
+}
+
+spec fn has_only_new_values(upgrade: Upgrade, home: House) -> Bool {
+  (room, part) = parts.locate(home, upgrade.part) else return false
+  air = room.ventilation
+  match (part, upgrade.change) {
+    (:surface(own), :u_value(u_value)) => u_value != own.u_value
+    (:window(_, own), :u_value(u_value)) => u_value != own.u_value
+    (:window(_, own), :resized(both)) => both.u_value != own.u_value and both.area != own.area
+    (:radiator(own), :rating(both)) =>
+      both.watts != own.rating.watts and both.exponent != own.rating.exponent
+    (:ventilation, :ventilation(both)) =>
+      both.air_changes != air.air_changes and both.recovery != air.recovery
+    else => false
+  }
 }
 
 // Only the form of a wall, a window or a window's upgrade can leave an upgrade too little space.

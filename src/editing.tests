@@ -1,3 +1,5 @@
+import random { Rng }
+import ./saved
 import ./sketches
 
 fn Editor.with_typed(take self, field: Field, typed: Str) -> Editor {
@@ -51,6 +53,64 @@ test "trying a window gives the house that entering it would, or both are refuse
       })
 
       expect houses[0] == houses[1]
+    }
+  }
+}
+
+// Returns an allowed value, other than the one that the form shows. Any wall has space for it.
+fn other_value(shown: Entry, edit rng: Rng) -> Text {
+  start = match shown.field {
+    :window_area => "0.1"
+    :exponent => "1."
+    else => "1"
+  }
+
+  values = List.filled_by(9, at => "{start}{at + 1}").filter(value => value != shown.current)
+  values[rng.below(values.size)]
+}
+
+fn part_form(current: Plan, id: Id) -> Editor {
+  (room, part) = parts.locate(current.home, id) else panic("that id is in the house")
+  edit_part(current.home, room, part)
+}
+
+test "an upgrade changes only what was changed in its form, however its part is corrected" (
+  seed: u32,
+) {
+  before = Plan.new(sketches.lifelike(seed).plan().home)
+  var rng = random.new(seed)
+  for id in before.home.ids() {
+    (room, part) = parts.locate(before.home, id) else panic("that id is in the house")
+    opened = new_upgrade(before, room, part)
+
+    // Each value is changed, typed again as it is, or left alone.
+    var trial = copy opened, changes = List<(Field, Text)>()
+    for shown in opened.form.entries {
+      typed: Text = [other_value(shown, edit rng), shown.current, ""][rng.below(3)]
+      trial = trial.with_typed(shown.field, typed)
+      if typed != shown.current and typed != "" { changes.push((shown.field, typed)) }
+    }
+
+    if changes.is_empty() {
+      expect trial.applied_to(before) fails Refusal { .. }
+      continue
+    }
+
+    reopened = saved.decode(saved.encode(trial.applied_to(before)))
+    var correction = part_form(reopened, id)
+    for shown in opened.form.entries {
+      correction = correction.with_typed(shown.field, other_value(shown, edit rng))
+    }
+
+    corrected = correction.applied_to(reopened)
+    var by_hand = part_form(corrected, id)
+    for (field, typed) in changes { by_hand = by_hand.with_typed(field, typed) }
+    entered = by_hand.applied_to(corrected)
+    expect corrected.tried() == entered.home
+
+    // The upgrade's form shows those same values.
+    for shown in edit_upgrade(corrected, 0).form.entries {
+      expect part_form(entered, id).form.entries.has(shown)
     }
   }
 }
