@@ -2,7 +2,6 @@
 
 ## Open questions
 - Should a larger window be allowed if it only fits once another in its wall is made smaller? It's refused for now, since the comparison also shows each upgrade alone, and that line would break rule 2.
-- Should an upgrade that only changes a window's size follow a later correction of its U-value? For now it keeps the U-value that was in its form, and then reads as a change of both.
 
 ## Rules that must always hold
 1. The heat that one room loses through a shared wall is exactly what the other room gains.
@@ -16,7 +15,8 @@
 9. An unheated room's temperature is the one at which it gains as much as it loses, to within 0.001 °C.
 10. A house with no unheated room gets exactly the numbers and the saved comparison that it got before rooms could be unheated.
 11. A window that I try gives the same numbers as if I had entered it in the house.
-12. A file from before upgrades could have a size opens with exactly the numbers and the saved comparison that it had then.
+12. Every file that the program has written still opens, with exactly the numbers and the saved comparison that it had then.
+13. An upgrade that I make changes only the values that I changed in its form.
 
 ## Other rules
 - The pump has a coolest setting as well as a hottest, 20 and 55 °C at first. If the coolest is enough, that's the answer, and no room is the limit.
@@ -42,8 +42,9 @@
 - Deleting a heated room keeps the walls that it shared. They then face an unheated space at its old temperature, so no other room's loss changes.
 - Deleting an unheated room does the same, with the temperature that it had with no upgrades, to the nearest tenth. If that was "?", its walls go with it, even if a ticked upgrade had settled it.
 - The pages show the house with its ticked upgrades, but `e` always edits the house as it stands.
-- An upgrade holds the part's new values outright, so editing the part later doesn't change them. Deleting a part deletes its upgrades.
-- A window's upgrade has no size if its form is accepted with the window's own area, typed or not, and then follows the window. One that has a size keeps it, even while the window is that size too.
+- A value that's the part's own when an upgrade's form is accepted, typed or not, follows the part from then on. Any other value stays as typed, even while the part has that value too. A form with only the part's own values is refused.
+- An upgrade from an older file keeps all the values that it holds, until its form is accepted again.
+- Deleting a part deletes its upgrades.
 - A window's tried size has to fit its wall by itself, ticked or not, and if it's ticked, with the ticked upgrades before it. Whatever would break that is refused, names the upgrade and changes nothing: a form for an upgrade, a wall or a window, or ticking, unticking or deleting an upgrade. So is a file that breaks it.
 - A new or edited upgrade is ticked, and ticking one unticks any other for the same part. Ticked upgrades stack in the order that they were added.
 - The comparison lists a shared wall under the room that it was entered from. If several of a room's parts have the same name, it counts them down the room's page, as in "Window (2 of 3)".

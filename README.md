@@ -31,7 +31,9 @@ For a tour, press `x` to load an example row house, and Enter to open its living
 
 Numbers may have a decimal comma. An area or a volume can be typed as `5,4 x 2,6`, and a U-value as `Rc 3,5`. Enter a wall between two rooms from either side, and it appears in both.
 
-An upgrade of a window or a door can change its U-value, its area or both. The wall's whole size stays. If you leave the area at the window's own, the upgrade follows the window when you correct that later. A size has to fit its wall on every line of the comparison, so both by itself and with the upgrades that are ticked before it. Whatever would break that is refused, such as making the wall too small for it.
+An upgrade changes only the values that you change in its form. One that you leave at the part's own follows the part when you correct it later. An upgrade that an older version saved keeps all of its values, until you accept its form again.
+
+An upgrade of a window or a door can change its U-value, its area or both. The wall's whole size stays. A size has to fit its wall on every line of the comparison, so both by itself and with the upgrades that are ticked before it. Whatever would break that is refused, such as making the wall too small for it.
 
 For a room with no heating, such as a landing or an attic, type `unheated` in "Kept at". Its temperature is then worked out, again for each set of upgrades, and its radiators are off. It shows "?" if no heat can get in or out to settle it. In house.json, its temperature is `null`.
 
@@ -72,7 +74,8 @@ These hold for every house, whenever the code returns. That it never crashes is 
 
 **Upgrades**
 - No two rooms, walls, windows or radiators have the same id. Each upgrade is for a part that's there and of the right kind, and two upgrades of one part are never ticked together.
-- An upgrade gives its own part the new values, and changes nothing else. So a window gets the upgrade's size, or keeps its own if there's none, and its wall's whole size stays.
+- An upgrade gives its own part the values that it holds, and changes nothing else. So the part's other value is always the one in your house, and a wall's whole size stays.
+- When you accept an upgrade's form, the upgrade holds no value that's the part's own.
 - Every wall has space for its windows on every line of the comparison.
 - A change is refused for lack of space only if some line would have more window than wall. That deleting a room or a part never leads to that is only tested.
 - Adding, editing, ticking or deleting an upgrade leaves the house that you entered as it was. If it's refused, your upgrades stay as they were too.
@@ -96,8 +99,8 @@ These hold for every house, whenever the code returns. That it never crashes is 
 - The whole calculation in the units above, against a plain model, on drawn houses with every kind of part, cold day, pump and upgrade. The model solves for unheated rooms in exact fractions.
 - The order of rooms that need the same degree, and the "after" columns of a saved comparison.
 - Reading what's typed, the keys, undo, deleting parts, and putting the results on the screen and in the saved comparison, which includes showing no water when no room is heated.
-- That an upgrade's form gives a window the same values as its own form would, and no size if the area is the window's own.
-- That a file from before upgrades could have a size gives the same comparison.
+- That an upgrade's form gives a part the same values as its own form would.
+- That an older file gives the same comparison, and its upgrades keep their values.
 - That a name in the file is treated as its form would treat it, that parts have names, and that a refusal gives the right ids.
 - Saving and opening, which are tried with a failing disk, a power cut, other programs' edits, two copies running and each way of quitting.
 

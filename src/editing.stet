@@ -146,22 +146,17 @@ pub fn edit_upgrade(current: Plan, at: Size) -> Editor {
 }
 
 fn upgrade_editor(at: Size, room: Room, part: Part, change: Change) -> Editor {
-  entries: List<Entry> = match change {
-    :u_value(u_value) => if part is :window(_, window) {
-      opening_entries(Opening { u_value, area: window.area })
-    } else {
-      [entry(:wall_u, short(u_value))]
-    }
-    :rating(rating) => rating_entries(rating)
-    :ventilation(ventilation) => ventilation_entries(ventilation)
-    :resized(opening) => opening_entries(opening)
+  entries: List<Entry> = match part {
+    :surface(surface) => [entry(:wall_u, short(change.new_u_value() else surface.u_value))]
+    :window(_, window) => [
+      entry(:window_u, short(change.new_u_value() else window.u_value)),
+      entry(:window_area, short(change.new_area() else window.area)),
+    ]
+    :radiator(radiator) => rating_entries(change.rating_from(radiator.rating))
+    :ventilation => ventilation_entries(change.ventilation_from(room.ventilation))
   }
 
   editor(:upgrade(at, part.id(room)), "Try an upgrade of {part.name()}", entries)
-}
-
-fn opening_entries(opening: Opening) -> List<Entry> {
-  [entry(:window_u, short(opening.u_value)), entry(:window_area, short(opening.area))]
 }
 
 // Returns the plan as it would be with this form accepted. Fields are read from the top down, so a
@@ -221,9 +216,14 @@ spec fn has_only_new_values(upgrade: Upgrade, home: House) -> Bool {
   match (part, upgrade.change) {
     (:surface(own), :u_value(u_value)) => u_value != own.u_value
     (:window(_, own), :u_value(u_value)) => u_value != own.u_value
+    (:window(_, own), :area(area)) => area != own.area
     (:window(_, own), :resized(both)) => both.u_value != own.u_value and both.area != own.area
+    (:radiator(own), :watts(watts)) => watts != own.rating.watts
+    (:radiator(own), :exponent(exponent)) => exponent != own.rating.exponent
     (:radiator(own), :rating(both)) =>
       both.watts != own.rating.watts and both.exponent != own.rating.exponent
+    (:ventilation, :air_changes(air_changes)) => air_changes != air.air_changes
+    (:ventilation, :recovery(recovery)) => recovery != air.recovery
     (:ventilation, :ventilation(both)) =>
       both.air_changes != air.air_changes and both.recovery != air.recovery
     else => false
@@ -244,28 +244,49 @@ fn read_change(filled: Form, current: Plan, id: Id) -> Change {
   }
 
   (room, part) = parts.locate(current.home, id) else panic("a form is about a part of the house")
-  change: Change = match part {
-    :surface(_) => :u_value(filled.u_value(:wall_u))
+  change = match part {
+    :surface(surface) => read_surface_change(filled, surface)
     :window(_, window) => read_window_change(filled, window)
-    :radiator(_) => :rating(read_rating(filled))
-    :ventilation => :ventilation(read_ventilation(filled))
+    :radiator(radiator) => read_rating_change(filled, radiator.rating)
+    :ventilation => read_ventilation_change(filled, room.ventilation)
   }
 
-  if change == plan.unchanged(room, part) {
-    fail Refusal {
-      field: filled.entries[0].field,
-      message: "That's how it is now. Type a new value.",
-    }
+  change else fail Refusal {
+    field: filled.entries[0].field,
+    message: "That's how it is now. Type a new value.",
   }
-
-  change
 }
 
-// With the window's own area, the upgrade has no size, so that it follows the window.
-fn read_window_change(filled: Form, window: Window) -> Change {
+// These four leave out each value that's the part's own, so that it follows the part. They return
+// none if nothing is left.
+fn read_surface_change(filled: Form, own: Surface) -> Change? {
+  u_value = filled.u_value(:wall_u)
+  if u_value == own.u_value { none } else { :u_value(u_value) }
+}
+
+fn read_window_change(filled: Form, own: Window) -> Change? {
   u_value = filled.u_value(:window_u)
   area = filled.area(:window_area)
-  if area == window.area { :u_value(u_value) } else { :resized(Opening { u_value, area }) }
+  if u_value == own.u_value and area == own.area { return none }
+  if area == own.area { return :u_value(u_value) }
+  if u_value == own.u_value { return :area(area) }
+  :resized(Opening { u_value, area })
+}
+
+fn read_rating_change(filled: Form, own: Rating) -> Change? {
+  typed = read_rating(filled)
+  if typed == own { return none }
+  if typed.exponent == own.exponent { return :watts(typed.watts) }
+  if typed.watts == own.watts { return :exponent(typed.exponent) }
+  :rating(typed)
+}
+
+fn read_ventilation_change(filled: Form, own: Ventilation) -> Change? {
+  typed = read_ventilation(filled)
+  if typed == own { return none }
+  if typed.recovery == own.recovery { return :air_changes(typed.air_changes) }
+  if typed.air_changes == own.air_changes { return :recovery(typed.recovery) }
+  :ventilation(typed)
 }
 
 fn read_conditions(filled: Form) -> Conditions {

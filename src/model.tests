@@ -163,8 +163,13 @@ fn upgraded(take sketch: Sketch, upgrades: [Upgrade]) -> Sketch {
     (part, change) = (upgrade.part, upgrade.change)
     if upgrades[at + 1..].any(later => later.part == part) { continue }
     for edit room in sketch.rooms {
-      if room.id == part and change is :ventilation(value) { room.ventilation = value }
+      edit air = room.ventilation
+      if room.id == part and change is :air_changes(value) { air.air_changes = value }
+      if room.id == part and change is :recovery(value) { air.recovery = value }
+      if room.id == part and change is :ventilation(value) { air = value }
       for edit radiator in room.radiators {
+        if radiator.id == part and change is :watts(value) { radiator.rating.watts = value }
+        if radiator.id == part and change is :exponent(value) { radiator.rating.exponent = value }
         if radiator.id == part and change is :rating(value) { radiator.rating = value }
       }
     }
@@ -173,6 +178,7 @@ fn upgraded(take sketch: Sketch, upgrades: [Upgrade]) -> Sketch {
       if wall.id == part and change is :u_value(value) { wall.u_value = value }
       for edit window in wall.windows {
         if window.id == part and change is :u_value(value) { window.u_value = value }
+        if window.id == part and change is :area(value) { window.area = value }
         if window.id == part and change is :resized(value) {
           (window.area, window.u_value) = (value.area, value.u_value)
         }

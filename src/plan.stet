@@ -4,14 +4,55 @@ part proofs/plan
 
 import ./house { House, Id, Radiator, Rating, Room, Surface, Ventilation, Window }
 import ./parts { Part }
-import ./units { Area, UValue }
+import ./units { AirChanges, Area, Exponent, Percent, RatedWatts, UValue }
 
-// What a part would be like after the upgrade. A window that only gets a `u_value` has whatever
-// area it has in the house.
-pub type Change = u_value(UValue) | rating(Rating) | ventilation(Ventilation) | resized(Opening)
+// The values that an upgrade gives its part. Any value that a change doesn't hold follows the part,
+// so it's whatever the part has in the house.
+pub type Change =
+  | u_value(UValue)
+  | area(Area)
+  | resized(Opening)
+  | watts(RatedWatts)
+  | exponent(Exponent)
+  | rating(Rating)
+  | air_changes(AirChanges)
+  | recovery(Percent)
+  | ventilation(Ventilation)
 
-// A window or a door with a size of its own.
+// Both values of a window or a door.
 pub data Opening { u_value: UValue, area: Area }
+
+pub fn Change.new_u_value(self) -> UValue? {
+  match self {
+    :u_value(u_value) | :resized(Opening { u_value, .. }) => u_value
+    else => none
+  }
+}
+
+pub fn Change.new_area(self) -> Area? {
+  match self {
+    :area(area) | :resized(Opening { area, .. }) => area
+    else => none
+  }
+}
+
+pub fn Change.rating_from(self, own: Rating) -> Rating {
+  match self {
+    :watts(watts) => Rating { ..own, watts }
+    :exponent(exponent) => Rating { ..own, exponent }
+    :rating(rating) => rating
+    else => own
+  }
+}
+
+pub fn Change.ventilation_from(self, own: Ventilation) -> Ventilation {
+  match self {
+    :air_changes(air_changes) => Ventilation { ..own, air_changes }
+    :recovery(recovery) => Ventilation { ..own, recovery }
+    :ventilation(ventilation) => ventilation
+    else => own
+  }
+}
 
 // Returns the change that would leave this part as it is.
 pub fn unchanged(room: Room, part: Part) -> Change {
@@ -29,9 +70,9 @@ pub data Upgrade { part: Id, change: Change, is_ticked: Bool = true }
 pub spec fn is_for_a_part(upgrade: Upgrade, home: House) -> Bool {
   match upgrade.change {
     :u_value(_) => house.has_surface_or_window(home.surfaces, upgrade.part)
-    :rating(_) => house.has_radiator(home.rooms, upgrade.part)
-    :ventilation(_) => house.has_room(home.rooms, upgrade.part)
-    :resized(_) => house.has_window(home.surfaces, upgrade.part)
+    :area(_) | :resized(_) => house.has_window(home.surfaces, upgrade.part)
+    :watts(_) | :exponent(_) | :rating(_) => house.has_radiator(home.rooms, upgrade.part)
+    :air_changes(_) | :recovery(_) | :ventilation(_) => house.has_room(home.rooms, upgrade.part)
   }
 }
 
@@ -44,11 +85,11 @@ pub fn Upgrade.suits(self, home: House) -> Bool {
 }
 
 table is_change_for(change: Change, part: Part) -> Bool {
-  :u_value(_)     | :surface(_) or :window(_, _) => true
-  :rating(_)      | :radiator(_)                 => true
-  :ventilation(_) | :ventilation                 => true
-  :resized(_)     | :window(_, _)                => true
-  _               | _                            => false
+  :u_value(_)                             | :surface(_) or :window(_, _) => true
+  :area(_) or :resized(_)                 | :window(_, _)                => true
+  :watts(_) or :exponent(_) or :rating(_) | :radiator(_)                 => true
+  :air_changes(_) or :recovery(_) or :ventilation(_) | :ventilation      => true
+  _                                       | _                            => false
 }
 
 pub type Plan { pub readonly home: House, pub readonly upgrades: List<Upgrade> = [] }
@@ -93,7 +134,7 @@ fn check_fit(home: House, upgrades: [Upgrade]) {
 
   // This never refuses a file from before upgrades could have a size.
   claim if fails {
-    any upgrade in upgrades { upgrade.change is :resized(_) }
+    any upgrade in upgrades { upgrade.change is :area(_) | :resized(_) }
   }
 
   for at, upgrade in upgrades {
@@ -101,7 +142,7 @@ fn check_fit(home: House, upgrades: [Upgrade]) {
 
     // Only the wall of a resized window needs another look.
     proof other_walls_stay(home, upgrades[..at], upgrade)
-    :resized(Opening { area, .. }) = upgrade.change else continue
+    area = upgrade.change.new_area() else continue
     for surface in home.surfaces {
       window = surface.windows.first_where(other => other.id == upgrade.part) else continue
       fits_alone = has_space_with(surface, [Upgrade { ..upgrade, is_ticked: true }])
@@ -123,8 +164,8 @@ fn tried_area(window: Window, upgrades: [Upgrade]) -> Area {
 
   var area = window.area
   for upgrade in upgrades {
-    if upgrade.is_ticked and upgrade.part == window.id and upgrade.change is :resized(opening) {
-      area = opening.area
+    if upgrade.is_ticked and upgrade.part == window.id {
+      area = upgrade.change.new_area() else area
     }
   }
 
@@ -256,14 +297,17 @@ pub fn Upgrade.applied_to(self, take home: House) -> House {
   claim is_with_upgrades(result, old home, [Upgrade { ..self, is_ticked: true }])
 
   proof house.id_has_one_kind(home, @part)
-  match @change {
-    :u_value(u_value) => home.set_u_value(@part, u_value)
-    :rating(rating) => home.set_rating(@part, rating)
-    :ventilation(ventilation) => home.set_ventilation(@part, ventilation)
-    :resized(opening) => {
-      home.set_window_area(@part, opening.area)
-      home.set_u_value(@part, opening.u_value)
+  (room, part) = @target(home)
+  match part {
+    :surface(_) | :window(_, _) => {
+      if @change.new_area() is some(area) { home.set_window_area(@part, area) }
+      if @change.new_u_value() is some(u_value) { home.set_u_value(@part, u_value) }
     }
+    :radiator(radiator) => {
+      proof house.id_has_one_radiator(home, room, radiator)
+      home.set_rating(@part, @change.rating_from(radiator.rating))
+    }
+    :ventilation => home.set_ventilation(@part, @change.ventilation_from(room.ventilation))
   }
 
   home
@@ -281,42 +325,68 @@ pub spec fn is_with_upgrades(after: House, before: House, upgrades: [Upgrade]) -
 }
 
 spec fn is_room_with(after: Room, before: Room, upgrades: [Upgrade]) -> Bool {
-  after == Room { ..before, ventilation: after.ventilation, radiators: after.radiators }
-    and value_with(upgrades, before.id, :ventilation(before.ventilation))
-      == :ventilation(after.ventilation)
+  ventilation = match ticked_change(upgrades, before.id) {
+    none => before.ventilation
+    some(:air_changes(air_changes)) => Ventilation { ..before.ventilation, air_changes }
+    some(:recovery(recovery)) => Ventilation { ..before.ventilation, recovery }
+    some(:ventilation(both)) => both
+    some(_) => return false
+  }
+
+  after == Room { ..before, ventilation, radiators: after.radiators }
     and after.radiators.size == before.radiators.size
     and every at, was in before.radiators { is_radiator_with(after.radiators[at], was, upgrades) }
 }
 
 spec fn is_radiator_with(after: Radiator, before: Radiator, upgrades: [Upgrade]) -> Bool {
-  after == Radiator { ..before, rating: after.rating }
-    and value_with(upgrades, before.id, :rating(before.rating)) == :rating(after.rating)
+  rating = match ticked_change(upgrades, before.id) {
+    none => before.rating
+    some(:watts(watts)) => Rating { ..before.rating, watts }
+    some(:exponent(exponent)) => Rating { ..before.rating, exponent }
+    some(:rating(both)) => both
+    some(_) => return false
+  }
+
+  after == Radiator { ..before, rating }
 }
 
 spec fn is_surface_with(after: Surface, before: Surface, upgrades: [Upgrade]) -> Bool {
-  after == Surface { ..before, u_value: after.u_value, windows: after.windows }
-    and value_with(upgrades, before.id, :u_value(before.u_value)) == :u_value(after.u_value)
+  u_value = match ticked_change(upgrades, before.id) {
+    none => before.u_value
+    some(:u_value(tried)) => tried
+    some(_) => return false
+  }
+
+  after == Surface { ..before, u_value, windows: after.windows }
     and after.windows.size == before.windows.size
     and every at, was in before.windows { is_window_with(after.windows[at], was, upgrades) }
 }
 
 spec fn is_window_with(after: Window, before: Window, upgrades: [Upgrade]) -> Bool {
-  after == Window { ..before, u_value: after.u_value, area: area_with(upgrades, before) }
-    and match value_with(upgrades, before.id, :u_value(before.u_value)) {
-      :u_value(u_value) => after.u_value == u_value
-      :resized(opening) => after.u_value == opening.u_value
-      :rating(_) | :ventilation(_) => false
-    }
+  u_value = match ticked_change(upgrades, before.id) {
+    none | some(:area(_)) => before.u_value
+    some(:u_value(tried)) => tried
+    some(:resized(both)) => both.u_value
+    some(_) => return false
+  }
+
+  after == Window { ..before, u_value, area: area_with(upgrades, before) }
 }
 
 // A window has its own area, unless a ticked upgrade gives it a size.
 spec fn area_with(upgrades: [Upgrade], window: Window) -> Area {
   sized = upgrades.last_where(
-    upgrade => upgrade.is_ticked and upgrade.part == window.id and upgrade.change is :resized(_)
+    upgrade => upgrade.is_ticked
+      and upgrade.part == window.id
+      and upgrade.change is :area(_) | :resized(_)
   )
-  if sized?.change is some(:resized(opening)) { opening.area } else { window.area }
+  match sized?.change {
+    some(:area(area)) => area
+    some(:resized(both)) => both.area
+    else => window.area
+  }
 }
 
-spec fn value_with(upgrades: [Upgrade], part: Id, present: Change) -> Change {
-  upgrades.last_where(upgrade => upgrade.is_ticked and upgrade.part == part)?.change else present
+spec fn ticked_change(upgrades: [Upgrade], part: Id) -> Change? {
+  upgrades.last_where(upgrade => upgrade.is_ticked and upgrade.part == part)?.change
 }

@@ -102,7 +102,8 @@ test "a window of another size is as if it had been entered, up to the whole of 
 
 test "one that's larger than its wall is refused, ticked or not, and unticks nothing" {
   var current = plan_with([better_glass])
-  too_large = Upgrade { ..resized(front_window, 9.41), is_ticked: each(true, false) }
+  change: Change = each(resized(front_window, 9.41).change, :area(9.41))
+  too_large = Upgrade { part: front_window, change, is_ticked: each(true, false) }
   expect current.put_upgrade(1, too_large) fails Misfit { is_alone: true, .. }
   expect current == plan_with([better_glass])
 }

@@ -60,9 +60,9 @@ pub fn Sketch.tidied(take self) -> Sketch {
   @upgrades = @upgrades.filter_map(upgrade => {
     found = match upgrade.change {
       :u_value(_) => pick(u_value_ids, upgrade.part)
-      :rating(_) => pick(radiator_ids, upgrade.part)
-      :ventilation(_) => pick(room_ids, upgrade.part)
-      :resized(_) => pick(window_ids, upgrade.part)
+      :area(_) | :resized(_) => pick(window_ids, upgrade.part)
+      :watts(_) | :exponent(_) | :rating(_) => pick(radiator_ids, upgrade.part)
+      :air_changes(_) | :recovery(_) | :ventilation(_) => pick(room_ids, upgrade.part)
     }
 
     found.map(part => cut_to_fit(Upgrade { ..upgrade, part }, @surfaces))
@@ -72,11 +72,12 @@ pub fn Sketch.tidied(take self) -> Sketch {
 }
 
 fn cut_to_fit(upgrade: Upgrade, surfaces: [Surface]) -> Upgrade {
-  :resized(opening) = upgrade.change else return upgrade
+  drawn = upgrade.change.new_area() else return upgrade
   for surface in surfaces {
     window = surface.windows.first_where(other => other.id == upgrade.part) else continue
     share = (surface.area.units - glass_units(surface)) / surface.windows.size
-    area = SquareMeters.units(min(opening.area.units, window.area.units + share))
+    area = SquareMeters.units(min(drawn.units, window.area.units + share))
+    :resized(opening) = upgrade.change else return Upgrade { ..upgrade, change: :area(area) }
     return Upgrade { ..upgrade, change: :resized(Opening { ..opening, area }) }
   }
 
@@ -185,9 +186,13 @@ fn draw_window(edit rng: Rng) -> Window {
 }
 
 fn draw_upgrade(edit rng: Rng) -> Upgrade {
-  change: Change = match rng.below(3) {
-    0 => :u_value(draw_u_value(edit rng))
-    1 => :rating(draw_rating(edit rng))
+  change: Change = match rng.below(9) {
+    0..=2 => :u_value(draw_u_value(edit rng))
+    3 => :watts(draw_rating(edit rng).watts)
+    4 => :exponent(draw_rating(edit rng).exponent)
+    5 => :rating(draw_rating(edit rng))
+    6 => :air_changes(draw_ventilation(edit rng).air_changes)
+    7 => :recovery(draw_ventilation(edit rng).recovery)
     else => :ventilation(draw_ventilation(edit rng))
   }
 
@@ -197,7 +202,8 @@ fn draw_upgrade(edit rng: Rng) -> Upgrade {
 fn draw_resizing(edit rng: Rng) -> Upgrade {
   area = SquareMeters.units(20 + rng.below(600))
   opening = Opening { u_value: draw_u_value(edit rng), area }
-  Upgrade { part: Id(rng.below(1000)), change: :resized(opening), is_ticked: rng.below(4) > 0 }
+  change: Change = if rng.below(2) == 0 { :area(area) } else { :resized(opening) }
+  Upgrade { part: Id(rng.below(1000)), change, is_ticked: rng.below(4) > 0 }
 }
 
 fn draw_u_value(edit rng: Rng) -> UValue { Transmittance.units(100 + rng.below(2900)) }

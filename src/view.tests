@@ -305,9 +305,14 @@ fn keys_to_select(sketch: Sketch, id: Id) -> Text {
 fn keys_for_values(change: Change) -> Text {
   match change {
     :u_value(u_value) => "{u_value}\r"
-    :rating(rating) => "{rating.watts}\t{rating.exponent}\r"
-    :ventilation(air) => "{air.air_changes}\t{air.recovery}\r"
+    :area(area) => "\t{area}\r"
     :resized(opening) => "{opening.u_value}\t{opening.area}\r"
+    :watts(watts) => "{watts}\r"
+    :exponent(exponent) => "\t{exponent}\r"
+    :rating(rating) => "{rating.watts}\t{rating.exponent}\r"
+    :air_changes(air_changes) => "{air_changes}\r"
+    :recovery(recovery) => "\t{recovery}\r"
+    :ventilation(air) => "{air.air_changes}\t{air.recovery}\r"
   }
 }
 
@@ -345,16 +350,26 @@ fn keys_for_house(sketch: Sketch) -> Text {
   keys
 }
 
-// A form takes the window's own area for no size.
-fn as_accepted(upgrade: Upgrade, part: parts.Part) -> Upgrade {
-  var change = upgrade.change
-  if part is :window(_, window)
-      and upgrade.change is :resized(tried)
-      and tried.area == window.area {
-    change = :u_value(tried.u_value)
+// Of two values, a form leaves out one that's the part's own.
+fn as_accepted(upgrade: Upgrade, owner: Room, part: parts.Part) -> Upgrade {
+  air = owner.ventilation
+  change: Change = match (part, upgrade.change) {
+    (:window(_, own), :resized(both)) if both.area == own.area => :u_value(both.u_value)
+    (:window(_, own), :resized(both)) if both.u_value == own.u_value => :area(both.area)
+    (:radiator(own), :rating(both)) if both.exponent == own.rating.exponent => :watts(both.watts)
+    (:radiator(own), :rating(both)) if both.watts == own.rating.watts => :exponent(both.exponent)
+    (_, :ventilation(both)) if both.recovery == air.recovery => :air_changes(both.air_changes)
+    (_, :ventilation(both)) if both.air_changes == air.air_changes => :recovery(both.recovery)
+    else => upgrade.change
   }
 
   Upgrade { part: upgrade.part, change, is_ticked: true }
+}
+
+fn changes_nothing(ticked: Upgrade, home: House) -> Bool {
+  var trial = Plan.new(home)
+  trial.put_upgrade(0, ticked)
+  trial.tried() == home
 }
 
 test "a drawn house and its upgrades are typed in, and then all undone" (seed: u32) {
@@ -366,8 +381,8 @@ test "a drawn house and its upgrades are typed in, and then all undone" (seed: u
 
   for upgrade in sketch.upgrades {
     (owner, part) = parts.locate(home, upgrade.part) else panic("the sketch is tidy")
-    accepted = as_accepted(upgrade, part)
-    if accepted.change == plan.unchanged(owner, part) { continue }  // The form refuses this.
+    accepted = as_accepted(upgrade, owner, part)
+    if changes_nothing(accepted, home) { continue }  // The form refuses this.
 
     _ = user.press(keys_to_select(sketch, upgrade.part))
     _ = user.press("t{keys_for_values(upgrade.change)}{escape}")
@@ -487,8 +502,8 @@ test "each kind of form opens with the values that were entered" (seed: u32) {
 
   first = expected.upgrades.first() else return
   (owner, part) = first.target(expected.home)
-  accepted = as_accepted(first, part)
-  if accepted.change == plan.unchanged(owner, part) { return }  // The form refuses this.
+  accepted = as_accepted(first, owner, part)
+  if changes_nothing(accepted, expected.home) { return }  // The form refuses this.
 
   _ = user.press("ve\r")
   expected.put_upgrade(0, accepted)
@@ -843,6 +858,7 @@ fn left_of_wall(home: House, upgrades: [Upgrade]) -> Int {
   var left_over = wall.solid_area()
   for upgrade in upgrades {
     window = wall.windows.first_where(other => other.id == upgrade.part) else continue
+    if upgrade.change is :area(area) { left_over -= area.units - window.area.units }
     if upgrade.change is :resized(tried) { left_over -= tried.area.units - window.area.units }
   }
 
@@ -935,4 +951,12 @@ test "an older file's upgrade keeps both its values, until its form is accepted 
 
   var accepting = User.with_older_file(51, smaller)
   expect accepting.press("ve\rv{correction}").contains("house loses 5386 W.")
+}
+
+test "so does one of the ventilation or of a radiator" {
+  var airy = User.with_older_file(1, `{"ventilation": {"air_changes": 0.60, "recovery": 80}}`)
+  expect airy.press("e\t\t\t1.5\rv").contains("\n1.5/h → 0.6/h, 80% back ")
+
+  var larger = User.with_older_file(12, `{"rating": {"watts": 2200, "exponent": 1.30}}`)
+  expect larger.press("\r{end}e\t\t1.5\rv").contains("\n2000 W, n 1.5 → 2200 W ")
 }

@@ -99,23 +99,26 @@ pub fn change_text(home: House, upgrade: Upgrade) -> Text {
   proved require plan.is_for_a_part(upgrade, home)
 
   (room, part) = upgrade.target(home)
-  values = "{value_text(plan.unchanged(room, part))} → {value_text(upgrade.change)}"
+  before = value_text(room, part, plan.unchanged(room, part))
+  after = value_text(room, part, upgrade.change)
+  values = "{before} → {after}"
   if part is :window(_, window)
-      and upgrade.change is :resized(tried)
-      and tried.area != window.area {
-    areas = "{short(window.area)} → {short(tried.area)} m²"
-    return if tried.u_value == window.u_value { areas } else { "{values}, {areas}" }
+      and upgrade.change.new_area() is some(area)
+      and area != window.area {
+    areas = "{short(window.area)} → {short(area)} m²"
+    return if after == before { areas } else { "{values}, {areas}" }
   }
 
   values
 }
 
-fn value_text(change: Change) -> Text {
-  match change {
-    :u_value(u_value) => "U {short(u_value)}"
-    :rating(rating) => rating_text(rating)
-    :ventilation(ventilation) => ventilation_text(ventilation)
-    :resized(opening) => "U {short(opening.u_value)}"
+// Describes the part as it would be with this change, apart from its area.
+fn value_text(room: Room, part: Part, change: Change) -> Text {
+  match part {
+    :surface(surface) => "U {short(change.new_u_value() else surface.u_value)}"
+    :window(_, window) => "U {short(change.new_u_value() else window.u_value)}"
+    :radiator(radiator) => rating_text(change.rating_from(radiator.rating))
+    :ventilation => ventilation_text(change.ventilation_from(room.ventilation))
   }
 }
 

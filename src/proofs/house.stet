@@ -10,3 +10,17 @@ pub proof fn id_has_one_kind(home: House, id: Id) {
 
   prove id_count(home.rooms, home.surfaces, id) <= 1
 }
+
+// Nor does it stand for two radiators.
+pub proof fn id_has_one_radiator(home: House, owner: Room, radiator: Radiator) {
+  require home.rooms.has(owner), owner.radiators.has(radiator)
+
+  claim every room in home.rooms {
+    every other in room.radiators { other.id != radiator.id or other == radiator }
+  }
+
+  prove id_count(home.rooms, home.surfaces, radiator.id) <= 1
+  prove home.rooms.sum(room => room.id_count(radiator.id)) <= 1
+  prove owner.id_count(radiator.id) == 1
+  prove every room in home.rooms { room == owner or room.id_count(radiator.id) == 0 }
+}

@@ -17,21 +17,21 @@ proof fn upgrades_stack(
 ) {
   require is_with_upgrades(middle, first, earlier)
   require if next.is_ticked { is_with_upgrades(last, middle, [next]) } else { last == middle }
+  require if next.is_ticked { ticked_change(earlier, next.part) is none }
 
   claim is_with_upgrades(last, first, earlier + [next])
 
   prove every part: Id {
-    every present: Change {
-      value_with(earlier + [next], part, present)
-        == value_with([next], part, value_with(earlier, part, present))
-    }
+    ticked_change(earlier + [next], part)
+      == (ticked_change([next], part) else ticked_change(earlier, part))
   }
 }
 
 // An upgrade only changes how much window a wall has if it resizes one of that wall's windows.
 proof fn other_walls_stay(home: House, earlier: [Upgrade], next: Upgrade) {
   claim every surface in home.surfaces {
-    (next.change is :resized(_) and any window in surface.windows { window.id == next.part })
+    (next.change is :area(_) | :resized(_)
+        and any window in surface.windows { window.id == next.part })
       or glass_with(earlier + [next], surface) == glass_with(earlier, surface)
   }
 }
