@@ -960,3 +960,39 @@ test "so does one of the ventilation or of a radiator" {
   var larger = User.with_older_file(12, `{"rating": {"watts": 2200, "exponent": 1.30}}`)
   expect larger.press("\r{end}e\t\t1.5\rv").contains("\n2000 W, n 1.5 → 2200 W ")
 }
+
+const hall_warning =
+  "\nHall would be warmer with no heating.\nYou can make it unheated, in \"Kept at\".\n"
+
+test "a frost setting keeps its numbers, and gets a warning" {
+  var user = User()
+  rooms = user.press("x{down}{down}e\t5\r")
+  expect rooms.contains(
+    "None: the pump's 55 °C isn't enough for Bathroom and Living room.\nBathroom would need 56 °C."
+  )
+  expect rooms.contains("Hall 5 °C -550 W") and rooms.contains(hall_warning)
+}
+
+test "the warning ends where the room would settle, or once it's unheated" {
+  var user = User()
+  below = user.press("x{down}{down}e\t12.8\r")
+  expect below.contains("Hall 12.8 °C -2 W") and below.contains(hall_warning)
+
+  above = user.press("e\t12.9\r")
+  expect above.contains("Hall 12.9 °C 5 W") and not above.contains("warmer")
+  expect not user.press("e\tunheated\r").contains("warmer")
+}
+
+test "the warning is for the house with its ticked upgrades" {
+  var user = User()
+  expect not user.press("x{down}{down}e\t13\r").contains("warmer")
+  expect user.press(better_door).contains(hall_warning)
+  expect not user.press("v v").contains("warmer")
+}
+
+test "it names the room that gains most, and counts the others" {
+  var user = User()
+  rooms = user.press("x{down}{down}e\t10\r{down}e\t5\r")
+  expect rooms.contains("Bedroom 5 °C -377 W")
+  expect rooms.contains("\nBedroom would be warmer with no heating, as would 1 other room.\n")
+}
