@@ -22,6 +22,7 @@
 - The pump has a coolest setting as well as a hottest, 20 and 55 °C at first. If the coolest is enough, that's the answer, and no room is the limit.
 - Loading the example keeps the cold day and the pump that were entered.
 - Every heated room is at exactly the temperature that was entered, even one that gains more than it loses, and has to be satisfied. So if a room with no radiator loses more than it gains, the answer is "none", and that room is named. The screen then says that it can be made unheated.
+- If a heated room's loss shows as negative, with the ticked upgrades, the rooms page says that it would be warmer with no heating, and that it can be made unheated. Of several, it names the one that gains most in whole watts, or the first among equals, and counts the others. No other page has this warning, nor does the saved comparison.
 - An unheated room's radiators are kept, but give nothing. It never holds the temperature up, and is never next.
 - An unheated room's temperature is worked out for each set of upgrades, and never saved. Losses use it to a billionth of a degree. It's shown to the nearest tenth, and halves round away from zero.
 - Nothing settles an unheated room that has no ventilation loss (no air changes, or 100% recovered) and whose walls lead only to other such rooms. It's shown as "?", and no heat crosses its walls.

@@ -37,6 +37,8 @@ An upgrade of a window or a door can change its U-value, its area or both. The w
 
 For a room with no heating, such as a landing or an attic, type `unheated` in "Kept at". Its temperature is then worked out, again for each set of upgrades, and its radiators are off. It shows "?" if no heat can get in or out to settle it. In house.json, its temperature is `null`.
 
+A heated room is held at exactly its temperature, so a frost setting such as 5 °C can chill the rooms around it and make the answer too high. If a heated room's loss shows as negative, the rooms page warns that it would be warmer with no heating.
+
 ## How it calculates
 
 - A wall, floor, roof or window loses its area × its U-value × the temperature difference. A wall's area is what's left after its windows.
@@ -97,6 +99,7 @@ These hold for every house, whenever the code returns. That it never crashes is 
 
 - The radiator curve, against values that were worked out separately and bounds that need no logarithm.
 - The whole calculation in the units above, against a plain model, on drawn houses with every kind of part, cold day, pump and upgrade. The model solves for unheated rooms in exact fractions.
+- The warning that a room would be warmer with no heating.
 - The order of rooms that need the same degree, and the "after" columns of a saved comparison.
 - Reading what's typed, the keys, undo, deleting parts, and putting the results on the screen and in the saved comparison, which includes showing no water when no room is heated.
 - That an upgrade's form gives a part the same values as its own form would.

@@ -29,6 +29,9 @@ pub fn show(edit state: App) {
   rows = List.filled_by(state.tried.rooms.size, at => cells(state.tried, state.result, at))
   state.selected_room = cell_table("rooms", columns, rows, state.selected_room)
   ui.label("The whole house loses {watts_text(state.result.loss)}.", style: widgets.muted)
+  if words.gain_warning(state.tried, state.result) is some(warning) {
+    ui.text(warning, style: widgets.tight)
+  }
 
   if ui.is_pressed(:enter, help: "open") { state.open_room() }
   add_room_key(edit state)

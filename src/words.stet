@@ -4,12 +4,14 @@ import ./house { Beyond, Conditions, House, Rating, Room, Ventilation }
 import ./parts { Part, parts_of }
 import ./plan { Change, Misfit, Upgrade }
 import ./sheet { Row, Sheet }
-import ./units { FineTemperature, boiling, degrees_text, nearest_tenth, short }
+import ./units { FineTemperature, boiling, degrees_text, nearest_tenth, short, whole_watts }
 
 // A longer list of rooms ends in "and 3 more".
 const max_named_rooms = 3
 
 const not_applicable = "–"
+
+const unheated_advice = `You can make it unheated, in "Kept at".`
 
 // If there's no answer, this adds what the worst room would need, so that two can still be
 // compared.
@@ -143,13 +145,29 @@ pub fn outlook(home: House, result: Sheet) -> Text {
   worst = result.limits.first() else return ""
   if result.water is none {
     room = home.rooms[worst]
-    if room.radiators.is_empty() {
-      return "{room.name} has no radiator. You can make it unheated, in \"Kept at\"."
-    }
+    if room.radiators.is_empty() { return "{room.name} has no radiator. {unheated_advice}" }
 
     return "{room.name} would need {needs_text(result.rows[worst])}."
   }
 
   next = result.next_limit(home.conditions.pump) else return ""
   "Next is {home.rooms[next].name}, at {needs_text(result.rows[next])}."
+}
+
+// A heated room that gains heat is calculated as if it were cooled, which chills the rooms around
+// it. This goes by the watts that are shown, so that it agrees with the table.
+pub fn gain_warning(home: House, result: Sheet) -> Text? {
+  losses = result.rows.map(row => whole_watts(row.loss))
+  gaining = List
+    .filled_by(losses.size, at => Size(at))
+    .filter(at => home.rooms[at].is_heated() and losses[at] < 0)
+  most = try gaining.min_by(at => losses[at])
+
+  var warning = "{home.rooms[most].name} would be warmer with no heating"
+  others = gaining.size - 1
+  if others > 0 {
+    warning.add(", as would {others.with_noun("other room", "other rooms")}")
+  }
+
+  "{warning}.\n{unheated_advice}"
 }
