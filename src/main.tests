@@ -369,14 +369,16 @@ test "however a run ends, neither her work nor anyone else's is lost" with scena
   })
 }
 
-// Returns what's said of the example with one name replaced.
-fn refusal_of(from: Str, to: Str) -> Text {
-  edited = example_file().replace(from, to)
-  write_file(house_file, edited)
+// Returns what's said of a file that has to be refused, and left as it is.
+fn refusal_of_file(contents: Str) -> Text {
+  write_file(house_file, contents)
   ended = run_command("home")
-  expect ended.exit_code == 1 and read_file(house_file) == edited
+  expect ended.exit_code == 1 and read_file(house_file) == contents
   ended.stderr.trim_prefix("heatsheet: ").trim()
 }
+
+// The same, for the example with one name replaced.
+fn refusal_of(from: Str, to: Str) -> Text { refusal_of_file(example_file().replace(from, to)) }
 
 test "a file in which two rooms have one name is refused, with their ids" with scenarios {
   with_machine(() => {
@@ -403,5 +405,42 @@ test "a line break in a name is shown as a space, and stays in the file" with sc
     rows = screen(running).lines().filter(line => line.contains("■"))
     expect rows.size == 6 and rows[5].contains("Bath room")
     expect quit(running) == 0 and read_file(house_file) == edited
+  })
+}
+
+test "a file that lacks an entry is refused, and the entry is named" with scenarios {
+  with_machine(() => {
+    (removed, entry) = each(
+      (`"outside": -10.0,`, "conditions.outside"),
+      (`"ground": 9.0,`, "conditions.ground"),
+      (`"neighbors": 15.0,`, "conditions.neighbors"),
+      (`,"pump": {"coolest": 20,"hottest": 55,"drop": 5}`, "conditions.pump"),
+      (`"coolest": 20,`, "conditions.pump.coolest"),
+      (`"hottest": 55,`, "conditions.pump.hottest"),
+      (`,"drop": 5`, "conditions.pump.drop"),
+      (
+        `,"windows": [{"id": 51,"name": "Front window","area": 5.20,"u_value": 2.800}]`,
+        "surfaces[0].windows",
+      ),
+      (
+        `,"radiators": [{"id": 14,"name": "Radiator","rating": {"watts": 700,"exponent": 1.30}}]`,
+        "rooms[2].radiators",
+      ),
+      (`,"recovery": 0`, "rooms[0].ventilation.recovery"),
+      (`,"exponent": 1.30`, "rooms[0].radiators[0].rating.exponent"),
+      (`,"is_ticked": true`, "upgrades[0].is_ticked"),
+    )
+    expect refusal_of_file(on_one_line(file_with_glass()).replace(removed, ""))
+      == "house.json isn't valid: \"{entry}\": is needed"
+  })
+}
+
+test "a file with two ticked upgrades of one part is refused, with their numbers" with scenarios {
+  with_machine(() => {
+    running = start()
+    running.type_text("x\r\x1b[Bt1.2\rt0.7\r")
+    expect quit(running) == 0
+    expect refusal_of_file((read_file(house_file) else "").replace("false", "true"))
+      == "house.json isn't valid: Upgrades 1 and 2 are for the same part, and are both ticked."
   })
 }
