@@ -33,6 +33,13 @@ pub fn decode(bytes: [u8]) -> Plan {
   var saved = json.decode_saved<Saved>(bytes) catch e { fail Invalid { reason: "{e}" } }
   require_temperatures(bytes) catch e { fail Invalid { reason: "{e}" } }
   saved.tidy_names()
+  plan_from(saved)
+}
+
+fn plan_from(saved: Saved) -> Plan {
+  // Opening a file never alters, unticks or drops an upgrade.
+  claim if succeeds { result.upgrades == saved.upgrades }
+
   var current = Plan.new(house_from(saved))
   for at, upgrade in saved.upgrades {
     if not upgrade.suits(current.home) {

@@ -33,11 +33,12 @@ test "so does a plan with any parts and upgrades" (sketch: Sketch) {
   expect decode(encode(current)) == current
 }
 
-fn reason_after(from: Str, to: Str) -> Text {
-  edited = encode(full_plan()).replace(from, to)
-  _ = decode(edited) catch invalid { return invalid.reason }
+fn reason_for(contents: Str) -> Text {
+  _ = decode(contents) catch invalid { return invalid.reason }
   "accepted"
 }
+
+fn reason_after(from: Str, to: Str) -> Text { reason_for(encode(full_plan()).replace(from, to)) }
 
 test "a file that breaks a rule is refused, with the reason" {
   expect reason_after(`"area": 5.20`, `"area": 9.41`)
@@ -79,5 +80,72 @@ test "a size in the file has to be a window's, and to fit its wall" {
   sized = encode(full_plan()).replace(glass, `"resized": {"u_value": 1.2, "area": 6}`)
   expect decode(sized.replace(`"part": 51`, `"part": 21`)) fails Invalid {
     reason: "Upgrade 1 isn't for a part of that kind in this house.",
+  }
+}
+
+// Returns the path of every entry in this value, at any depth, as in ".rooms[0].name".
+fn entry_paths(node: json.Node, path: Str = "") -> List<Text> {
+  var paths = List<Text>()
+  match node.value() {
+    :object(members) => for member in members {
+      paths.push("{path}.{member.name}")
+      paths.append(entry_paths(member.value, "{path}.{member.name}"))
+    }
+    :list(items) => for at, item in items.list() { paths.append(entry_paths(item, "{path}[{at}]")) }
+    else => {}
+  }
+
+  paths
+}
+
+// Writes the value with the entry at `target` replaced, or left out if `replacement` is none.
+fn with_entry(node: json.Node, target: Str, replacement: Str?, path: Str = "") -> Text {
+  match node.value() {
+    :object(members) => {
+      entries = members.list().filter_map(member => {
+        inner = "{path}.{member.name}"
+        value: Text = if inner == target {
+          try replacement
+        } else {
+          with_entry(member.value, target, replacement, inner)
+        }
+
+        some("{json.quote(member.name)}: {value}")
+      })
+
+      "\{{entries.join(", ")}}"
+    }
+    :list(items) => {
+      values = List.filled_by(
+        items.count(),
+        at => with_entry(node.item(at), target, replacement, "{path}[{at}]"),
+      )
+      "[{values.join(", ")}]"
+    }
+    else => node.json()
+  }
+}
+
+test "whichever entry of a drawn file is taken out or made null, it's named and not guessed" (
+  seed: u32,
+  conditions: Conditions,
+) {
+  current = Sketch { ..sketches.lifelike(seed, max_rooms: 2), conditions }.plan()
+  file = json.parse(encode(current))
+  expect decode(with_entry(file.root(), "no entry", none)) == current
+
+  for path in entry_paths(file.root()) {
+    entry = path.trim_prefix(".")
+
+    // The one entry of a change, or of what's beyond a wall, could have had any of several names.
+    outer = entry.cut_last('.').0
+    is_choice = outer.ends_with(".change") or outer.ends_with(".beyond")
+    expect reason_for(with_entry(file.root(), path, none))
+      .starts_with(if is_choice { "\"{outer}\": " } else { "\"{entry}\": is needed" })
+
+    // A null temperature is an unheated room's.
+    if not entry.ends_with(".temperature") {
+      expect reason_for(with_entry(file.root(), path, "null")).starts_with("\"{entry}\": ")
+    }
   }
 }
