@@ -17,6 +17,7 @@
 11. A window that I try gives the same numbers as if I had entered it in the house.
 12. Every file that the program has written still opens, with exactly the numbers and the saved comparison that it had then.
 13. An upgrade that I make changes only the values that I changed in its form.
+14. No value in my house is a guess at something missing from my file.
 
 ## Other rules
 - The pump has a coolest setting as well as a hottest, 20 and 55 °C at first. If the coolest is enough, that's the answer, and no room is the limit.
@@ -38,7 +39,8 @@
 - Two rooms' names are the same if they differ only in case, or in how an accent was typed. Parts may share a name.
 - Each name in house.json is read as if it were pasted into its form: spaces around it go, and a line break becomes a space. That isn't a change, so the file keeps its spelling until something else is saved.
 - Names are lenient, in the forms and the file alike. Rare line breaks such as U+2028 are kept, and a name may have only invisible characters such as U+200B.
-- A room whose temperature is left out of house.json isn't taken for unheated. The file is refused.
+- A file is refused if it lacks any entry that the program always writes, and the message names the entry. A null counts as missing, except for an unheated room's temperature. An upgrade's "change" or a wall's "beyond" that has lost its only entry is named itself.
+- A file is refused if two upgrades of one part are ticked. The message gives both their numbers, counting from 1.
 - A file is refused if a room or a part has no name, or two rooms have the same one. The message gives the id, or both ids.
 - Deleting a heated room keeps the walls that it shared. They then face an unheated space at its old temperature, so no other room's loss changes.
 - Deleting an unheated room does the same, with the temperature that it had with no upgrades, to the nearest tenth. If that was "?", its walls go with it, even if a ticked upgrade had settled it.

@@ -19,6 +19,8 @@ It wants a terminal of 80 columns. The house is saved as you go, in my-house/hou
 
 If you've changed something, quitting checks that house.json still has it. A file that's gone is written again. One that has something else is left alone, and you're told that your version is in my-house/unsaved-1.json, or the next free number. To go on with that version, rename it to house.json. Closing the terminal can leave such a file too, with no message, and the next run doesn't mention it.
 
+If you edit house.json by hand, leave every entry in. A file that lacks one, or has two ticked upgrades of the same part, is refused and left untouched, and the message says which.
+
 For a tour, press `x` to load an example row house, and Enter to open its living room. Press ↓ for the front window, then `t`, `1.2` and Enter to try HR++ glass: the answer drops to 52 °C, and the bathroom becomes the limit. Press `v` to compare the upgrades, and `s` to save that as my-house/comparison-1.txt. [test/comparison.txt](test/comparison.txt) is a sample.
 
 | Where | Keys |
@@ -91,9 +93,10 @@ These hold for every house, whenever the code returns. That it never crashes is 
 - No form changes the cold day or the pump, except the one for them. Nor does deleting a room or a part, or loading the example.
 
 **Files**
+- The upgrades that are read from a file go into your plan just as they are, so none is unticked or dropped.
 - Only saving the house can replace a file, and it only writes over contents that this run remembers reading or writing. That it remembers the right ones is only tested, and an edit that another program makes in the very instant of a save can still be lost.
 - After a change, the check at quitting only passes once it has read back your house and upgrades, or has saved them. Without a change, it saves nothing.
-- The rest is only tested: that a saved file has all of your house and upgrades, that every way of quitting runs that check, that it notices a change and reads the right file, and that your version goes into unsaved-N.json if it fails.
+- The rest is only tested: that a file with a missing entry is refused, that a saved file has all of your house and upgrades, that every way of quitting runs that check, that it notices a change and reads the right file, and that your version goes into unsaved-N.json if it fails.
 
 ## What's only tested
 

@@ -30,8 +30,7 @@ pub fn encode(current: Plan) -> Text {
 }
 
 pub fn decode(bytes: [u8]) -> Plan {
-  var saved = json.decode_saved<Saved>(bytes) catch e { fail Invalid { reason: "{e}" } }
-  require_temperatures(bytes) catch e { fail Invalid { reason: "{e}" } }
+  var saved = read_complete(bytes) catch e { fail Invalid { reason: "{e}" } }
   saved.tidy_names()
   plan_from(saved)
 }
@@ -46,6 +45,13 @@ fn plan_from(saved: Saved) -> Plan {
       fail Invalid { reason: "Upgrade {at + 1} isn't for a part of that kind in this house." }
     }
 
+    rival = current.upgrades.find_where(other => other.is_ticked and other.part == upgrade.part)
+    if upgrade.is_ticked and rival is some(earlier) {
+      fail Invalid {
+        reason: "Upgrades {earlier + 1} and {at + 1} are for the same part, and are both ticked.",
+      }
+    }
+
     current.put_upgrade(at, upgrade) catch misfit {
       fail Invalid { reason: "Upgrade {at + 1}: {words.misfit_text(misfit)}" }
     }
@@ -54,12 +60,33 @@ fn plan_from(saved: Saved) -> Plan {
   current
 }
 
-// An unheated room's temperature is null. A line that has gone missing mustn't turn the heating
-// off.
-fn require_temperatures(bytes: [u8]) {
+// The JSON reader gives a missing entry its default, so the file is checked against what this
+// program would write for the values that were read.
+fn read_complete(bytes: [u8]) -> Saved {
   file = json.parse(bytes)
-  for room in file.at("rooms").items() {
-    if room.get("temperature") is none { fail room.at("temperature").error("is needed") }
+
+  // What even an empty house has comes first. Otherwise a missing end of the pump's range could be
+  // reported as a wrong range.
+  require_entries(file.root(), json.parse(encode(Plan.new(House.new()))).root())
+
+  saved = json.decode_saved<Saved>(bytes)
+  require_entries(file.root(), json.parse(json.encode(saved)).root())
+  saved
+}
+
+// Fails unless `found` has every entry that `written` has. A null only counts where one is written,
+// as for an unheated room's temperature.
+fn require_entries(found: json.Node, written: json.Node) fails json.Error {
+  if found.value() is :missing or (written.has_value() and not found.has_value()) {
+    fail found.error("is needed")
+  }
+
+  match written.value() {
+    :object(members) => for member in members {
+      require_entries(found.at(member.name), member.value)
+    }
+    :list(items) => for at, item in items.list() { require_entries(found.item(at), item) }
+    else => {}
   }
 }
 

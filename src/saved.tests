@@ -149,3 +149,9 @@ test "whichever entry of a drawn file is taken out or made null, it's named and 
     }
   }
 }
+
+test "a missing end of the pump's range is named, even if its default would be past the other" {
+  range = `"coolest": 20,` + "\n      " + `"hottest": 55,`
+  expect reason_after(range, `"coolest": 60,`) == `"conditions.pump.hottest": is needed`
+  expect reason_after(range, `"hottest": 15,`) == `"conditions.pump.coolest": is needed`
+}

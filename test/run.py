@@ -50,19 +50,22 @@ def write_house(folder, count, unheated=0, change={"u_value": 1}):
     rooms, surfaces, upgrades = [], [], []
     for number in range(count):
         room = 100 * number
-        radiator = {"id": room + 1, "name": "Radiator", "rating": {"watts": 3000 + number}}
+        rating = {"watts": 3000 + number, "exponent": 1.3}
+        radiator = {"id": room + 1, "name": "Radiator", "rating": rating}
         kept_at = None if number < unheated else 20
         rooms.append({"id": room, "name": f"Room {number}", "temperature": kept_at, "volume": 50,
-                      "ventilation": {"air_changes": 0.5}, "radiators": [radiator]})
+                      "ventilation": {"air_changes": 0.5, "recovery": 0}, "radiators": [radiator]})
         for wall in range(10):
             beyond = {"room": 100 * ((number + 1) % count)} if wall == 0 else "outside"
             window = {"id": room + 20 + wall, "name": "Window", "area": 1, "u_value": 2}
             surfaces.append({"id": room + 10 + wall, "name": "Wall", "room": room, "beyond": beyond,
                              "area": 3, "u_value": 0.5, "windows": [window]})
-        upgrades.append({"part": room + 21, "change": change})
+        upgrades.append({"part": room + 21, "change": change, "is_ticked": True})
 
     os.mkdir(folder)
-    house = {"conditions": {}, "rooms": rooms, "surfaces": surfaces, "upgrades": upgrades}
+    pump = {"coolest": 20, "hottest": 55, "drop": 5}
+    conditions = {"outside": -10, "ground": 9, "neighbors": 15, "pump": pump}
+    house = {"conditions": conditions, "rooms": rooms, "surfaces": surfaces, "upgrades": upgrades}
     Path(folder, "house.json").write_text(json.dumps(house))
 
 
@@ -107,5 +110,6 @@ def seconds_to_untick(count, unheated):
 example_over_two_runs()
 mansion("reglazed", 100, {"u_value": 1}, watts_saved=30)
 mansion("resized", 100, {"resized": {"u_value": 1, "area": 2}}, watts_saved=15)
+mansion("smaller", 100, {"area": 0.2}, watts_saved=36)
 assert seconds_to_untick(30, unheated=10) < 0.5
 seconds_to_untick(100, unheated=99)
