@@ -1047,3 +1047,33 @@ test "a drawn house gets a true warning, below its whole headline, exactly if a 
     expect drawn.temperature is some(kept_at) and settles_at > units.fine(kept_at)
   }
 }
+
+test "a whole number may have zeros after a point or a comma" {
+  var user = User()
+  expect user.press("x\r{end}e\t2500.0\r")
+    .contains("52 °C water keeps every room warm. Held up by Bathroom.")
+
+  _ = user.press("c\t\t\t\t60\rc\t\t\t\t{each("55,0", "55.000")}\r{escape}e\t\t\t\t80,0\r")
+  expect user.state.plan.home.conditions.pump.hottest == 55
+  expect user.state.room().ventilation.recovery == 80
+}
+
+test "a rating or a volume that may have a thousands separator is refused" {
+  mark = each(".", ",")
+  (keys, label) = each(
+    ("{back_radiator}e\t2{mark}000\r", "Rated output, W"),
+    ("{back_radiator}t2{mark}000\r", "Rated output, W"),
+    ("xe\t\t1{mark}200\r", "Volume, m³"),
+  )
+  var user = User()
+  expect user.press(keys).contains("{label}: leave out thousands separators.")
+  expect user.state.plan == Plan.new(example.row_house())
+}
+
+test "other decimals mean what they did" {
+  var user = User()
+  expect user.press("{back_radiator}e\t2500,5\r").contains("Rated output, W: enter a whole number")
+  expect user.press("{escape}{up}{up}e\t\t1,20\r").contains("Ventilation 1.2 m³")
+  expect user.press("e\t\t5,000 x 6,000 x 2,600\r").contains("Ventilation 78 m³")
+  expect user.press("{top}{down}e\t\t1.200\r").contains("in a wall of 9.4 m² 5.20 1.2 ")
+}
