@@ -35,7 +35,8 @@
 - The room that's said to be next is the one that would be the limit once the present ones were dealt with. None is if the pump's coolest water would then be enough. If several need the same degree, only the one whose radiators now cover the least of its loss is named.
 - All fresh air comes from outside, and none from other rooms.
 - An Rc value becomes U = 1 / (Rc + 0.17), as for a wall, whatever the surface is.
-- A number with more decimals than its field keeps is refused, unless they're zeros. A point is never a thousands separator, so a volume of 1.200 is 1.2 m³. Only a product or a converted Rc is rounded.
+- A number with more decimals than its field keeps is refused, unless they're zeros. That goes for whole numbers too. Only a product or a converted Rc is rounded.
+- A point or a comma is never read as a thousands separator. Only a rated output or a volume is refused for seeming to have one, so an area of 1.000 is 1 m².
 - Two rooms' names are the same if they differ only in case, or in how an accent was typed. Parts may share a name.
 - Each name in house.json is read as if it were pasted into its form: spaces around it go, and a line break becomes a space. That isn't a change, so the file keeps its spelling until something else is saved.
 - Names are lenient, in the forms and the file alike. Rare line breaks such as U+2028 are kept, and a name may have only invisible characters such as U+200B.

@@ -31,7 +31,7 @@ For a tour, press `x` to load an example row house, and Enter to open its living
 | The upgrades | Space tick or untick, `s` save the comparison, Esc back |
 | A form | Type to replace a value, ↑ ↓ or Tab other fields, ← → choose what's beyond a wall, Enter accept, Esc cancel |
 
-Numbers may have a decimal comma. An area or a volume can be typed as `5,4 x 2,6`, and a U-value as `Rc 3,5`. Enter a wall between two rooms from either side, and it appears in both.
+Numbers may have a decimal comma, and extra zeros after it, as in `55,0`. Leave out thousands separators: a rated output or a volume with exactly three digits after its point or comma, such as `2.000` or `1,200`, is refused. The lengths in a product may have three. An area or a volume can be typed as `5,4 x 2,6`, and a U-value as `Rc 3,5`. Enter a wall between two rooms from either side, and it appears in both.
 
 An upgrade changes only the values that you change in its form. One that you leave at the part's own follows the part when you correct it later. An upgrade that an older version saved keeps all of its values, until you accept its form again.
 

@@ -81,7 +81,14 @@ pub fn Form.kept_at(self) -> AirTemperature? {
   @air_temperature(:temperature)
 }
 
+fn Form.refuse_thousands(self, field: Field) {
+  if numbers.may_have_thousands(@text(field)) {
+    fail Refusal { field, message: "{field.label}: leave out thousands separators." }
+  }
+}
+
 pub fn Form.volume(self) -> Volume {
+  @refuse_thousands(:volume)
   value = numbers.size<CubicMeters>(@text(:volume), 3) else fail invalid(:volume)
   Volume.of(value) else fail invalid(:volume)
 }
@@ -91,7 +98,7 @@ pub fn Form.air_changes(self) -> AirChanges {
   AirChanges.of(value) else fail invalid(:air_changes)
 }
 
-fn Form.whole(self, field: Field) -> Int { @text(field).to_int() else fail invalid(field) }
+fn Form.whole(self, field: Field) -> Int { numbers.whole(@text(field)) else fail invalid(field) }
 
 pub fn Form.recovery(self) -> Percent { Percent.of(@whole(:recovery)) else fail invalid(:recovery) }
 
@@ -119,7 +126,10 @@ pub fn Form.u_value(self, field: Field) -> UValue {
   UValue.of(value) else fail invalid(field)
 }
 
-pub fn Form.watts(self) -> RatedWatts { RatedWatts.of(@whole(:watts)) else fail invalid(:watts) }
+pub fn Form.watts(self) -> RatedWatts {
+  @refuse_thousands(:watts)
+  RatedWatts.of(@whole(:watts)) else fail invalid(:watts)
+}
 
 pub fn Form.exponent(self) -> Exponent {
   value = numbers.decimal<Power>(@text(:exponent)) else fail invalid(:exponent)

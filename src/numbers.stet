@@ -4,12 +4,33 @@ import ./units { Transmittance }
 // Accepts a comma for the decimal point.
 pub fn decimal<D: Decimal>(text: Str) -> D? { D.read(text.trim().replace(",", ".")) }
 
+// Accepts zeros after a point or a comma, as in "55,0".
+pub fn whole(text: Str) -> Int? {
+  pointed = text.replace(",", ".")
+  (digits, some(zeros)) = pointed.cut('.') else return text.to_int()
+  if zeros.is_empty() or zeros.bytes.any(digit => digit != '0') { return none }
+  digits.to_int()
+}
+
+// Exactly three digits follow a point or a comma, as in "1.200". The lengths in a product don't
+// count, since they may be measured to the millimeter.
+pub fn may_have_thousands(text: Str) -> Bool {
+  if with_plain_x(text).has('x') { return false }
+  pointed = text.replace(",", ".")
+  pointed.split('.').list()[1..].any(group => group.skip(0, decimal_digits) == 3)
+}
+
+const decimal_digits = ascii_set("0123456789")
+
+// Writes each multiplication sign as "x".
+fn with_plain_x(text: Str) -> Text { text.lower_ascii().replace("×", "x").replace("*", "x") }
+
 type Meters = Decimal(3)
 type Product = Decimal(9)
 
 // Reads a size, or this many lengths to multiply, as in "5,4 x 2,6". Only a product is rounded.
 pub fn size<D: Decimal>(text: Str, dimensions: Int) -> D? {
-  factors = text.lower_ascii().replace("×", "x").replace("*", "x")
+  factors = with_plain_x(text)
   count = factors.count("x") + 1
   if count == 1 { return decimal<D>(text) }
   if count > dimensions { return none }
