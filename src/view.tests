@@ -1077,3 +1077,24 @@ test "other decimals mean what they did" {
   expect user.press("e\t\t5,000 x 6,000 x 2,600\r").contains("Ventilation 78 m³")
   expect user.press("{top}{down}e\t\t1.200\r").contains("in a wall of 9.4 m² 5.20 1.2 ")
 }
+
+test "undoing a room's deletion leaves the same room open or selected" {
+  var user = User()
+  expect user.press("x{down}d{down}{down}" + each("\ru", "u\r")).contains("‹ Study ›")
+}
+
+test "undoing a part's deletion leaves the same part selected" {
+  var user = User()
+  expect user.press("x\rd{end}{up}ue").contains("Name Front radiator")
+}
+
+test "undoing an upgrade's deletion leaves the same upgrade selected" {
+  var user = User()
+  expect user.press("x{two_upgrades}v{top}due").contains("Try an upgrade of Towel radiator")
+}
+
+test "if an undo takes away the open room, the rooms page shows" {
+  var user = User()
+  expect user.press("xaAttic\t\t50\r\r").contains("‹ Attic ›")
+  expect user.press("u").contains("The whole house loses 5249 W.")
+}
