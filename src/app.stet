@@ -77,6 +77,15 @@ fn App.change_home(edit self, take home: House) {
 }
 
 pub fn App.undo(edit self) {
+  // The same room stays open or selected. If it's gone, no other room's page takes its place.
+  claim if (old @plan).home.rooms.get(old @selected_room) is some(was) {
+    if house.has_room(@plan.home.rooms, was.id) {
+      @page == old @page and @plan.home.rooms.get(@selected_room)?.id == some(was.id)
+    } else {
+      @page == :rooms
+    }
+  }
+
   earlier = @past.pop() else return @notice.add("There's nothing to undo.")
   @set_plan(earlier.value)
   @notice = "Undone."
