@@ -55,6 +55,7 @@
 - An upgrade changes a part that's there. To try an extra radiator, enter one of 0 W and upgrade that.
 - A column of numbers on the screen grows to fit its longest, and the names give way.
 - Undo goes back as far as the start of this run.
+- After an undo, the open or selected room, the selected part and, on its page, the selected upgrade are the same ones, if they're still there. If the room is gone, the rooms page shows.
 - A saved comparison never replaces an earlier one.
 - If a save fails, the screen says so and it's tried again.
 - A run that changed something looks at house.json as it ends, by `q`, Ctrl-C, SIGTERM, SIGINT, SIGHUP or SIGQUIT. If that opens as the same house and upgrades, whatever its spacing, nothing is written. If it's gone, it's written again.

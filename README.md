@@ -92,6 +92,9 @@ These hold for every house, whenever the code returns. That it never crashes is 
 - A form that's refused changes nothing.
 - No form changes the cold day or the pump, except the one for them. Nor does deleting a room or a part, or loading the example.
 
+**Undo**
+- The same room stays open or selected, and if it's gone, the rooms page shows. That the same part or upgrade stays selected is only tested.
+
 **Files**
 - The upgrades that are read from a file go into your plan just as they are, so none is unticked or dropped.
 - Only saving the house can replace a file, and it only writes over contents that this run remembers reading or writing. That it remembers the right ones is only tested, and an edit that another program makes in the very instant of a save can still be lost.
@@ -104,7 +107,7 @@ These hold for every house, whenever the code returns. That it never crashes is 
 - The whole calculation in the units above, against a plain model, on drawn houses with every kind of part, cold day, pump and upgrade. The model solves for unheated rooms in exact fractions.
 - The warning that a room would be warmer with no heating.
 - The order of rooms that need the same degree, and the "after" columns of a saved comparison.
-- Reading what's typed, the keys, undo, deleting parts, and putting the results on the screen and in the saved comparison, which includes showing no water when no room is heated.
+- Reading what's typed, the keys, what undo takes back, deleting parts, and putting the results on the screen and in the saved comparison, which includes showing no water when no room is heated.
 - That an upgrade's form gives a part the same values as its own form would.
 - That an older file gives the same comparison, and its upgrades keep their values.
 - That a name in the file is treated as its form would treat it, that parts have names, and that a refusal gives the right ids.

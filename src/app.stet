@@ -5,7 +5,7 @@ import ./editing { Editor, Subject }
 import ./example
 import ./house { House, Room }
 import ./parts { Part, parts_of }
-import ./plan { Plan }
+import ./plan { Plan, Upgrade }
 import ./sheet { Sheet, assess }
 import ./words
 
@@ -87,8 +87,41 @@ pub fn App.undo(edit self) {
   }
 
   earlier = @past.pop() else return @notice.add("There's nothing to undo.")
+  @carry_selection_to(earlier.value)
   @set_plan(earlier.value)
   @notice = "Undone."
+}
+
+// A selection is a position, so it has to move if an undo puts something back above it. A part or
+// an upgrade that's gone leaves its position to the next one.
+fn App.carry_selection_to(edit self, earlier: Plan) {
+  if @page is :upgrades and @selected_upgrade < @plan.upgrades.size < earlier.upgrades.size {
+    @selected_upgrade =
+      position_before_deletion(@plan.upgrades, @selected_upgrade, earlier.upgrades)
+  }
+
+  room = @plan.home.rooms.get(@selected_room) else return
+  @selected_room = earlier.home.rooms.find_where(other => other.id == room.id) else {
+    @page = :rooms
+    return
+  }
+
+  part = parts_of(@plan.home, room).get(@selected_part) else return
+  restored = earlier.home.rooms[@selected_room]
+  @selected_part = parts_of(earlier.home, restored)
+      .find_where(other => other.id(restored) == part.id(room))
+    else return
+}
+
+// Upgrades have no ids, but a deletion leaves the others as they were, and in their order.
+fn position_before_deletion(kept: [Upgrade], at: Size, before: [Upgrade]) -> Size {
+  var passed = 0
+  for upgrade in kept[..at + 1] {
+    deleted = before[passed..].find(upgrade) else panic("a deletion adds no upgrade")
+    passed += deleted + 1
+  }
+
+  passed - 1
 }
 
 pub fn App.load_example(edit self) {
