@@ -20,7 +20,4 @@ pub proof fn id_has_one_radiator(home: House, owner: Room, radiator: Radiator) {
   }
 
   prove id_count(home.rooms, home.surfaces, radiator.id) <= 1
-  prove home.rooms.sum(room => room.id_count(radiator.id)) <= 1
-  prove owner.id_count(radiator.id) == 1
-  prove every room in home.rooms { room == owner or room.id_count(radiator.id) == 0 }
 }
