@@ -78,8 +78,8 @@ These hold for every house, whenever the code returns. That it never crashes is 
 
 **Upgrades**
 - No two rooms, walls, windows or radiators have the same id. Each upgrade is for a part that's there and of the right kind, and two upgrades of one part are never ticked together.
-- An upgrade gives its own part the values that it holds, and changes nothing else. So the part's other value is always the one in your house, and a wall's whole size stays.
-- When you accept an upgrade's form, the upgrade holds no value that's the part's own.
+- An upgrade gives its own part the values that it holds, and changes nothing else. So any value that it doesn't hold is the one in your house, and a wall's whole size stays.
+- When you accept an upgrade's form, the upgrade holds no value that's the part's own. That it holds the others as you typed them is only tested.
 - Every wall has space for its windows on every line of the comparison.
 - A change is refused for lack of space only if some line would have more window than wall. That deleting a room or a part never leads to that is only tested.
 - Adding, editing, ticking or deleting an upgrade leaves the house that you entered as it was. If it's refused, your upgrades stay as they were too.
@@ -96,7 +96,7 @@ These hold for every house, whenever the code returns. That it never crashes is 
 - The same room stays open or selected, and if it's gone, the rooms page shows. That the same part or upgrade stays selected is only tested.
 
 **Files**
-- The upgrades that are read from a file go into your plan just as they are, so none is unticked or dropped.
+- Once a file's upgrades have been read, none is altered, unticked or dropped on the way into your plan. Reading them is only tested.
 - Only saving the house can replace a file, and it only writes over contents that this run remembers reading or writing. That it remembers the right ones is only tested, and an edit that another program makes in the very instant of a save can still be lost.
 - After a change, the check at quitting only passes once it has read back your house and upgrades, or has saved them. Without a change, it saves nothing.
 - The rest is only tested: that a file with a missing entry is refused, that a saved file has all of your house and upgrades, that every way of quitting runs that check, that it notices a change and reads the right file, and that your version goes into unsaved-N.json if it fails.
@@ -113,7 +113,7 @@ These hold for every house, whenever the code returns. That it never crashes is 
 - That a name in the file is treated as its form would treat it, that parts have names, and that a refusal gives the right ids.
 - Saving and opening, which are tried with a failing disk, a power cut, other programs' edits, two copies running and each way of quitting.
 
-Numbers' ranges are checked as they come in. A room or a wall is checked each time that it's entered or read from a file, and refused if it would break a rule about ids, names, rooms or windows. So is an upgrade that's read from a file, and tried sizes are checked against their walls at every change.
+Numbers' ranges are checked as they come in. A room or a wall is checked each time that it's entered or read from a file, and refused if it would break a rule about ids, names, rooms or windows. So is an upgrade that's read from a file, or a second ticked one of its part, and tried sizes are checked against their walls at every change.
 
 ## The code
 
