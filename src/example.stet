@@ -4,12 +4,12 @@ import ./house {
 }
 import ./units { AirChanges, AirTemperature, Area, RatedWatts, UValue, Volume }
 
-const living: Id = 1
-const kitchen: Id = 2
-const hall: Id = 3
-const bedroom: Id = 4
-const study: Id = 5
-const bathroom: Id = 6
+pub const living: Id = 1
+pub const kitchen: Id = 2
+pub const hall: Id = 3
+pub const bedroom: Id = 4
+pub const study: Id = 5
+pub const bathroom: Id = 6
 
 const rooms = [
   room(living, "Living room", 20, 78, 0.6, [

@@ -5,9 +5,10 @@ import server/scenarios {
   HostProcess, becomes_true, main_host, read_file, remove_file, run_command, start_command,
   write_file,
 }
-import ./example
+import ./example { front_window, garden_doors }
 import ./house { House }
 import ./plan { Plan, Upgrade }
+import ./saved { example_file }
 
 fn with_machine(scene: fn()) { scenarios.run(main, autostart: false, scene) }
 
@@ -197,11 +198,9 @@ test "each comparison is saved in a file of its own" with scenarios {
 const house_file = "home/house.json"
 const spare_file = "home/unsaved-1.json"
 
-fn example_file() -> Text { saved.encode(Plan.new(example.row_house())) }
-
 fn file_with_glass() -> Text {
   var current = Plan.new(example.row_house())
-  current.put_upgrade(0, Upgrade { part: 51, change: :u_value(1.2) })
+  current.put_upgrade(0, Upgrade { part: front_window, change: :u_value(1.2) })
   saved.encode(current)
 }
 
@@ -319,7 +318,7 @@ fn Work.carry_out(self, running: HostProcess) -> Text {
 fn Fate.befall(self, hers: Str) -> Text? {
   var other = saved.decode(hers) catch invalid { panic("{invalid.reason}") }
   other.set_home(example.row_house())
-  other.put_upgrade(0, Upgrade { part: 52, change: :u_value(0.7), is_ticked: false })
+  other.put_upgrade(0, Upgrade { part: garden_doors, change: :u_value(0.7), is_ticked: false })
   left: Text? = match self {
     :untouched | :unreadable => hers
     :respaced => on_one_line(hers)
@@ -383,16 +382,16 @@ fn refusal_of(from: Str, to: Str) -> Text { refusal_of_file(example_file().repla
 test "a file in which two rooms have one name is refused, with their ids" with scenarios {
   with_machine(() => {
     expect refusal_of(`"Bathroom"`, `" living room "`)
-      == "house.json isn't valid: The rooms with id 1 and id 6 have the same name."
+      == "house.json isn't valid: The rooms with id {example.living} and id {example.bathroom} have the same name."
   })
 }
 
 test "a file in which something has no name is refused, with its id" with scenarios {
   with_machine(() => {
     expect refusal_of(`"Living room"`, `"   "`)
-      == "house.json isn't valid: The room with id 1 has no name."
+      == "house.json isn't valid: The room with id {example.living} has no name."
     expect refusal_of(`"Front window"`, `""`)
-      == "house.json isn't valid: The window or door with id 51 has no name."
+      == "house.json isn't valid: The window or door with id {front_window} has no name."
   })
 }
 

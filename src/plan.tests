@@ -1,13 +1,7 @@
 import ./comparison { compare }
-import ./example
+import ./example { front_window, living_floor, towel_radiator }
 import ./fixtures
 import ./sheet { assess }
-
-// These are the ids of parts of the example house.
-const front_window: Id = 51
-const living_floor: Id = 23
-const towel_radiator: Id = 17
-const bedroom_air: Id = 4
 
 const better_glass = Upgrade { part: front_window, change: :u_value(1.2) }
 const triple_glass = Upgrade { part: front_window, change: :u_value(0.7) }
@@ -15,7 +9,7 @@ const floor_insulation = Upgrade { part: living_floor, change: :u_value(0.25) }
 const larger_radiator = Upgrade { part: towel_radiator, change: :rating(Rating { watts: 2000 }) }
 
 const heat_recovery = Upgrade {
-  part: bedroom_air,
+  part: example.bedroom,
   change: :ventilation(Ventilation { air_changes: 0.5, recovery: 80 }),
 }
 
@@ -66,14 +60,14 @@ test "ticking an upgrade unticks the other for the same part" {
 
 test "an upgrade goes when its part does" {
   var current = plan_with([better_glass, larger_radiator]), home = example.row_house()
-  home.remove_room(1)
+  home.remove_room(example.living)
   current.set_home(home)
   expect current.upgrades == [larger_radiator]
 }
 
 test "an upgrade goes if its id has passed to another kind of part" {
   var current = plan_with([better_glass, larger_radiator]), home = example.row_house()
-  home.remove_room(1)
+  home.remove_room(example.living)
   home.put_room(fixtures.room(front_window, "Attic", 15))
   current.set_home(home)
   expect current.upgrades == [larger_radiator] and current.tried().rooms.size == 6

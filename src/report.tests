@@ -1,5 +1,5 @@
 import ./comparison { compare }
-import ./example
+import ./example { front_door, front_window, towel_radiator }
 import ./fixtures
 import ./house { Id, Rating, Room, Ventilation }
 import ./plan { Upgrade }
@@ -7,9 +7,9 @@ import ./saved
 
 fn text_for(take home: House) -> Text {
   var current = Plan.new(home)
-  current.put_upgrade(0, Upgrade { part: 51, change: :u_value(1.2) })
-  current.put_upgrade(1, Upgrade { part: 51, change: :u_value(0.7) })
-  current.put_upgrade(2, Upgrade { part: 17, change: :rating(Rating { watts: 2000 }) })
+  current.put_upgrade(0, Upgrade { part: front_window, change: :u_value(1.2) })
+  current.put_upgrade(1, Upgrade { part: front_window, change: :u_value(0.7) })
+  current.put_upgrade(2, Upgrade { part: towel_radiator, change: :rating(Rating { watts: 2000 }) })
   comparison_text(current, compare(current))
 }
 
@@ -20,14 +20,11 @@ test "the comparison has every upgrade alone, the ticked ones stacked, and each 
 }
 
 test "it's the same from a file that was saved before upgrades could have a size" {
-  upgrades = [
-    `{"part": 51, "change": {"u_value": 1.200}, "is_ticked": false}`,
-    `{"part": 51, "change": {"u_value": 0.700}, "is_ticked": true}`,
-    `{"part": 17, "change": {"rating": {"watts": 2000, "exponent": 1.30}}, "is_ticked": true}`,
-  ]
-  file = saved.encode(Plan.new(example.row_house()))
-    .replace(`"upgrades": []`, "\"upgrades\": [{upgrades.join(",")}]")
-  current = saved.decode(file)
+  current = saved.decode(saved.example_file([
+    saved.upgrade_entry(front_window, `{"u_value": 1.200}`, is_ticked: false),
+    saved.upgrade_entry(front_window, `{"u_value": 0.700}`),
+    saved.upgrade_entry(towel_radiator, `{"rating": {"watts": 2000, "exponent": 1.30}}`),
+  ]))
   expect comparison_text(current, compare(current)) == expected
 }
 
@@ -56,7 +53,7 @@ fn plan_with_unheated(ids: [Id]) -> Plan {
   }
 
   var current = Plan.new(home)
-  current.put_upgrade(0, Upgrade { part: 54, change: :u_value(1) })
+  current.put_upgrade(0, Upgrade { part: front_door, change: :u_value(1) })
   current
 }
 
@@ -68,7 +65,7 @@ fn lines_for(current: Plan) -> List<Text> {
 }
 
 test "an unheated room is in a last table of its own, now and after" {
-  lines = lines_for(plan_with_unheated([3]))
+  lines = lines_for(plan_with_unheated([example.hall]))
   expect lines[4].contains("keeps every heated room warm.")
   expect lines.has("As the house stands 54 °C 5204 W Living room")
   expect lines.has("Hall: Front door U 3.4 → U 1 53 °C 5108 W Living room")
@@ -87,7 +84,7 @@ test "a room that only an upgrade settles has a question mark for now" {
 }
 
 test "with no heated room, no line has a water temperature" {
-  lines = lines_for(plan_with_unheated([1, 2, 3, 4, 5, 6]))
+  lines = lines_for(plan_with_unheated(example.row_house().rooms.map(room => room.id)))
   expect lines.count(line => line == "As the house stands – 0 W –") == 2
   expect lines.count(line => line.ends_with("Hall: Front door U 3.4 → U 1 – 0 W –")) == 2
 }

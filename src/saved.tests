@@ -1,19 +1,19 @@
-import ./example
+import ./example { front_radiator, front_wall, front_window, garden_doors, towel_radiator }
 import ./house { Rating, Ventilation }
 import ./sheet { assess }
 import ./sketches { Sketch }
 
 fn full_plan() -> Plan {
   var current = Plan.new(example.row_house())
-  current.put_upgrade(0, Upgrade { part: 51, change: :u_value(1.2) })
+  current.put_upgrade(0, Upgrade { part: front_window, change: :u_value(1.2) })
   current.put_upgrade(1, Upgrade {
-    part: 17,
+    part: towel_radiator,
     change: :rating(Rating { watts: 2000 }),
     is_ticked: false,
   })
 
   current.put_upgrade(2, Upgrade {
-    part: 4,
+    part: example.bedroom,
     change: :ventilation(Ventilation { air_changes: 0.4 }),
   })
 
@@ -33,6 +33,17 @@ test "so does a plan with any parts and upgrades" (sketch: Sketch) {
   expect decode(encode(current)) == current
 }
 
+// Returns an upgrade as house.json has it.
+pub fn upgrade_entry(part: Id, change: Str, is_ticked: Bool = true) -> Text {
+  "\{\"part\": {part}, \"change\": {change}, \"is_ticked\": {is_ticked}}"
+}
+
+// Returns the example's house.json, with these upgrades written into it as if by hand.
+pub fn example_file(upgrade_entries: [Text] = []) -> Text {
+  encode(Plan.new(example.row_house()))
+    .replace(`"upgrades": []`, "\"upgrades\": [{upgrade_entries.join(", ")}]")
+}
+
 fn reason_for(contents: Str) -> Text {
   _ = decode(contents) catch invalid { return invalid.reason }
   "accepted"
@@ -40,20 +51,32 @@ fn reason_for(contents: Str) -> Text {
 
 fn reason_after(from: Str, to: Str) -> Text { reason_for(encode(full_plan()).replace(from, to)) }
 
+// Puts another id into each entry of this name that has the id `from`.
+pub fn with_id(file: Str, entry: Str, from: Id, to: Id) -> Text {
+  file.replace("\"{entry}\": {from},", "\"{entry}\": {to},")
+}
+
+fn reason_after_id(entry: Str, from: Id, to: Id) -> Text {
+  reason_for(with_id(encode(full_plan()), entry, from, to))
+}
+
 test "a file that breaks a rule is refused, with the reason" {
   expect reason_after(`"area": 5.20`, `"area": 9.41`)
     .contains("Front wall (id 21): The windows would be larger")
-  expect reason_after(`"id": 52`, `"id": 11`) == "Two things have the same id."
-  expect reason_after(`"room": 6`, `"room": 7`).contains("a room that isn't there")
-  expect reason_after(`"part": 51`, `"part": 11`).starts_with("Upgrade 1 isn't for a part")
-  expect reason_after(`"part": 17`, `"part": 99`).starts_with("Upgrade 2 isn't for a part")
+  expect reason_after_id("id", garden_doors, front_radiator) == "Two things have the same id."
+  expect reason_after_id("room", example.bathroom, 7).contains("a room that isn't there")
+  expect reason_after_id("part", front_window, front_radiator)
+    .starts_with("Upgrade 1 isn't for a part")
+  expect reason_after_id("part", towel_radiator, 99).starts_with("Upgrade 2 isn't for a part")
   expect reason_after(`"u_value": 0.550`, `"u_value": -0.550`).contains("surfaces[0].u_value")
   expect reason_after(`"coolest": 20`, `"coolest": 56`).contains("above its hottest")
   expect reason_after(`"recovery"`, `"recovered"`).contains("rooms[0].ventilation.*")
-  expect reason_after(`"Towel radiator"`, `"\n"`) == "The radiator with id 17 has no name."
-  expect reason_after(`"Study wall"`, `"\u00a0"`) == "The surface with id 41 has no name."
+  expect reason_after(`"Towel radiator"`, `"\n"`)
+    == "The radiator with id {towel_radiator} has no name."
+  expect reason_after(`"Study wall"`, `"\u00a0"`)
+    == "The surface with id {example.study_wall} has no name."
   expect reason_after(`"Hall"`, `"LIVING\r\nroom"`)
-    == "The rooms with id 1 and id 3 have the same name."
+    == "The rooms with id {example.living} and id {example.hall} have the same name."
 }
 
 test "an unheated room's temperature is null, and one that's left out is still refused" {
@@ -78,7 +101,7 @@ test "a size in the file has to be a window's, and to fit its wall" {
   expect reason_after(glass, `"resized": {"u_value": 1.2, "area": 0}`).contains("resized.area")
 
   sized = encode(full_plan()).replace(glass, `"resized": {"u_value": 1.2, "area": 6}`)
-  expect decode(sized.replace(`"part": 51`, `"part": 21`)) fails Invalid {
+  expect decode(with_id(sized, "part", front_window, front_wall)) fails Invalid {
     reason: "Upgrade 1 isn't for a part of that kind in this house.",
   }
 }

@@ -932,16 +932,13 @@ test "so does an upgrade of one value of a radiator" {
 
 // An upgrade used to be saved with all of its form's values, as in `change`.
 fn User.with_older_file(part: Id, change: Str) -> User {
-  upgrade = "\{\"part\": {part}, \"change\": {change}, \"is_ticked\": true}"
-  file = saved.encode(Plan.new(example.row_house()))
-    .replace(`"upgrades": []`, "\"upgrades\": [{upgrade}]")
-  User.with_plan(saved.decode(file))
+  User.with_plan(saved.decode(saved.example_file([saved.upgrade_entry(part, change)])))
 }
 
 test "an older file's upgrade keeps both its values, until its form is accepted again" {
   smaller = `{"resized": {"u_value": 2.800, "area": 3.50}}`
   correction = "\r{down}e\t\t5.2\r{escape}"
-  var user = User.with_older_file(51, smaller)
+  var user = User.with_older_file(example.front_window, smaller)
   for keys in ["", correction] {
     rooms = user.press(keys)
     expect rooms.contains("52 °C water keeps") and rooms.contains("house loses 5134 W.")
@@ -949,15 +946,17 @@ test "an older file's upgrade keeps both its values, until its form is accepted 
 
   expect user.press("v  ").contains("\nU 5.2 → U 2.8, 5.2 → 3.5 m² ")
 
-  var accepting = User.with_older_file(51, smaller)
+  var accepting = User.with_older_file(example.front_window, smaller)
   expect accepting.press("ve\rv{correction}").contains("house loses 5386 W.")
 }
 
 test "so does one of the ventilation or of a radiator" {
-  var airy = User.with_older_file(1, `{"ventilation": {"air_changes": 0.60, "recovery": 80}}`)
+  var airy =
+    User.with_older_file(example.living, `{"ventilation": {"air_changes": 0.60, "recovery": 80}}`)
   expect airy.press("e\t\t\t1.5\rv").contains("\n1.5/h → 0.6/h, 80% back ")
 
-  var larger = User.with_older_file(12, `{"rating": {"watts": 2200, "exponent": 1.30}}`)
+  var larger =
+    User.with_older_file(example.back_radiator, `{"rating": {"watts": 2200, "exponent": 1.30}}`)
   expect larger.press("\r{end}e\t\t1.5\rv").contains("\n2000 W, n 1.5 → 2200 W ")
 }
 

@@ -20,7 +20,9 @@ test "each part has a description of its own, which leads to its row on a room's
 test "if the pump can't do it, the room that needs the most is named, with what it needs" {
   var home = example.row_house()
   home.conditions.pump = house.Pump { hottest: 49 }
-  home.set_u_value(51, 0.7)  // The living room now needs 50 °C, and the bedroom 51.
+
+  // The living room now needs 50 °C, and the bedroom 51.
+  home.set_u_value(example.front_window, 0.7)
   result = sheet.assess(home)
   expect outcome_text(home, result) == "none (52 °C), held up by Bathroom, Bedroom and Living room"
   expect worst_limit_text(home, result) == "Bathroom +2"
@@ -28,7 +30,7 @@ test "if the pump can't do it, the room that needs the most is named, with what 
 }
 
 fn doors_text(u_value: units.UValue, area: units.Area) -> Text {
-  upgrade = Upgrade { part: 52, change: :resized(plan.Opening { u_value, area }) }
+  upgrade = Upgrade { part: example.garden_doors, change: :resized(plan.Opening { u_value, area }) }
   change_text(example.row_house(), upgrade)
 }
 
