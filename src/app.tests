@@ -1,15 +1,9 @@
 import random { Rng }
-import ./form { Field }
+import ./editing { filled_in }
 import ./sketches
 
-fn App.fill_in(edit self, take opened: Editor, values: [(Field, Str)]) {
-  for edit entry in opened.form.entries {
-    for (field, typed) in values {
-      if field == entry.field { entry.typed = typed }
-    }
-  }
-
-  @editor = opened
+fn App.accept(edit self, take filled: Editor) {
+  @editor = filled
   @accept_form()
 }
 
@@ -25,15 +19,18 @@ fn App.change_something(edit self, edit rng: Rng) {
     1 => @remove_part()
     2 if upgrade_count > 0 => @remove_upgrade()
     3 if upgrade_count > 0 => @toggle_upgrade()
-    4 => @fill_in(editing.new_room(home.unused_id()), [(:title, "Attic"), (:volume, "50")])
+    4 => {
+      opened = editing.new_room(home.unused_id())
+      @accept(filled_in(opened, [(:title, "Attic"), (:volume, "50")]))
+    }
     5 if @part() is :surface(_) => {
       var opened = editing.edit_part(home, @room(), @part())
       opened.form.step_choice(-1)
-      @fill_in(opened, [])
+      @accept(opened)
     }
     else => {
       opened = editing.new_upgrade(@plan, @room(), @part())
-      @fill_in(opened, [(opened.form.entries[0].field, "4")])
+      @accept(filled_in(opened, [(opened.form.entries[0].field, "4")]))
     }
   }
 }

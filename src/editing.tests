@@ -2,12 +2,14 @@ import random { Rng }
 import ./saved
 import ./sketches
 
-fn Editor.with_typed(take self, field: Field, typed: Str) -> Editor {
-  for edit found in @form.entries {
-    if found.field == field { found.typed = typed }
+pub fn filled_in(take opened: Editor, values: [(Field, Text)]) -> Editor {
+  for (field, typed) in values {
+    for edit found in opened.form.entries {
+      if found.field == field { found.typed = typed }
+    }
   }
 
-  self
+  opened
 }
 
 test "a part's form changes just what's typed, from whichever room it's opened" (seed: u32) {
@@ -20,7 +22,7 @@ test "a part's form changes just what's typed, from whichever room it's opened" 
       var expected = copy before.home
       expected.set_u_value(part.id(room), 7)
       field: Field = if part is :window(_, _) { :window_u } else { :wall_u }
-      expect opened.with_typed(field, "7").applied_to(before).home == expected
+      expect filled_in(opened, [(field, "7")]).applied_to(before).home == expected
     }
   }
 }
@@ -48,7 +50,7 @@ test "trying a window gives the house that entering it would, or both are refuse
       if part is not :window(_, _) { continue }
       forms = [new_upgrade(before, room, part), edit_part(before.home, room, part)]
       houses = forms.map(opened => {
-        filled = opened.with_typed(:window_u, "7").with_typed(:window_area, area)
+        filled = filled_in(opened, [(:window_u, "7"), (:window_area, area)])
         some(filled.applied_to(before).tried()) catch _ { none }
       })
 
@@ -87,7 +89,7 @@ test "an upgrade changes only what was changed in its form, however its part is 
     var trial = copy opened, changes = List<(Field, Text)>()
     for shown in opened.form.entries {
       typed: Text = [other_value(shown, edit rng), shown.current, ""][rng.below(3)]
-      trial = trial.with_typed(shown.field, typed)
+      trial = filled_in(trial, [(shown.field, typed)])
       if typed != shown.current and typed != "" { changes.push((shown.field, typed)) }
     }
 
@@ -97,15 +99,9 @@ test "an upgrade changes only what was changed in its form, however its part is 
     }
 
     reopened = saved.decode(saved.encode(trial.applied_to(before)))
-    var correction = part_form(reopened, id)
-    for shown in opened.form.entries {
-      correction = correction.with_typed(shown.field, other_value(shown, edit rng))
-    }
-
-    corrected = correction.applied_to(reopened)
-    var by_hand = part_form(corrected, id)
-    for (field, typed) in changes { by_hand = by_hand.with_typed(field, typed) }
-    entered = by_hand.applied_to(corrected)
+    corrections = opened.form.entries.map(shown => (shown.field, other_value(shown, edit rng)))
+    corrected = filled_in(part_form(reopened, id), corrections).applied_to(reopened)
+    entered = filled_in(part_form(corrected, id), changes).applied_to(corrected)
     expect corrected.tried() == entered.home
 
     // The upgrade's form shows those same values.

@@ -1,4 +1,4 @@
-// Small parts of houses, for the tests of other modules.
+// Small parts of houses, and text without its layout, for the tests of other modules.
 import ./house { Beyond, House, Id, Radiator, Rating, Room, Surface, Ventilation, Window }
 import ./units { AirChanges, AirTemperature, Area, RatedWatts, UValue }
 
@@ -31,3 +31,8 @@ pub fn house_of(rooms: [Room], surfaces: [Surface]) -> House {
 
   home
 }
+
+// Returns all the words on one line, with single spaces between them.
+pub fn squeezed(text: Str) -> Text { text.words().list().join(" ") }
+
+pub fn squeezed_lines(text: Str) -> List<Text> { text.lines().map(line => squeezed(line)) }

@@ -7,8 +7,13 @@ import server/scenarios {
 }
 import ./example { front_window, garden_doors }
 import ./house { House }
+import ./keys { better_glass, ctrl_c, down, unheated_hall, wider_better_doors }
 import ./plan { Plan, Upgrade }
 import ./saved { example_file }
+
+const folder = "home"
+const house_file = "{folder}/house.json"
+const spare_file = "{folder}/unsaved-1.json"
 
 fn with_machine(scene: fn()) { scenarios.run(main, autostart: false, scene) }
 
@@ -25,7 +30,7 @@ fn press(running: HostProcess, keys: Str, expected: Str) {
 }
 
 fn start() -> HostProcess {
-  running = start_command("home", has_terminal: true)
+  running = start_command(folder, has_terminal: true)
   press(running, "", "Heat Sheet")
   running
 }
@@ -35,7 +40,7 @@ fn quit(running: HostProcess) -> Int? {
   running.wait_for_exit(10s)
 }
 
-fn room_names(file: Str = "home/house.json") -> List<Text> {
+fn room_names(file: Str = house_file) -> List<Text> {
   current = saved.decode(read_file(file) else "") catch invalid {
     panic("{file}: {invalid.reason}")
   }
@@ -43,19 +48,38 @@ fn room_names(file: Str = "home/house.json") -> List<Text> {
   current.home.rooms.map(room => room.name)
 }
 
+fn file_with_glass() -> Text {
+  var current = Plan.new(example.row_house())
+  current.put_upgrade(0, Upgrade { part: front_window, change: :u_value(1.2) })
+  saved.encode(current)
+}
+
+// Returns the same JSON without its line breaks and indents.
+fn respaced(contents: Str) -> Text { contents.lines().map(line => line.trim()).join("") }
+
+fn start_with_example() -> HostProcess {
+  write_file(house_file, example_file())
+  start()
+}
+
+fn try_the_glass(running: HostProcess) {
+  press(running, better_glass, "With 1 upgrade ticked.")
+  expect becomes_true(5s, () => read_file(house_file) == file_with_glass())
+}
+
 test "the house and its upgrades are there the next time" with scenarios {
   with_machine(() => {
     first = start()
-    first.type_text("x\r\x1b[Bt1.2\r")
+    first.type_text("x{better_glass}")
     expect quit(first) == 0
     press(start(), "", "52 °C water keeps every room warm. Held up by Bathroom.")
   })
 }
 
-test "so is an upgrade's size" with scenarios {
+test "an upgrade's size is there the next time" with scenarios {
   with_machine(() => {
     first = start()
-    first.type_text("x\r\x1b[B\x1b[B\x1b[Bt\t3 x 2,3\rve1.2\r")
+    first.type_text("x{wider_better_doors}")
     expect quit(first) == 0
 
     next = start()
@@ -68,11 +92,11 @@ test "so is an upgrade's size" with scenarios {
 test "an upgrade of only the size still follows its window's U-value the next time" with scenarios {
   with_machine(() => {
     first = start()
-    first.type_text("x\r\x1b[Bt\t3.5\r")
+    first.type_text("x\r{down}t\t3.5\r")
     expect quit(first) == 0
     press(
       start(),
-      "\r\x1b[Be\t\t5.2\r",
+      "\r{down}e\t\t5.2\r",
       "54 °C water keeps every room warm. Held up by Living room.",
     )
   })
@@ -81,7 +105,7 @@ test "an upgrade of only the size still follows its window's U-value the next ti
 test "an unheated room is there the next time" with scenarios {
   with_machine(() => {
     first = start()
-    first.type_text("x\x1b[B\x1b[Be\tunheated\r")
+    first.type_text("x{unheated_hall}")
     expect quit(first) == 0
 
     next = start()
@@ -91,9 +115,7 @@ test "an unheated room is there the next time" with scenarios {
 }
 
 test "nothing is written until something is entered" with scenarios {
-  with_machine(() => {
-    expect quit(start()) == 0 and read_file("home/house.json") is none
-  })
+  with_machine(() => { expect quit(start()) == 0 and read_file(house_file) is none })
 }
 
 test "a change is kept however the program ends" with scenarios {
@@ -101,7 +123,7 @@ test "a change is kept however the program ends" with scenarios {
     running = start()
     press(running, "aStudy\t\t50\r", "▶ Study")
     match each("Ctrl-C", "term", "hup", "kill") {
-      "Ctrl-C" => running.type_text("\x03")
+      "Ctrl-C" => running.type_text(ctrl_c)
       "term" => running.signal(:term)
       "hup" => running.signal(:hup)
       else => {
@@ -125,7 +147,7 @@ test "two copies that change the house at once both keep their work" with scenar
       () => (screen(first) + screen(second)).contains("Not saved: another program has changed"),
     )
     expect [quit(first) else -1, quit(second) else -1].sorted() == [0, 1]
-    expect (room_names() + room_names("home/unsaved-1.json")).sorted() == ["Hall", "Study"]
+    expect (room_names() + room_names(spare_file)).sorted() == ["Hall", "Study"]
   })
 }
 
@@ -133,7 +155,7 @@ test "a change that one copy couldn't save is kept when it's entered in the othe
   with_machine(() => {
     (first, second) = (start(), start())
     press(first, "aStudy\t\t50\r", "▶ Study")
-    expect becomes_true(5s, () => read_file("home/house.json") is not none)
+    expect becomes_true(5s, () => read_file(house_file) is not none)
     press(second, "aHall\t\t50\r", "Not saved")
     press(second, "u", "There are no rooms yet")
 
@@ -167,16 +189,16 @@ test "a house that can't be saved anywhere is printed" with scenarios {
 
 test "a file that isn't a house is left alone" with scenarios {
   with_machine(() => {
-    write_file("home/house.json", "shopping list")
-    ended = run_command("home")
+    write_file(house_file, "shopping list")
+    ended = run_command(folder)
     expect ended.exit_code == 1 and ended.stderr.contains("house.json isn't valid")
-    expect read_file("home/house.json") == "shopping list"
+    expect read_file(house_file) == "shopping list"
   })
 }
 
-test "it says so if there's no terminal, or no folder is named" with scenarios {
+test "the program says so if there's no terminal, or no folder is named" with scenarios {
   with_machine(() => {
-    ended = run_command("home")
+    ended = run_command(folder)
     expect ended.exit_code == 1 and ended.stderr.contains("can't use the terminal")
     expect run_command("").exit_code == 2
   })
@@ -185,35 +207,14 @@ test "it says so if there's no terminal, or no folder is named" with scenarios {
 test "each comparison is saved in a file of its own" with scenarios {
   with_machine(() => {
     running = start()
-    press(running, "x\r\x1b[Bt1.2\rvs", "Saved as comparison-1.txt")
+    press(running, "x{better_glass}vs", "Saved as comparison-1.txt")
     press(running, "e0.7\rs", "Saved as comparison-2.txt")
-    expect (read_file("home/comparison-1.txt") else "").contains("U 2.8 → U 1.2")
-    expect (read_file("home/comparison-2.txt") else "").contains("U 2.8 → U 0.7")
+    expect (read_file("{folder}/comparison-1.txt") else "").contains("U 2.8 → U 1.2")
+    expect (read_file("{folder}/comparison-2.txt") else "").contains("U 2.8 → U 0.7")
 
     main_host().edit_disk(disk => disk.free_bytes = 0)
     press(running, "s", "The comparison wasn't saved")
   })
-}
-
-const house_file = "home/house.json"
-const spare_file = "home/unsaved-1.json"
-
-fn file_with_glass() -> Text {
-  var current = Plan.new(example.row_house())
-  current.put_upgrade(0, Upgrade { part: front_window, change: :u_value(1.2) })
-  saved.encode(current)
-}
-
-fn on_one_line(contents: Str) -> Text { contents.lines().map(line => line.trim()).join("") }
-
-fn start_with_example() -> HostProcess {
-  write_file(house_file, example_file())
-  start()
-}
-
-fn try_the_glass(running: HostProcess) {
-  press(running, "\r\x1b[Bt1.2\r", "With 1 upgrade ticked.")
-  expect becomes_true(5s, () => read_file(house_file) == file_with_glass())
 }
 
 test "if the older file is put back, her version goes in another as she quits" with scenarios {
@@ -222,7 +223,7 @@ test "if the older file is put back, her version goes in another as she quits" w
     try_the_glass(running)
     theirs: Text = each(example_file(), `{`)
     write_file(house_file, theirs)
-    running.type_text(each("q", "\x03"))
+    running.type_text(each("q", ctrl_c))
     expect running.wait_for_exit(10s) == 1 and running.stderr().contains("unsaved-1.json")
     expect read_file(house_file) == theirs
 
@@ -247,17 +248,17 @@ test "a file that only has other spacing is left as it is" with scenarios {
   with_machine(() => {
     running = start_with_example()
     try_the_glass(running)
-    write_file(house_file, on_one_line(file_with_glass()))
+    write_file(house_file, respaced(file_with_glass()))
     expect quit(running) == 0 and read_file(spare_file) is none
-    expect read_file(house_file) == on_one_line(file_with_glass())
+    expect read_file(house_file) == respaced(file_with_glass())
   })
 }
 
 test "other spacing isn't written over for a later change, which can be undone" with scenarios {
   with_machine(() => {
     running = start_with_example()
-    write_file(house_file, on_one_line(example_file()))
-    press(running, "\r\x1b[Bt1.2\r", "Not saved")
+    write_file(house_file, respaced(example_file()))
+    press(running, better_glass, "Not saved")
     if each(false, true) {
       press(running, "u", "Undone.")
       expect quit(running) == 0 and read_file(spare_file) is none
@@ -265,7 +266,7 @@ test "other spacing isn't written over for a later change, which can be undone" 
       expect quit(running) == 1 and read_file(spare_file) == file_with_glass()
     }
 
-    expect read_file(house_file) == on_one_line(example_file())
+    expect read_file(house_file) == respaced(example_file())
   })
 }
 
@@ -321,7 +322,7 @@ fn Fate.befall(self, hers: Str) -> Text? {
   other.put_upgrade(0, Upgrade { part: garden_doors, change: :u_value(0.7), is_ticked: false })
   left: Text? = match self {
     :untouched | :unreadable => hers
-    :respaced => on_one_line(hers)
+    :respaced => respaced(hers)
     :other_house => hers.replace(`"hottest": 55`, `"hottest": 56`)
     :other_upgrades => saved.encode(other)
     :damaged => ""
@@ -336,7 +337,7 @@ fn Fate.befall(self, hers: Str) -> Text? {
 fn Stop.send(self, running: HostProcess) {
   match self {
     :q => running.type_text("q")
-    :ctrl_c => running.type_text("\x03")
+    :ctrl_c => running.type_text(ctrl_c)
     :hup => running.signal(:hup)
     :int => running.signal(:int)
     :quit => running.signal(:quit)
@@ -371,7 +372,7 @@ test "however a run ends, neither her work nor anyone else's is lost" with scena
 // Returns what's said of a file that has to be refused, and left as it is.
 fn refusal_of_file(contents: Str) -> Text {
   write_file(house_file, contents)
-  ended = run_command("home")
+  ended = run_command(folder)
   expect ended.exit_code == 1 and read_file(house_file) == contents
   ended.stderr.trim_prefix("heatsheet: ").trim()
 }
@@ -429,7 +430,7 @@ test "a file that lacks an entry is refused, and the entry is named" with scenar
       (`,"exponent": 1.30`, "rooms[0].radiators[0].rating.exponent"),
       (`,"is_ticked": true`, "upgrades[0].is_ticked"),
     )
-    expect refusal_of_file(on_one_line(file_with_glass()).replace(removed, ""))
+    expect refusal_of_file(respaced(file_with_glass()).replace(removed, ""))
       == "house.json isn't valid: \"{entry}\": is needed"
   })
 }
@@ -437,7 +438,7 @@ test "a file that lacks an entry is refused, and the entry is named" with scenar
 test "a file with two ticked upgrades of one part is refused, with their numbers" with scenarios {
   with_machine(() => {
     running = start()
-    running.type_text("x\r\x1b[Bt1.2\rt0.7\r")
+    running.type_text("x{better_glass}t0.7\r")
     expect quit(running) == 0
     expect refusal_of_file((read_file(house_file) else "").replace("false", "true"))
       == "house.json isn't valid: Upgrades 1 and 2 are for the same part, and are both ticked."

@@ -1,6 +1,6 @@
 import ./comparison { compare }
 import ./example { front_door, front_window, towel_radiator }
-import ./fixtures
+import ./fixtures { squeezed, squeezed_lines }
 import ./house { Id, Rating, Room, Ventilation }
 import ./plan { Upgrade }
 import ./saved
@@ -31,7 +31,7 @@ test "it's the same from a file that was saved before upgrades could have a size
 test "an upgrade that brings the house within the pump's reach stands out" {
   var home = example.row_house()
   home.conditions.pump = house.Pump { hottest: 51 }
-  written = text_for(home).words().list().join(" ")
+  written = squeezed(text_for(home))
   expect written.contains("As the house stands none (53 °C) 5249 W Living room and Bathroom")
   expect written.contains("+ Bathroom: Towel radiator 1250 W → 2000 W 51 °C 4922 W Bedroom")
 }
@@ -61,7 +61,7 @@ fn plan_with_unheated(ids: [Id]) -> Plan {
 fn lines_for(current: Plan) -> List<Text> {
   written = comparison_text(current, compare(current))
   expect written.lines().all(line => unicode.display_width(line) <= 80)
-  written.lines().map(line => line.words().list().join(" "))
+  squeezed_lines(written)
 }
 
 test "an unheated room is in a last table of its own, now and after" {

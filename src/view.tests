@@ -2,8 +2,12 @@
 import json
 import random
 import ./example
-import ./fixtures { house_of, radiator, room }
+import ./fixtures { house_of, radiator, room, squeezed, squeezed_lines }
 import ./house { House, Id, Room, Surface }
+import ./keys {
+  backspace, better_door, down, end, escape, left, right, select_back_radiator, three_windows, top,
+  two_upgrades, unheated_hall, up, wider_better_doors, wider_doors,
+}
 import ./parts
 import ./plan { Change, Plan, Upgrade }
 import ./report
@@ -11,18 +15,6 @@ import ./saved
 import ./sheet
 import ./sketches { Sketch }
 import ./units { whole_watts }
-
-const up = "\x1b[A"
-const down = "\x1b[B"
-const right = "\x1b[C"
-const left = "\x1b[D"
-const escape = "\x1b"
-const top = "\x1b[H"
-const end = "\x1b[F"
-
-// From the example's table of rooms: better glass in the living room, and a larger bathroom
-// radiator.
-const two_upgrades = "\r{down}t1.2\r{left}{end}t2000\r"
 
 type User { state: App, session: ui.Session }
 
@@ -43,7 +35,7 @@ fn User.render(edit self) -> tui.Frame {
 fn User.press(edit self, keys: Str) -> Text {
   _ = @render()
   @session.send_keys(keys, uses_alt: false)
-  @render().text().lines().map(line => line.words().list().join(" ")).join("\n")
+  squeezed_lines(@render().text()).join("\n")
 }
 
 test "the table sets each room's loss beside its radiators, and marks the limit" {
@@ -545,8 +537,6 @@ test "a name in the file is treated as its form would treat it if it were pasted
   }
 }
 
-const unheated_hall = "x{down}{down}e\tunheated\r"
-
 test "a room is made unheated in any case, as the hint says, and that can be undone" {
   var user = User()
   expect user.press("x{down}{down}e\t").contains("Or type unheated.")
@@ -572,7 +562,7 @@ test "a room that has no radiator can be made unheated, and the screen says so" 
 
 test "an unheated hall finds its temperature, with or without a radiator, and is heated again" {
   var user = User()
-  rooms = user.press(unheated_hall)
+  rooms = user.press("x{unheated_hall}")
   expect rooms.contains("54 °C water keeps every heated room warm. Held up by Living room.")
   expect rooms.contains("Next is Bathroom, at 53 °C.") and rooms.contains("house loses 5204 W.")
   expect rooms.contains("\nHall 12.8 °C unheated\n") and rooms.contains("Living room 20 °C 2272 W")
@@ -591,11 +581,9 @@ test "an unheated hall finds its temperature, with or without a radiator, and is
   expect heated.contains("Hall 15 °C 153 W 449 W 296 W 34 °C")
 }
 
-const better_door = "\r{down}{down}{down}t1\r{escape}"
-
 test "an upgrade warms an unheated room, and the comparison has both results" {
   var user = User()
-  rooms = user.press(unheated_hall + better_door)
+  rooms = user.press("x{unheated_hall}{better_door}")
   expect rooms.contains("Hall 14.8 °C unheated") and rooms.contains("Living room 20 °C 2224 W")
   expect rooms.contains("house loses 5108 W.")
 
@@ -606,7 +594,7 @@ test "an upgrade warms an unheated room, and the comparison has both results" {
 
 test "a deleted unheated room leaves the temperature that it had with no upgrades" {
   var user = User()
-  before = user.press(unheated_hall + better_door)
+  before = user.press("x{unheated_hall}{better_door}")
   expect user.press("d").contains("54 °C water keeps every room warm.")
 
   living = user.press("{top}\r")
@@ -702,10 +690,6 @@ test "with no heated room, the pump's water shows nowhere below the top line" (s
   expect not screens[3].contains("minimum")
 }
 
-// These end on the living room's page and on the upgrades page.
-const wider_doors = "x\r{down}{down}{down}t\t3 x 2,3\r"
-const wider_better_doors = "{wider_doors}ve1.2\r"
-
 test "only a window's upgrade asks for an area, below the U-value" {
   var user = User()
   expect not user.press("x\rt").contains("Area, m²")
@@ -716,7 +700,7 @@ test "only a window's upgrade asks for an area, below the U-value" {
 
 test "wider doors take more of their wall, until that's undone or deleted" {
   var user = User()
-  living = user.press(wider_doors)
+  living = user.press("x{wider_doors}")
   expect living.contains("55 °C water keeps every room warm. Held up by Living room.")
   expect living.contains("‹ Living room › at 20 °C loses 2374 W")
   expect living.contains("Back wall outside, -10 °C 1.40 0.55 23 W")
@@ -730,7 +714,7 @@ test "wider doors take more of their wall, until that's undone or deleted" {
 
 test "an upgrade keeps its size when its U-value is edited, and is unticked like any other" {
   var user = User()
-  expect user.press(wider_better_doors).contains("\nU 2.8 → U 1.2, 4.6 → 6.9 m² Bathroom")
+  expect user.press("x{wider_better_doors}").contains("\nU 2.8 → U 1.2, 4.6 → 6.9 m² Bathroom")
   ticked = user.press("v")
   expect ticked.contains("52 °C water keeps every room warm. Held up by Bathroom.")
   expect ticked.contains("house loses 5073 W.")
@@ -741,12 +725,12 @@ test "an upgrade keeps its size when its U-value is edited, and is unticked like
 }
 
 fn User.saved_comparison(self) -> Text {
-  report.comparison_text(@state.plan, @state.comparison).words().list().join(" ")
+  squeezed(report.comparison_text(@state.plan, @state.comparison))
 }
 
 test "each line of the saved comparison has its own areas" {
   var user = User()
-  _ = user.press("{wider_better_doors}v\r{down}t\t3.5\r")
+  _ = user.press("x{wider_better_doors}v\r{down}t\t3.5\r")
   (alone, some(stacked)) = user.saved_comparison().cut_text(" THE TICKED") else panic("no table")
   expect alone.contains("Garden doors U 2.8 → U 1.2, 4.6 → 6.9 m² 52 °C 5073 W Bathroom")
   expect alone.ends_with("Front window 5.2 → 3.5 m² 52 °C 5134 W Living room and Bathroom")
@@ -794,7 +778,7 @@ test "the longest change of a window is all there at 80 columns" {
 
 test "a larger door warms an unheated hall, and is on both rooms' pages" {
   var user = User()
-  before = user.press("{unheated_hall}{top}\r{down.repeat(6)}gDoor\t2\t5\r")
+  before = user.press("x{unheated_hall}{top}\r{down.repeat(6)}gDoor\t2\t5\r")
   expect before.contains("Hall wall Hall, 13.4 °C") and before.contains("loses 2296 W")
 
   living = user.press("t\t4\r")
@@ -810,22 +794,20 @@ fn User.refused(edit self, keys: Str) -> Text {
   before = @state.plan
   screen = @press(keys)
   expect @state.plan == before and screen.contains("The windows would be larger than their wall.")
-  screen.replace("│", " ").words().list().join(" ")
+  squeezed(screen.replace("│", " "))
 }
 
 test "an edit can't take the space that an upgrade needs, even one that isn't ticked" {
   var user = User()
-  _ = user.press("{wider_doors}v{each("", " ")}v\r{down}{down}")
+  _ = user.press("x{wider_doors}v{each("", " ")}v\r{down}{down}")
 
   // After the refusal, what's typed goes into the area.
-  (too_tight, mended) = each(("e\t\t6.89\t\r", "\x7f\x7f9\r"), ("g\t1.41\t1\r", "\x7f\r"))
+  (too_tight, mended) =
+    each(("e\t\t6.89\t\r", "{backspace}{backspace}9\r"), ("g\t1.41\t1\r", "{backspace}\r"))
   expect user.refused(too_tight).contains("to 6.9 m² has to fit by itself.")
   _ = user.press(mended)
   expect user.state.editor is none and user.state.plan.upgrades.size == 1
 }
-
-// A wall of 10 m² with windows A, B and C of 2 m² each. This ends with A selected.
-const three_windows = "aStudy\t\t50\r\rw\t\t10\t1\rgA\t2\t3\rgB\t2\t3\rgC\t2\t3\r{up}{up}"
 
 test "two larger windows that don't fit together can be compared, but not both ticked" {
   var user = User()
@@ -912,22 +894,21 @@ test "one with a U-value of its own keeps it" {
   expect rooms.contains("52 °C water keeps") and rooms.contains("house loses 4966 W.")
 }
 
-const living_ventilation = "x\r{end}{up}{up}"
-const back_radiator = "x\r{end}"
+const select_ventilation = "\r{end}{up}{up}"
 
 test "an upgrade of one value of the ventilation follows a correction of the other" {
   var recovering = User(), sealing = User()
-  living = recovering.press("{living_ventilation}t\t80\re\t\t\t1.5\r")
+  living = recovering.press("x{select_ventilation}t\t80\re\t\t\t1.5\r")
   expect living.contains("loses 1980 W") and living.contains("and needs 51 °C.")
   expect recovering.press("v").contains("\n1.5/h → 1.5/h, 80% back ")
-  expect sealing.press("{living_ventilation}t0.4\re\t\t\t\t50\r").contains("loses 1900 W")
+  expect sealing.press("x{select_ventilation}t0.4\re\t\t\t\t50\r").contains("loses 1900 W")
 }
 
 test "so does an upgrade of one value of a radiator" {
   var larger = User(), fanned = User()
-  expect larger.press("{back_radiator}t2200\re\t\t1.5\r").contains("53 °C water keeps")
+  expect larger.press("x{select_back_radiator}t2200\re\t\t1.5\r").contains("53 °C water keeps")
   expect larger.press("v").contains("\n2000 W, n 1.5 → 2200 W, n 1.5 ")
-  expect fanned.press("{back_radiator}t\t1.1\re\t1500\r").contains("55 °C water keeps")
+  expect fanned.press("x{select_back_radiator}t\t1.1\re\t1500\r").contains("55 °C water keeps")
 }
 
 // An upgrade used to be saved with all of its form's values, as in `change`.
@@ -1008,8 +989,6 @@ test "it goes by the watts that are shown, and names the first among equals" {
   expect user.press("").contains("\nC would be warmer with no heating, as would 2 other rooms.\n")
 }
 
-fn on_one_line(screen: Str) -> Text { screen.words().list().join(" ") }
-
 test "a drawn house gets a true warning, below its whole headline, exactly if a room gains heat" (
   seed: u32,
   length: u8,
@@ -1022,7 +1001,7 @@ test "a drawn house gets a true warning, below its whole headline, exactly if a 
   }
 
   var user = User.with_plan(sketch.plan())
-  screen = on_one_line(user.press(""))
+  screen = squeezed(user.press(""))
   (home, result) = (user.state.tried, user.state.result)
   expect screen.contains("{words.verdict(home, result)} {words.outlook(home, result)}")
 
@@ -1060,8 +1039,8 @@ test "a whole number may have zeros after a point or a comma" {
 test "a rating or a volume that may have a thousands separator is refused" {
   mark = each(".", ",")
   (keys, label) = each(
-    ("{back_radiator}e\t2{mark}000\r", "Rated output, W"),
-    ("{back_radiator}t2{mark}000\r", "Rated output, W"),
+    ("x{select_back_radiator}e\t2{mark}000\r", "Rated output, W"),
+    ("x{select_back_radiator}t2{mark}000\r", "Rated output, W"),
     ("xe\t\t1{mark}200\r", "Volume, m³"),
   )
   var user = User()
@@ -1071,7 +1050,8 @@ test "a rating or a volume that may have a thousands separator is refused" {
 
 test "other decimals mean what they did" {
   var user = User()
-  expect user.press("{back_radiator}e\t2500,5\r").contains("Rated output, W: enter a whole number")
+  expect user.press("x{select_back_radiator}e\t2500,5\r")
+    .contains("Rated output, W: enter a whole number")
   expect user.press("{escape}{up}{up}e\t\t1,20\r").contains("Ventilation 1.2 m³")
   expect user.press("e\t\t5,000 x 6,000 x 2,600\r").contains("Ventilation 78 m³")
   expect user.press("{top}{down}e\t\t1.200\r").contains("in a wall of 9.4 m² 5.20 1.2 ")
