@@ -2,41 +2,19 @@
 import json
 import random
 import ./example
-import ./fixtures { house_of, radiator, room, squeezed, squeezed_lines }
-import ./house { House, Id, Room, Surface }
+import ./fixtures { house_of, radiator, room, squeezed }
+import ./house { House, Id, Room }
 import ./keys {
   backspace, better_door, down, end, escape, left, right, select_back_radiator, three_windows, top,
   two_upgrades, unheated_hall, up, wider_better_doors, wider_doors,
 }
-import ./parts
-import ./plan { Change, Plan, Upgrade }
-import ./report
+import ./plan { Plan, Upgrade }
 import ./saved
 import ./sheet
 import ./sketches { Sketch }
 import ./units { whole_watts }
-
-type User { state: App, session: ui.Session }
-
-fn User.new(take home: House = House.new()) -> User { User.with_plan(Plan.new(home)) }
-
-fn User.with_plan(take current: Plan) -> User {
-  User { state: App.new(current), session: ui.Session.new((80, 24)) }
-}
-
-fn User.render(edit self) -> tui.Frame {
-  edit state = @state
-  @session.render((edit provider) => with ui.View = edit provider {
-    show(edit state, _ => "Saved.")
-  })
-}
-
-// Types the keys, and returns the screen with single spaces between its words.
-fn User.press(edit self, keys: Str) -> Text {
-  _ = @render()
-  @session.send_keys(keys, uses_alt: false)
-  squeezed_lines(@render().text()).join("\n")
-}
+import ./ui_tests/typing { as_accepted, changes_nothing, keys_to_select }
+import ./ui_tests/user { User }
 
 test "the table sets each room's loss beside its radiators, and marks the limit" {
   study = Room { ..room(1, "Study", 20, air_changes: 0.5), radiators: [radiator(2, 1000)] }
@@ -182,15 +160,6 @@ test "a room's parts can all be deleted, apart from its ventilation" {
   expect user.press("{down}d{down}d").contains("Living room has no radiator.")
 }
 
-test "undo takes back each change in turn" {
-  var user = User()
-  expect user.press("xdddddd").contains("There are no rooms yet.")
-  _ = user.press("uuuuuu")
-  expect user.state.plan.home == example.row_house()
-  expect user.press("\ru").contains("There are no rooms yet.")
-  expect user.press("u").contains("There's nothing to undo.")
-}
-
 test "no keys or clicks crash the program, and the results are never stale" (choices: List<u8>) {
   var user = User(example.row_house())
   _ = user.press(two_upgrades)
@@ -280,112 +249,6 @@ test "a narrow terminal has one line for each room" {
   lines = user.press("x").lines()
   first = lines.find_where(line => line.contains("20 °C 2219 W")) else panic("no living room")
   expect lines[first + 5].contains("22 °C 556 W 603 W 47 W")
-}
-
-// Starts on the table of rooms.
-fn keys_to_open(sketch: Sketch, id: Id) -> Text {
-  "{top}{down.repeat(sketch.rooms.count(other => other.id < id))}\r"
-}
-
-fn keys_to_select(sketch: Sketch, id: Id) -> Text {
-  home = sketch.plan().home
-  (owner, part) = parts.locate(home, id) else panic("that id is in the sketch")
-  row = parts.parts_of(home, owner).find(part) else panic("a part is on its room's page")
-  keys_to_open(sketch, owner.id) + down.repeat(row)
-}
-
-fn keys_for_values(change: Change) -> Text {
-  match change {
-    :u_value(u_value) => "{u_value}\r"
-    :area(area) => "\t{area}\r"
-    :resized(opening) => "{opening.u_value}\t{opening.area}\r"
-    :watts(watts) => "{watts}\r"
-    :exponent(exponent) => "\t{exponent}\r"
-    :rating(rating) => "{rating.watts}\t{rating.exponent}\r"
-    :air_changes(air_changes) => "{air_changes}\r"
-    :recovery(recovery) => "\t{recovery}\r"
-    :ventilation(air) => "{air.air_changes}\t{air.recovery}\r"
-  }
-}
-
-fn keys_for_wall(sketch: Sketch, wall: Surface) -> Text {
-  beyond = match wall.beyond {
-    :outside => ""
-    :ground => right.repeat(1)
-    :neighbors => right.repeat(2)
-    :unheated(temperature) => "{right.repeat(3)}\t{temperature}"
-    :room(id) =>
-      right.repeat(4 + sketch.rooms.count(other => other.id < id and other.id != wall.room))
-  }
-
-  var keys = "w\t{beyond}\t{wall.area}\t{wall.u_value}\r"
-  for window in wall.windows { keys.add("g\t{window.area}\t{window.u_value}\r") }
-  keys
-}
-
-fn keys_for_house(sketch: Sketch) -> Text {
-  (day, pump) = (sketch.conditions, sketch.conditions.pump)
-  var keys = "c{day.outside}\t{day.ground}\t{day.neighbors}\t"
-  keys.add("{pump.coolest}\t{pump.hottest}\t{pump.drop}\r")
-  for drawn in sketch.rooms {
-    kept_at = drawn.temperature.map(degrees => "{degrees}") else "unheated"
-    keys.add("a{drawn.name}\t{kept_at}\t{drawn.volume}\t")
-    keys.add("{keys_for_values(:ventilation(drawn.ventilation))}\r")
-    for heater in drawn.radiators { keys.add("r\t{keys_for_values(:rating(heater.rating))}") }
-    keys.add(escape)
-  }
-
-  for wall in sketch.surfaces {
-    keys.add("{keys_to_open(sketch, wall.room)}{keys_for_wall(sketch, wall)}{escape}")
-  }
-
-  keys
-}
-
-// Of two values, a form leaves out one that's the part's own.
-fn as_accepted(upgrade: Upgrade, owner: Room, part: parts.Part) -> Upgrade {
-  air = owner.ventilation
-  change: Change = match (part, upgrade.change) {
-    (:window(_, own), :resized(both)) if both.area == own.area => :u_value(both.u_value)
-    (:window(_, own), :resized(both)) if both.u_value == own.u_value => :area(both.area)
-    (:radiator(own), :rating(both)) if both.exponent == own.rating.exponent => :watts(both.watts)
-    (:radiator(own), :rating(both)) if both.watts == own.rating.watts => :exponent(both.exponent)
-    (_, :ventilation(both)) if both.recovery == air.recovery => :air_changes(both.air_changes)
-    (_, :ventilation(both)) if both.air_changes == air.air_changes => :recovery(both.recovery)
-    else => upgrade.change
-  }
-
-  Upgrade { part: upgrade.part, change, is_ticked: true }
-}
-
-fn changes_nothing(ticked: Upgrade, home: House) -> Bool {
-  var trial = Plan.new(home)
-  trial.put_upgrade(0, ticked)
-  trial.tried() == home
-}
-
-test "a drawn house and its upgrades are typed in, and then all undone" (seed: u32) {
-  sketch = sketches.lifelike(seed)
-  home = sketch.plan().home
-  var user = User(), expected = Plan.new(home)
-  _ = user.press(keys_for_house(sketch))
-  expect user.state.plan == expected
-
-  for upgrade in sketch.upgrades {
-    (owner, part) = parts.locate(home, upgrade.part) else panic("the sketch is tidy")
-    accepted = as_accepted(upgrade, owner, part)
-    if changes_nothing(accepted, home) { continue }  // The form refuses this.
-
-    _ = user.press(keys_to_select(sketch, upgrade.part))
-    _ = user.press("t{keys_for_values(upgrade.change)}{escape}")
-    expected.put_upgrade(expected.upgrades.size, accepted)
-    expect user.state.plan == expected
-  }
-
-  _ = user.press("u".repeat(expected.upgrades.size))
-  expect user.state.plan == Plan.new(home)
-  _ = user.press("u".repeat(home.ids().size + 1))
-  expect user.state.plan == Plan.new(House.new())
 }
 
 test "the screen has each room's own results, for a drawn house with its ticked upgrades" (
@@ -724,10 +587,6 @@ test "an upgrade keeps its size when its U-value is edited, and is unticked like
   expect user.press("\r").contains("└ Garden doors in a wall of 8.3 m² 4.60 2.8")
 }
 
-fn User.saved_comparison(self) -> Text {
-  squeezed(report.comparison_text(@state.plan, @state.comparison))
-}
-
 test "each line of the saved comparison has its own areas" {
   var user = User()
   _ = user.press("x{wider_better_doors}v\r{down}t\t3.5\r")
@@ -1055,25 +914,4 @@ test "other decimals mean what they did" {
   expect user.press("{escape}{up}{up}e\t\t1,20\r").contains("Ventilation 1.2 m³")
   expect user.press("e\t\t5,000 x 6,000 x 2,600\r").contains("Ventilation 78 m³")
   expect user.press("{top}{down}e\t\t1.200\r").contains("in a wall of 9.4 m² 5.20 1.2 ")
-}
-
-test "undoing a room's deletion leaves the same room open or selected" {
-  var user = User()
-  expect user.press("x{down}d{down}{down}" + each("\ru", "u\r")).contains("‹ Study ›")
-}
-
-test "undoing a part's deletion leaves the same part selected" {
-  var user = User()
-  expect user.press("x\rd{end}{up}ue").contains("Name Front radiator")
-}
-
-test "undoing an upgrade's deletion leaves the same upgrade selected" {
-  var user = User()
-  expect user.press("x{two_upgrades}v{top}due").contains("Try an upgrade of Towel radiator")
-}
-
-test "if an undo takes away the open room, the rooms page shows" {
-  var user = User()
-  expect user.press("xaAttic\t\t50\r\r").contains("‹ Attic ›")
-  expect user.press("u").contains("The whole house loses 5249 W.")
 }
