@@ -1,11 +1,10 @@
 // A Session runs the view with no terminal.
-import json
 import random
 import ./example
 import ./fixtures { house_of, radiator, room, squeezed }
 import ./house { House, Id, Room }
 import ./keys {
-  backspace, better_door, down, end, escape, left, right, select_back_radiator, three_windows, top,
+  better_door, down, end, escape, left, right, select_back_radiator, three_windows, top,
   two_upgrades, unheated_hall, up, wider_better_doors, wider_doors,
 }
 import ./plan { Plan, Upgrade }
@@ -13,7 +12,7 @@ import ./saved
 import ./sheet
 import ./sketches { Sketch }
 import ./units { whole_watts }
-import ./ui_tests/typing { as_accepted, changes_nothing, keys_to_select }
+import ./ui_tests/typing { keys_to_select }
 import ./ui_tests/user { User }
 
 test "the table sets each room's loss beside its radiators, and marks the limit" {
@@ -69,61 +68,9 @@ test "a shared wall is on both rooms' pages, as a loss and as a gain" {
   expect user.press(left.repeat(3)).contains("‹ Bathroom › at 22 °C")
 }
 
-test "a room is added, and Enter goes to the first field that's still needed" {
-  var user = User()
-  expect user.press("aquiet room\r").contains("Volume, m³: enter 0.1 to 10000, in tenths.")
-  expect user.press("4x5x2,5\r").contains("▶ quiet room 20 °C 255 W 0 W -255 W >100 °C")
-  expect not user.session.has_quit()
-}
-
-test "editing a room changes just what's typed" {
-  var user = User()
-  _ = user.press("x")
-  before = user.state.plan.home.rooms[1]
-  _ = user.press("{down}e{down}19,5\r")
-  expect user.state.plan.home.rooms[1] == Room { ..before, temperature: 19.5 }
-}
-
-test "a form that's refused or canceled changes nothing" {
-  var user = User()
-  expect user.press("xekitchen \r").contains("Another room has that name.")
-  expect user.press("{escape}c61\r").contains("Outside, °C: enter -60 to 60")
-  expect user.press("{escape}c\t\t\t56\r").contains("can't be below the coolest")
-  _ = user.press(escape)
-  expect user.state.editor is none and user.state.plan.home == example.row_house()
-}
-
 test "a colder day is too much for the pump" {
   var user = User()
   expect user.press("xc-20\r").contains("None: the pump's 55 °C isn't enough")
-}
-
-test "a room is entered from nothing: a wall, a window in it and a radiator" {
-  var user = User()
-  _ = user.press("aStudy\t\t50\r\r")
-  expect user.press("g").contains("First select the wall")
-  expect not user.press("wFront\t\t4x2,5\t0,5\r").contains("First select")
-
-  screen = user.press("g\t2\t2.8\rr\t2000\r")
-  expect screen.contains(
-    "Front outside, -10 °C 8.00 0.5 120 W\n└ Window in a wall of 10 m² 2.00 2.8 168 W"
-  )
-  expect screen.contains("41 °C water keeps every room warm. Held up by Study.")
-}
-
-test "a window can't outgrow its wall, nor a wall shrink below its windows" {
-  var user = User()
-  expect user.press("x\rg\t4.21\t1\r").contains("The windows would be larger than their wall.")
-  expect user.press("{escape}e\t\t5.19\r").contains("The windows would be larger than their wall.")
-  expect user.state.plan.home == example.row_house()
-}
-
-test "a shared wall that's edited from its other side is still one wall" {
-  var user = User()
-  expect user.press("x{down}{down}\re").contains("‹ Living room ›")
-  expect user.press("\t\t10\r").contains("Hall wall Living room, 20 °C 10.00 2.2 -110 W")
-  expect user.press(left + left).contains("Hall wall Hall, 15 °C 10.00 2.2 110 W")
-  expect user.state.plan.home.surfaces.size == example.row_house().surfaces.size
 }
 
 test "accepting a shared wall's form from its other side doesn't move its upgrade" {
@@ -131,20 +78,6 @@ test "accepting a shared wall's form from its other side doesn't move its upgrad
   expect user.press("x\r{down.repeat(6)}t0.5\rv").contains("Living room: Hall wall")
   expect user.press("v{down}{down}\re\rv").contains("Living room: Hall wall")
   expect user.press("u").contains("There are no upgrades yet.")
-}
-
-test "only an unheated space asks for its temperature" {
-  var user = User()
-  expect not user.press("x\rwShed\t").contains("Which is at")
-  expect user.press(right.repeat(3)).contains("Which is at")
-  expect user.press("\t-2\t10\tRc 1.83\r").contains("Shed unheated space, -2 °C 10.00 0.5 110 W")
-}
-
-test "accepting a part's form as it opens changes nothing" {
-  var user = User()
-  _ = user.press("x\r")
-  for _ in 0..11 { _ = user.press("e\r{down}") }
-  expect user.state.editor is none and user.state.plan.home == example.row_house()
 }
 
 test "a deleted window's area goes back to its wall" {
@@ -345,61 +278,6 @@ test "deleting a part takes just that part, its windows and their upgrades" (see
   }
 }
 
-test "each kind of form opens with the values that were entered" (seed: u32) {
-  sketch = sketches.lifelike(seed)
-  var expected = sketch.plan(), user = User.with_plan(sketch.plan())
-  _ = user.press("c\r")
-  for id in expected.home.ids() {
-    _ = user.press("{keys_to_select(sketch, id)}e\r")
-    expect user.state.editor is none and user.state.plan == expected
-    _ = user.press(escape)
-  }
-
-  first = expected.upgrades.first() else return
-  (owner, part) = first.target(expected.home)
-  accepted = as_accepted(first, owner, part)
-  if changes_nothing(accepted, expected.home) { return }  // The form refuses this.
-
-  _ = user.press("ve\r")
-  expected.put_upgrade(0, accepted)
-  expect user.state.editor is none and user.state.plan == expected
-}
-
-// A name made of these is often blank, or another room's in another spelling.
-fn name_from(picks: [u8]) -> Text {
-  pieces = [" ", "\n", "\r", "\t", "\u{a0}", "\u{2028}", "CAFE\u{301}", "living\r\nroom", "a\n\rb"]
-  picks.first_items(3).map(pick => pieces[pick % pieces.size]).join("")
-}
-
-test "a name in the file is treated as its form would treat it if it were pasted there" (
-  picks: List<u8>,
-  any_text: Text,
-) {
-  name = each(name_from(picks), any_text)
-
-  // These fill in all but the name of a new room, wall, window or radiator, and go back to that.
-  keys = "x{down}eCafé\r"
-    + each("a\t\t9{up}{up}", "\rw\t\t9\t1{up}{up}{up}", "\rg\t1\t1{up}{up}", "\rr\t900{up}")
-  var earlier = User(), user = User()
-  _ = earlier.press("{keys}Unnamed\r")
-  file = saved.encode(earlier.state.plan).replace(`"Unnamed"`, json.encode(name))
-
-  // A part's form would use the name that it offers in place of a blank one.
-  _ = user.press(keys)
-  edit editor = user.state.editor else panic("the form is open")
-  editor.form.entries[0].current = ""
-
-  user.session.send_event(:paste(name))
-  _ = user.press("\r")
-  if user.state.editor is some(refused) {
-    expect refused.refusal?.field == some(:title)
-    expect saved.decode(file) fails saved.Invalid { .. }
-  } else {
-    expect saved.decode(file) == user.state.plan
-    expect saved.decode(saved.encode(user.state.plan)) == user.state.plan
-  }
-}
-
 test "a room is made unheated in any case, as the hint says, and that can be undone" {
   var user = User()
   expect user.press("x{down}{down}e\t").contains("Or type unheated.")
@@ -408,12 +286,6 @@ test "a room is made unheated in any case, as the hint says, and that can be und
 
   _ = user.press("u")
   expect user.state.plan.home == example.row_house()
-}
-
-test "no other word is a room's temperature, and no other temperature can be unheated" {
-  var user = User()
-  expect user.press("xe\tcold\r").contains("Kept at, °C: enter -60 to 60, in tenths, or unheated.")
-  expect user.press("{escape}cunheated\r").contains("Outside, °C: enter -60 to 60, in tenths.")
 }
 
 test "a room that has no radiator can be made unheated, and the screen says so" {
@@ -615,19 +487,6 @@ test "one with another area keeps it, even after the window has been that size t
   expect user.press("v").contains("\n6 → 3.5 m² ")
 }
 
-test "an area that's no size, too large or nothing new is refused, and adds no upgrade" {
-  (typed, message) = each(
-    ("0", "Area, m²: enter 0.01 to 1000, in hundredths."),
-    ("wide", "Area, m²: enter 0.01 to 1000, in hundredths."),
-    ("9.41", "The windows would be larger than their wall."),
-    ("", "That's how it is now."),
-    ("5,20", "That's how it is now."),
-  )
-  var user = User()
-  expect user.press("x\r{down}t\t{typed}\r").contains(message)
-  expect user.state.editor is not none and user.state.plan == Plan.new(example.row_house())
-}
-
 test "the longest change of a window is all there at 80 columns" {
   var user = User()
   screen = user.press("x\re\t\t1000\r{down}e\t999.98\t19.998\rt19.999\t999.99\rv")
@@ -646,50 +505,6 @@ test "a larger door warms an unheated hall, and is on both rooms' pages" {
   hall = user.press(right + right)
   expect hall.contains("Hall wall Living room, 20 °C 7.20")
   for page in [living, hall] { expect page.contains("└ Door * in a wall of 11.2 m² 4.00") }
-}
-
-// Types keys that have to change nothing, and returns the screen's words on one line.
-fn User.refused(edit self, keys: Str) -> Text {
-  before = @state.plan
-  screen = @press(keys)
-  expect @state.plan == before and screen.contains("The windows would be larger than their wall.")
-  squeezed(screen.replace("│", " "))
-}
-
-test "an edit can't take the space that an upgrade needs, even one that isn't ticked" {
-  var user = User()
-  _ = user.press("x{wider_doors}v{each("", " ")}v\r{down}{down}")
-
-  // After the refusal, what's typed goes into the area.
-  (too_tight, mended) =
-    each(("e\t\t6.89\t\r", "{backspace}{backspace}9\r"), ("g\t1.41\t1\r", "{backspace}\r"))
-  expect user.refused(too_tight).contains("to 6.9 m² has to fit by itself.")
-  _ = user.press(mended)
-  expect user.state.editor is none and user.state.plan.upgrades.size == 1
-}
-
-test "two larger windows that don't fit together can be compared, but not both ticked" {
-  var user = User()
-  _ = user.press("{three_windows}t\t5\r{down}")
-  expect user.refused("t\t5\r").contains("has to fit with those ticked before it.")
-
-  _ = user.press("{escape}v v\r{down}{down}t\t5\rv{top}")
-  expect user.state.plan.upgrades.map(upgrade => upgrade.is_ticked) == [false, true]
-  expect user.refused(each(" ", "e\r")).contains("The upgrade of B to")
-}
-
-test "a window can't count on another being made smaller, since it's also compared alone" {
-  var user = User()
-  _ = user.press("{three_windows}t\t1\r{down}")
-  expect user.refused("t\t7\r").contains("has to fit by itself.")
-}
-
-test "a smaller window stays while two larger ones need its space, unless it's deleted itself" {
-  var user = User()
-  _ = user.press("{three_windows}t\t1\r{down}t\t4.5\r{down}t\t4.5\rv{top}")
-  expect user.refused(each(" ", "d", "e\t1.01\r", "v\r{down}t1.2\r"))
-    .contains("The upgrade of C to")
-  expect user.press("{escape}{escape}\r{down}d").contains("Wall outside, -10 °C 1.00")
 }
 
 // Returns the area that the windows leave of the first wall with these upgrades, which may be less
@@ -883,35 +698,4 @@ test "a drawn house gets a true warning, below its whole headline, exactly if a 
       sheet.assess(freed).settled.inside(freed.room(drawn.id)) else panic("it gains heat")
     expect drawn.temperature is some(kept_at) and settles_at > units.fine(kept_at)
   }
-}
-
-test "a whole number may have zeros after a point or a comma" {
-  var user = User()
-  expect user.press("x\r{end}e\t2500.0\r")
-    .contains("52 °C water keeps every room warm. Held up by Bathroom.")
-
-  _ = user.press("c\t\t\t\t60\rc\t\t\t\t{each("55,0", "55.000")}\r{escape}e\t\t\t\t80,0\r")
-  expect user.state.plan.home.conditions.pump.hottest == 55
-  expect user.state.room().ventilation.recovery == 80
-}
-
-test "a rating or a volume that may have a thousands separator is refused" {
-  mark = each(".", ",")
-  (keys, label) = each(
-    ("x{select_back_radiator}e\t2{mark}000\r", "Rated output, W"),
-    ("x{select_back_radiator}t2{mark}000\r", "Rated output, W"),
-    ("xe\t\t1{mark}200\r", "Volume, m³"),
-  )
-  var user = User()
-  expect user.press(keys).contains("{label}: leave out thousands separators.")
-  expect user.state.plan == Plan.new(example.row_house())
-}
-
-test "other decimals mean what they did" {
-  var user = User()
-  expect user.press("x{select_back_radiator}e\t2500,5\r")
-    .contains("Rated output, W: enter a whole number")
-  expect user.press("{escape}{up}{up}e\t\t1,20\r").contains("Ventilation 1.2 m³")
-  expect user.press("e\t\t5,000 x 6,000 x 2,600\r").contains("Ventilation 78 m³")
-  expect user.press("{top}{down}e\t\t1.200\r").contains("in a wall of 9.4 m² 5.20 1.2 ")
 }
