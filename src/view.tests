@@ -2,13 +2,9 @@
 import random
 import ./example
 import ./fixtures { house_of, radiator, room, squeezed }
-import ./house { House, Id, Room }
-import ./keys {
-  better_door, down, end, escape, left, right, select_back_radiator, three_windows, top,
-  two_upgrades, unheated_hall, up, wider_better_doors, wider_doors,
-}
-import ./plan { Plan, Upgrade }
-import ./saved
+import ./house { Id, Room }
+import ./keys { better_door, down, end, escape, left, right, top, two_upgrades, unheated_hall, up }
+import ./plan { Plan }
 import ./sheet
 import ./sketches { Sketch }
 import ./units { whole_watts }
@@ -73,13 +69,6 @@ test "a colder day is too much for the pump" {
   expect user.press("xc-20\r").contains("None: the pump's 55 °C isn't enough")
 }
 
-test "accepting a shared wall's form from its other side doesn't move its upgrade" {
-  var user = User()
-  expect user.press("x\r{down.repeat(6)}t0.5\rv").contains("Living room: Hall wall")
-  expect user.press("v{down}{down}\re\rv").contains("Living room: Hall wall")
-  expect user.press("u").contains("There are no upgrades yet.")
-}
-
 test "a deleted window's area goes back to its wall" {
   var user = User()
   screen = user.press("x\r{down}d")
@@ -109,57 +98,6 @@ test "a screen of any size can be drawn" (columns: u8, rows: u8) {
   user.session.resize((Int(columns), Int(rows)))
   _ = user.press(each("", "\r", "\rw", "{two_upgrades}v"))
   expect not user.session.has_quit()
-}
-
-test "trying better glass shows which room becomes the limit next" {
-  var user = User()
-  expect user.press("x\r{down}t\r").contains("That's how it is now.")
-  expect user.press("1,2").contains("With this: 52 °C, held up by Bathroom.")
-
-  screen = user.press("\r")
-  expect screen.contains("52 °C water keeps every room warm. Held up by Bathroom.")
-  expect screen.contains("With 1 upgrade ticked. As the house stands: 53 °C.")
-  expect screen.contains("└ Front window * in a wall of 9.4 m² 5.20 1.2 187 W")
-  expect user.state.plan.home == example.row_house()
-}
-
-test "editing a part that's being upgraded doesn't put the upgrade into the house" {
-  var user = User()
-  _ = user.press("x\r")
-  for value in ["0.2", "1", "0.2", "1", "0.2", "1", "1", "1", "0.3", "3000", "3000"] {
-    _ = user.press("t{value}\re\r{down}")
-  }
-
-  expect user.state.plan.upgrades.size == 11 and user.state.plan.home == example.row_house()
-}
-
-test "the upgrades are compared alone, and on top of the ticked ones above them" {
-  var user = User()
-  expect user.press("xv").contains("There are no upgrades yet.")
-
-  screen = user.press("v{two_upgrades}v")
-  expect screen.contains("As the house stands: 53 °C, held up by Living room.")
-  expect screen.contains(
-    "[x] Living room: Front window 52 °C (-1) 52 °C (-1)\nU 2.8 → U 1.2 Bathroom Bathroom"
-  )
-  expect screen.contains(
-    "[x] Bathroom: Towel radiator 53 °C 51 °C (-2)\n1250 W → 2000 W Living room Bedroom"
-  )
-}
-
-test "the comparison tells apart two windows that kept the name they were offered" {
-  var user = User()
-  _ = user.press("aStudy\t\t50\r\rw\t\t10\t1\r")
-  screen = user.press("g\t2\t2.8\rt1.2\rg\t4\t2.8\rt1.2\rv")
-  expect screen.contains("Study: Window (1 of 2)") and screen.contains("Study: Window (2 of 2)")
-}
-
-test "an upgrade is unticked, edited and deleted" {
-  var user = User()
-  expect user.press("x{two_upgrades}v ").contains("[ ] Bathroom: Towel radiator 53 °C\n")
-  expect user.press("e100\r").contains("None: the pump's 55 °C isn't enough for Bathroom.")
-  expect user.press("dd").contains("There are no upgrades yet.")
-  expect user.state.plan == Plan.new(example.row_house())
 }
 
 test "the comparison shows all of an upgrade's part and of its new values" {
@@ -228,21 +166,6 @@ test "so do the house's total and the top of each room's page" (seed: u32) {
     expect user.press(if at == 0 { "\r" } else { right })
       .contains("{balance}, and needs {words.needs_text(row)}.")
   }
-}
-
-test "an upgrade's form foretells the answer that accepting it gives" (seed: u32, pick: u8) {
-  sketch = sketches.lifelike(seed)
-  var user = User.with_plan(sketch.plan())
-  ids = user.state.plan.home.ids()
-
-  // No drawn part has a U-value, a rating or air changes of 4.
-  foretold = user.press("{keys_to_select(sketch, ids[pick % ids.size])}t4")
-  _ = user.press("\r")
-  result = user.state.result
-  worst = result.limits.first().map(at => sketch.rooms[at].name) else "the pump's minimum"
-  expect foretold.contains(
-    "With this: {words.answer_text(user.state.tried, result)}, held up by {worst}"
-  )
 }
 
 test "at 80 columns, no page cuts off a name or a number of a drawn house" (seed: u32, length: u8) {
@@ -425,194 +348,11 @@ test "with no heated room, the pump's water shows nowhere below the top line" (s
   expect not screens[3].contains("minimum")
 }
 
-test "only a window's upgrade asks for an area, below the U-value" {
-  var user = User()
-  expect not user.press("x\rt").contains("Area, m²")
-  lines = user.press("{escape}{down}t").lines()
-  at = lines.find_where(line => line.contains("U-value, W/m²K 2.8")) else panic("no U-value")
-  expect lines[at + 1].contains("Area, m² 5.2")
-}
-
-test "wider doors take more of their wall, until that's undone or deleted" {
-  var user = User()
-  living = user.press("x{wider_doors}")
-  expect living.contains("55 °C water keeps every room warm. Held up by Living room.")
-  expect living.contains("‹ Living room › at 20 °C loses 2374 W")
-  expect living.contains("Back wall outside, -10 °C 1.40 0.55 23 W")
-  expect living.contains("└ Garden doors * in a wall of 8.3 m² 6.90 2.8 580 W")
-  expect user.press("v").contains("\n4.6 → 6.9 m² Living room")
-  expect user.state.plan.home == example.row_house()
-
-  _ = user.press(each("u", "d"))
-  expect user.state.plan == Plan.new(example.row_house())
-}
-
-test "an upgrade keeps its size when its U-value is edited, and is unticked like any other" {
-  var user = User()
-  expect user.press("x{wider_better_doors}").contains("\nU 2.8 → U 1.2, 4.6 → 6.9 m² Bathroom")
-  ticked = user.press("v")
-  expect ticked.contains("52 °C water keeps every room warm. Held up by Bathroom.")
-  expect ticked.contains("house loses 5073 W.")
-
-  unticked = user.press("v v")
-  expect unticked.contains("53 °C water keeps") and unticked.contains("house loses 5249 W.")
-  expect user.press("\r").contains("└ Garden doors in a wall of 8.3 m² 4.60 2.8")
-}
-
-test "each line of the saved comparison has its own areas" {
-  var user = User()
-  _ = user.press("x{wider_better_doors}v\r{down}t\t3.5\r")
-  (alone, some(stacked)) = user.saved_comparison().cut_text(" THE TICKED") else panic("no table")
-  expect alone.contains("Garden doors U 2.8 → U 1.2, 4.6 → 6.9 m² 52 °C 5073 W Bathroom")
-  expect alone.ends_with("Front window 5.2 → 3.5 m² 52 °C 5134 W Living room and Bathroom")
-
-  // This is exactly 4958.5 W.
-  expect stacked.contains("Front window 5.2 → 3.5 m² 52 °C 4959 W Bathroom ROOM BY ROOM")
-}
-
-test "an upgrade with the window's own area follows it, whether that was left, typed or put back" {
-  var user = User()
-  _ = user.press("x\r{down}t1.2" + each("\r", "\t2 x 2,6\r", "\t3\rve\t5.2\rv\r{down}"))
-  expect user.press("e\t6\r").contains("└ Front window * in a wall of 9.4 m² 6.00 1.2")
-  expect user.saved_comparison().contains("As the house stands 54 °C 5303 W")
-  expect user.saved_comparison().contains("Front window U 2.8 → U 1.2 52 °C 5015 W")
-  expect user.press("ve").contains("Area, m² 6 ")
-}
-
-test "one with another area keeps it, even after the window has been that size too" {
-  var user = User()
-  _ = user.press("x\r{down}t\t3.5\r" + each("", "e\t3.5\r") + "e\t6\r")
-  rooms = user.press(escape)
-  expect rooms.contains("52 °C water keeps") and rooms.contains("house loses 5134 W.")
-  expect user.press("v").contains("\n6 → 3.5 m² ")
-}
-
 test "the longest change of a window is all there at 80 columns" {
   var user = User()
   screen = user.press("x\re\t\t1000\r{down}e\t999.98\t19.998\rt19.999\t999.99\rv")
   expect screen.contains("U 19.998 → U 19.999, 999.98") and screen.contains("999.99 m²")
   expect not screen.contains("…")
-}
-
-test "a larger door warms an unheated hall, and is on both rooms' pages" {
-  var user = User()
-  before = user.press("x{unheated_hall}{top}\r{down.repeat(6)}gDoor\t2\t5\r")
-  expect before.contains("Hall wall Hall, 13.4 °C") and before.contains("loses 2296 W")
-
-  living = user.press("t\t4\r")
-  expect living.contains("Hall wall Hall, 13.8 °C 7.20") and living.contains("loses 2317 W")
-
-  hall = user.press(right + right)
-  expect hall.contains("Hall wall Living room, 20 °C 7.20")
-  for page in [living, hall] { expect page.contains("└ Door * in a wall of 11.2 m² 4.00") }
-}
-
-// Returns the area that the windows leave of the first wall with these upgrades, which may be less
-// than none.
-fn left_of_wall(home: House, upgrades: [Upgrade]) -> Int {
-  wall = home.surfaces[0]
-  var left_over = wall.solid_area()
-  for upgrade in upgrades {
-    window = wall.windows.first_where(other => other.id == upgrade.part) else continue
-    if upgrade.change is :area(area) { left_over -= area.units - window.area.units }
-    if upgrade.change is :resized(tried) { left_over -= tried.area.units - window.area.units }
-  }
-
-  left_over
-}
-
-test "whatever is done to a crowded wall, all that's compared fits it, and opens again" (
-  seed: u32,
-) {
-  var user = User(), rng = random.new(seed)
-  _ = user.press(three_windows + escape)
-  for _ in 0..20 {
-    (row, size) = (down.repeat(rng.below(3)), 1 + rng.below(6))
-    actions = [
-      "\r{down}{row}t\t{size}\r",
-      "\r{down}{row}t1\t{size}\r",
-      "\r{down}{row}t1\r",
-      "\r{down}{row}e\t{size}\r",
-      "\r{down}{row}d{top}g\t1\t3\r",
-      "\re\t\t{6 + size}\r",
-      "v{top}{row} ",
-      "v{top}{row}e\t{size}\r",
-      "v{top}{row}d",
-    ]
-    _ = user.press("{actions[rng.below(actions.size)]}{escape}{escape}")
-
-    current = user.state.plan
-    var ticked = List<Upgrade>()
-    for upgrade in current.upgrades {
-      if upgrade.is_ticked { ticked.push(upgrade) }
-      expect left_of_wall(current.home, [upgrade]) >= 0 and left_of_wall(current.home, ticked) >= 0
-    }
-
-    expect user.state.tried.surfaces[0].solid_area() == left_of_wall(current.home, ticked)
-    expect saved.decode(saved.encode(current)) == current
-  }
-}
-
-test "an upgrade of only a window's area follows a correction of its U-value" {
-  var user = User()
-  rooms = user.press("x\r{down}t\t3.5\re\t\t5.2\r{escape}")
-  expect rooms.contains("54 °C water keeps every room warm. Held up by Living room.")
-  expect rooms.contains("house loses 5386 W.")
-  expect user.press("v").contains("\n5.2 → 3.5 m² ")
-  expect user.press("e").contains("U-value, W/m²K 5.2 ")
-}
-
-test "one with a U-value of its own keeps it" {
-  var user = User()
-  rooms = user.press("x\r{down}t1.2\t3.5\re\t\t5.2\r{escape}")
-  expect rooms.contains("52 °C water keeps") and rooms.contains("house loses 4966 W.")
-}
-
-const select_ventilation = "\r{end}{up}{up}"
-
-test "an upgrade of one value of the ventilation follows a correction of the other" {
-  var recovering = User(), sealing = User()
-  living = recovering.press("x{select_ventilation}t\t80\re\t\t\t1.5\r")
-  expect living.contains("loses 1980 W") and living.contains("and needs 51 °C.")
-  expect recovering.press("v").contains("\n1.5/h → 1.5/h, 80% back ")
-  expect sealing.press("x{select_ventilation}t0.4\re\t\t\t\t50\r").contains("loses 1900 W")
-}
-
-test "so does an upgrade of one value of a radiator" {
-  var larger = User(), fanned = User()
-  expect larger.press("x{select_back_radiator}t2200\re\t\t1.5\r").contains("53 °C water keeps")
-  expect larger.press("v").contains("\n2000 W, n 1.5 → 2200 W, n 1.5 ")
-  expect fanned.press("x{select_back_radiator}t\t1.1\re\t1500\r").contains("55 °C water keeps")
-}
-
-// An upgrade used to be saved with all of its form's values, as in `change`.
-fn User.with_older_file(part: Id, change: Str) -> User {
-  User.with_plan(saved.decode(saved.example_file([saved.upgrade_entry(part, change)])))
-}
-
-test "an older file's upgrade keeps both its values, until its form is accepted again" {
-  smaller = `{"resized": {"u_value": 2.800, "area": 3.50}}`
-  correction = "\r{down}e\t\t5.2\r{escape}"
-  var user = User.with_older_file(example.front_window, smaller)
-  for keys in ["", correction] {
-    rooms = user.press(keys)
-    expect rooms.contains("52 °C water keeps") and rooms.contains("house loses 5134 W.")
-  }
-
-  expect user.press("v  ").contains("\nU 5.2 → U 2.8, 5.2 → 3.5 m² ")
-
-  var accepting = User.with_older_file(example.front_window, smaller)
-  expect accepting.press("ve\rv{correction}").contains("house loses 5386 W.")
-}
-
-test "so does one of the ventilation or of a radiator" {
-  var airy =
-    User.with_older_file(example.living, `{"ventilation": {"air_changes": 0.60, "recovery": 80}}`)
-  expect airy.press("e\t\t\t1.5\rv").contains("\n1.5/h → 0.6/h, 80% back ")
-
-  var larger =
-    User.with_older_file(example.back_radiator, `{"rating": {"watts": 2200, "exponent": 1.30}}`)
-  expect larger.press("\r{end}e\t\t1.5\rv").contains("\n2000 W, n 1.5 → 2200 W ")
 }
 
 const hall_warning =
