@@ -257,13 +257,15 @@ fn expect_app(sketch: Sketch) {
 
 test "a lifelike house and its upgrades match the model" (seed: u32) { expect_app(lifelike(seed)) }
 
-test "so does one with unheated rooms" (seed: u32) { expect_app(partly_unheated(seed)) }
+test "a house with unheated rooms matches the model" (seed: u32) {
+  expect_app(partly_unheated(seed))
+}
 
-test "so does a house with any values that are allowed" (sketch: Sketch) {
+test "a house with any values that are allowed matches the model" (sketch: Sketch) {
   expect_app(sketch.tidied())
 }
 
-test "and so do radiators that each give a hair less than a whole number of microwatts" {
+test "radiators that each give a hair less than a whole number of microwatts match the model" {
   heater = house.Radiator { id: 0, name: "", rating: house.Rating { watts: 8, exponent: 1.07 } }
   rooms = [Room { ..fixtures.room(0, "Shed", -16.7), radiators: List.filled(11, heater) }]
   conditions = house.Conditions { pump: house.Pump { coolest: 5, hottest: 5, drop: 11 } }

@@ -94,7 +94,7 @@ test "a window of another size is as if it had been entered, up to the whole of 
   expect current.tried() == entered and current.home == example.row_house()
 }
 
-test "one that's larger than its wall is refused, ticked or not, and unticks nothing" {
+test "a size that's larger than its wall is refused, ticked or not, and unticks nothing" {
   var current = plan_with([better_glass])
   change: Change = each(resized(front_window, 9.41).change, :area(9.41))
   too_large = Upgrade { part: front_window, change, is_ticked: each(true, false) }

@@ -19,7 +19,7 @@ test "the comparison has every upgrade alone, the ticked ones stacked, and each 
   expect text_for(example.row_house()) == expected
 }
 
-test "it's the same from a file that was saved before upgrades could have a size" {
+test "the comparison is the same from a file that was saved before upgrades could have a size" {
   current = saved.decode(saved.example_file([
     saved.upgrade_entry(front_window, `{"u_value": 1.200}`, is_ticked: false),
     saved.upgrade_entry(front_window, `{"u_value": 0.700}`),

@@ -28,7 +28,7 @@ test "a plan reads back as it was saved" (conditions: Conditions, room: Room) {
   expect decode(encode(current)) == current
 }
 
-test "so does a plan with any parts and upgrades" (sketch: Sketch) {
+test "a plan with any parts and upgrades reads back as it was saved" (sketch: Sketch) {
   current = sketch.tidied().plan()
   expect decode(encode(current)) == current
 }
