@@ -8,6 +8,7 @@ pub const top = "\x1b[H"
 pub const end = "\x1b[F"
 pub const escape = "\x1b"
 pub const backspace = "\x7f"
+pub const delete = "\x1b[3~"
 pub const ctrl_c = "\x03"
 
 // These start on the example's table of rooms, and end on a room's page.

@@ -65,7 +65,7 @@ test "removing a room leaves every other room's loss as it was" {
   for kept in after.rooms { expect loss_in(after, kept) == loss_in(before, kept) }
 }
 
-test "removing a drawn house's rooms in turn leaves the others' losses, with its upgrades or without" (
+test "removing a drawn house's rooms in turn leaves the others' losses, upgraded or not" (
   seed: u32,
   pick: u8,
 ) {

@@ -9,7 +9,7 @@ import ./example { front_window, garden_doors }
 import ./house { House }
 import ./keys { better_glass, ctrl_c, down, unheated_hall, wider_better_doors }
 import ./plan { Plan, Upgrade }
-import ./saved { example_file }
+import ./saved { example_file, upgrade_entry, with_id }
 
 const folder = "home"
 const house_file = "{folder}/house.json"
@@ -99,6 +99,32 @@ test "an upgrade of only the size still follows its window's U-value the next ti
       "\r{down}e\t\t5.2\r",
       "54 °C water keeps every room warm. Held up by Living room.",
     )
+  })
+}
+
+test "every kind of upgrade is read from a file, and saved under the same name" with scenarios {
+  with_machine(() => {
+    upgrades = [
+      upgrade_entry(front_window, `{"u_value": 1.200}`),
+      upgrade_entry(garden_doors, `{"area": 4.00}`),
+      upgrade_entry(example.bedroom_window, `{"resized": {"u_value": 1.200,"area": 3.00}}`),
+      upgrade_entry(example.front_radiator, `{"watts": 3000}`),
+      upgrade_entry(example.back_radiator, `{"exponent": 1.10}`),
+      upgrade_entry(example.towel_radiator, `{"rating": {"watts": 2000,"exponent": 1.10}}`),
+      upgrade_entry(example.kitchen, `{"air_changes": 0.50}`),
+      upgrade_entry(example.living, `{"recovery": 80}`),
+      upgrade_entry(example.bedroom, `{"ventilation": {"air_changes": 0.40,"recovery": 70}}`),
+    ]
+    write_file(house_file, example_file(upgrades))
+    running = start()
+    press(running, "", "46 °C water keeps every room warm. Held up by Kitchen and Study.")
+    press(running, "", "Next is Living room, at 42 °C.")
+    press(running, "", "The whole house loses 4101 W.")
+    press(running, "c-7\r", "-7 °C outside")
+    expect quit(running) == 0
+
+    expected = example_file(upgrades).replace(`"outside": -10.0`, `"outside": -7.0`)
+    expect respaced(read_file(house_file) else "") == respaced(expected)
   })
 }
 
@@ -393,6 +419,28 @@ test "a file in which something has no name is refused, with its id" with scenar
       == "house.json isn't valid: The room with id {example.living} has no name."
     expect refusal_of(`"Front window"`, `""`)
       == "house.json isn't valid: The window or door with id {front_window} has no name."
+  })
+}
+
+test "a file in which two things have one id is refused" with scenarios {
+  with_machine(() => {
+    (from, to) =
+      each((example.study, example.kitchen), (example.living_party_wall, example.living_floor))
+    expect refusal_of_file(with_id(example_file(), "id", from, to))
+      == "house.json isn't valid: Two things have the same id."
+  })
+}
+
+test "a file with an upgrade for the wrong kind of part is refused" with scenarios {
+  with_machine(() => {
+    upgrade = each(
+      upgrade_entry(example.front_wall, `{"area": 5}`),
+      upgrade_entry(example.living, `{"watts": 5}`),
+      upgrade_entry(example.back_radiator, `{"recovery": 5}`),
+      upgrade_entry(front_window, `{"exponent": 1.1}`),
+    )
+    expect refusal_of_file(example_file([upgrade]))
+      == "house.json isn't valid: Upgrade 1 isn't for a part of that kind in this house."
   })
 }
 

@@ -33,15 +33,15 @@ test "a plan with any parts and upgrades reads back as it was saved" (sketch: Sk
   expect decode(encode(current)) == current
 }
 
-// Returns an upgrade as house.json has it.
+// Returns an upgrade as house.json has it, but on one line.
 pub fn upgrade_entry(part: Id, change: Str, is_ticked: Bool = true) -> Text {
-  "\{\"part\": {part}, \"change\": {change}, \"is_ticked\": {is_ticked}}"
+  "\{\"part\": {part},\"change\": {change},\"is_ticked\": {is_ticked}}"
 }
 
 // Returns the example's house.json, with these upgrades written into it as if by hand.
 pub fn example_file(upgrade_entries: [Text] = []) -> Text {
   encode(Plan.new(example.row_house()))
-    .replace(`"upgrades": []`, "\"upgrades\": [{upgrade_entries.join(", ")}]")
+    .replace(`"upgrades": []`, "\"upgrades\": [{upgrade_entries.join(",")}]")
 }
 
 fn reason_for(contents: Str) -> Text {

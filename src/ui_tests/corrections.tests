@@ -1,7 +1,7 @@
 // Which of an upgrade's values follow its part when that's corrected, and which stay.
 import ../example
 import ../house { Id }
-import ../keys { down, end, escape, select_back_radiator, up }
+import ../keys { better_glass, down, end, escape, select_back_radiator, up }
 import ../saved
 import ./user { User }
 
@@ -27,6 +27,16 @@ test "an upgrade with another area keeps it, even after the window has been that
   rooms = user.press(escape)
   expect rooms.contains("52 °C water keeps") and rooms.contains("house loses 5134 W.")
   expect user.press("v").contains("\n6 → 3.5 m² ")
+}
+
+test "an upgrade keeps its U-value while its window has the same, though its form is refused" {
+  var user = User()
+  expect user.press("x{better_glass}e\t\t1.2\rv").contains("\nU 1.2 → U 1.2 ")
+  expect user.press("e\r").contains("That's how it is now. Type a new value.")
+
+  upgrades = user.press("{escape}v\r{down}e\t\t2\rv")
+  expect upgrades.contains("\nU 2 → U 1.2 ")
+  expect upgrades.contains("As the house stands: 52 °C, held up by Bathroom and Living room.")
 }
 
 test "an upgrade of only a window's area follows a correction of its U-value" {

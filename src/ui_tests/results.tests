@@ -34,6 +34,25 @@ test "a colder day is too much for the pump" {
   expect user.press("xc-20\r").contains("None: the pump's 55 °C isn't enough")
 }
 
+test "a room's bar shows how much of the pump's range it needs, or that it needs more" {
+  var user = User()
+  screen = user.press("xc\t\t\t40\t50\r")
+  expect screen.contains(
+    "None: the pump's 50 °C isn't enough for Living room, Bathroom and Bedroom."
+  )
+
+  for (name, ending) in [
+    ("▶ Living room", " ■■■■■■■■■■■■■!"),
+    ("▶ Bathroom", " ■■■■■■■■■■■■■!"),
+    ("▶ Bedroom", " ■■■■■■■■■■■■■!"),
+    ("Hall", " 40 °C ■■············"),
+    ("Study", " 46 °C ■■■■■■■■■·····"),
+    ("Kitchen", " 49 °C ■■■■■■■■■■■■■·"),
+  ] {
+    expect screen.lines().any(line => line.starts_with(name) and line.ends_with(ending))
+  }
+}
+
 test "an empty house has no answer, and offers the example" {
   var user = User()
   expect not user.press("").contains("keeps every room warm")

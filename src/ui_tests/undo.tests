@@ -1,7 +1,7 @@
 // What undo takes back, and what stays selected.
 import ../example
 import ../house { House }
-import ../keys { down, end, escape, top, two_upgrades, up }
+import ../keys { better_glass, down, end, escape, top, two_upgrades, up }
 import ../parts
 import ../plan { Plan }
 import ../sketches
@@ -60,4 +60,24 @@ test "if an undo takes away the open room, the rooms page shows" {
   var user = User()
   expect user.press("xaAttic\t\t50\r\r").contains("‹ Attic ›")
   expect user.press("u").contains("The whole house loses 5249 W.")
+}
+
+test "if an undo takes away the selected part, the one that takes its row is selected" {
+  var user = User()
+  expect user.press("x\rg\t1\t1\rue").contains("Name Back wall")
+}
+
+test "if an undo takes away the selected room, the rooms page shows in place of the upgrades" {
+  var user = User()
+  expect user.press("x{better_glass}{escape}aAttic\t\t50\rv").contains("As the house stands")
+
+  screen = user.press("u")
+  expect user.state.page == :rooms and screen.contains("The whole house loses")
+  expect screen.contains("Undone.") and screen.contains("52 °C water keeps")
+}
+
+test "the upgrades page stays if an undo fills an empty house, but not if one empties it" {
+  var user = User()
+  expect user.press("xddddddvu").contains("There are no upgrades yet.")
+  expect user.press("uuuuuu").contains("There are no rooms yet.")
 }

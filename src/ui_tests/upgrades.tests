@@ -1,6 +1,6 @@
 // Trying upgrades, and comparing them.
 import ../example
-import ../keys { down, two_upgrades }
+import ../keys { delete, down, escape, two_upgrades, wider_doors }
 import ../plan { Plan }
 import ../sketches
 import ../words
@@ -78,4 +78,27 @@ test "an upgrade is unticked, edited and deleted" {
   expect user.press("e100\r").contains("None: the pump's 55 °C isn't enough for Bathroom.")
   expect user.press("dd").contains("There are no upgrades yet.")
   expect user.state.plan == Plan.new(example.row_house())
+}
+
+test "an upgrade that needs warmer water says so, and Enter and Delete work as e and d do" {
+  var user = User()
+  expect user.press("x{wider_doors}v")
+    .contains("Garden doors 55 °C (+2) 55 °C (+2)\n4.6 → 6.9 m² Living room Living room")
+  expect user.press("\r").contains("Try an upgrade of Garden doors")
+
+  _ = user.press(escape)
+  expect user.press(delete).contains("Deleted the upgrade.")
+  expect user.state.plan == Plan.new(example.row_house())
+}
+
+test "an extra radiator is tried by entering one of 0 W, and upgrading that" {
+  var user = User()
+  expect user.press("x\rrExtra\t0\r").contains("53 °C water keeps")
+
+  living = user.press("t1000\r")
+  expect living.contains("52 °C water keeps every room warm. Held up by Bathroom.")
+  expect living.contains("Extra * rated 1000 W 504 W") and living.contains("and needs 49 °C.")
+
+  upgrades = user.press("v")
+  expect upgrades.contains("[x] Living room: Extra ") and upgrades.contains("\n0 W → 1000 W ")
 }
