@@ -4,8 +4,8 @@ import ./house {
   Beyond, Conditions, House, Id, Pump, Radiator, Rating, Room, Surface, Ventilation, Window,
 }
 import ./parts { Part }
-import ./plan { Change, Misfit, Opening, Plan, Upgrade }
-import ./units { short }
+import ./plan { Change, Misfit, Opening, Plan, Upgrade, Values, own_values }
+import ./units { UValue, short }
 import ./words
 
 // What a form is about. Something new already has its id.
@@ -136,24 +136,24 @@ fn rating_entries(rating: Rating) -> List<Entry> {
 }
 
 pub fn new_upgrade(current: Plan, room: Room, part: Part) -> Editor {
-  upgrade_editor(current.upgrades.size, room, part, plan.unchanged(room, part))
+  upgrade_editor(current.upgrades.size, room, part, own_values(room, part))
 }
 
 pub fn edit_upgrade(current: Plan, at: Size) -> Editor {
   upgrade = current.upgrades[at]
   (room, part) = upgrade.target(current.home)
-  upgrade_editor(at, room, part, upgrade.change)
+  upgrade_editor(at, room, part, own_values(room, part).changed_by(upgrade.change))
 }
 
-fn upgrade_editor(at: Size, room: Room, part: Part, change: Change) -> Editor {
-  entries: List<Entry> = match part {
-    :surface(surface) => [entry(:wall_u, short(change.new_u_value() else surface.u_value))]
-    :window(_, window) => [
-      entry(:window_u, short(change.new_u_value() else window.u_value)),
-      entry(:window_area, short(change.new_area() else window.area)),
+fn upgrade_editor(at: Size, room: Room, part: Part, shown: Values) -> Editor {
+  entries: List<Entry> = match shown {
+    :surface(u_value) => [entry(:wall_u, short(u_value))]
+    :window(opening) => [
+      entry(:window_u, short(opening.u_value)),
+      entry(:window_area, short(opening.area)),
     ]
-    :radiator(radiator) => rating_entries(change.rating_from(radiator.rating))
-    :ventilation => ventilation_entries(change.ventilation_from(room.ventilation))
+    :radiator(rating) => rating_entries(rating)
+    :ventilation(ventilation) => ventilation_entries(ventilation)
   }
 
   editor(:upgrade(at, part.id(room)), "Try an upgrade of {part.name()}", entries)
@@ -244,11 +244,11 @@ fn read_change(filled: Form, current: Plan, id: Id) -> Change {
   }
 
   (room, part) = parts.locate(current.home, id) else panic("a form is about a part of the house")
-  change = match part {
-    :surface(surface) => read_surface_change(filled, surface)
-    :window(_, window) => read_window_change(filled, window)
-    :radiator(radiator) => read_rating_change(filled, radiator.rating)
-    :ventilation => read_ventilation_change(filled, room.ventilation)
+  change = match own_values(room, part) {
+    :surface(own) => read_surface_change(filled, own)
+    :window(own) => read_window_change(filled, own)
+    :radiator(own) => read_rating_change(filled, own)
+    :ventilation(own) => read_ventilation_change(filled, own)
   }
 
   change else fail Refusal {
@@ -259,12 +259,12 @@ fn read_change(filled: Form, current: Plan, id: Id) -> Change {
 
 // These four leave out each value that's the part's own, so that it follows the part. They return
 // none if nothing is left.
-fn read_surface_change(filled: Form, own: Surface) -> Change? {
+fn read_surface_change(filled: Form, own: UValue) -> Change? {
   u_value = filled.u_value(:wall_u)
-  if u_value == own.u_value { none } else { :u_value(u_value) }
+  if u_value == own { none } else { :u_value(u_value) }
 }
 
-fn read_window_change(filled: Form, own: Window) -> Change? {
+fn read_window_change(filled: Form, own: Opening) -> Change? {
   u_value = filled.u_value(:window_u)
   area = filled.area(:window_area)
   if u_value == own.u_value and area == own.area { return none }

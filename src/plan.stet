@@ -22,21 +22,48 @@ pub type Change =
 // Both values of a window or a door.
 pub data Opening { u_value: UValue, area: Area }
 
-pub fn Change.new_u_value(self) -> UValue? {
+// All the values of a part that an upgrade can change.
+pub type Values = surface(UValue) | window(Opening) | radiator(Rating) | ventilation(Ventilation)
+
+pub fn own_values(room: Room, part: Part) -> Values {
+  match part {
+    :surface(surface) => :surface(surface.u_value)
+    :window(_, window) => :window(Opening { u_value: window.u_value, area: window.area })
+    :radiator(radiator) => :radiator(radiator.rating)
+    :ventilation => :ventilation(room.ventilation)
+  }
+}
+
+// Returns the values that the part has with this change.
+pub fn Values.changed_by(self, change: Change) -> Values {
+  match self {
+    :surface(own) => :surface(change.u_value_from(own))
+    :window(own) => :window(Opening {
+      u_value: change.u_value_from(own.u_value),
+      area: change.area_from(own.area),
+    })
+    :radiator(own) => :radiator(change.rating_from(own))
+    :ventilation(own) => :ventilation(change.ventilation_from(own))
+  }
+}
+
+fn Change.u_value_from(self, own: UValue) -> UValue {
   match self {
     :u_value(u_value) | :resized(Opening { u_value, .. }) => u_value
-    else => none
+    else => own
   }
 }
 
-pub fn Change.new_area(self) -> Area? {
+pub fn Change.has_area(self) -> Bool { self is :area(_) | :resized(_) }
+
+pub fn Change.area_from(self, own: Area) -> Area {
   match self {
     :area(area) | :resized(Opening { area, .. }) => area
-    else => none
+    else => own
   }
 }
 
-pub fn Change.rating_from(self, own: Rating) -> Rating {
+fn Change.rating_from(self, own: Rating) -> Rating {
   match self {
     :watts(watts) => Rating { ..own, watts }
     :exponent(exponent) => Rating { ..own, exponent }
@@ -45,22 +72,12 @@ pub fn Change.rating_from(self, own: Rating) -> Rating {
   }
 }
 
-pub fn Change.ventilation_from(self, own: Ventilation) -> Ventilation {
+fn Change.ventilation_from(self, own: Ventilation) -> Ventilation {
   match self {
     :air_changes(air_changes) => Ventilation { ..own, air_changes }
     :recovery(recovery) => Ventilation { ..own, recovery }
     :ventilation(ventilation) => ventilation
     else => own
-  }
-}
-
-// Returns the change that would leave this part as it is.
-pub fn unchanged(room: Room, part: Part) -> Change {
-  match part {
-    :surface(surface) => :u_value(surface.u_value)
-    :window(_, window) => :u_value(window.u_value)
-    :radiator(radiator) => :rating(radiator.rating)
-    :ventilation => :ventilation(room.ventilation)
   }
 }
 
@@ -142,11 +159,12 @@ fn check_fit(home: House, upgrades: [Upgrade]) {
 
     // Only the wall of a resized window needs another look.
     proof other_walls_stay(home, upgrades[..at], upgrade)
-    area = upgrade.change.new_area() else continue
+    if not upgrade.change.has_area() { continue }
     for surface in home.surfaces {
       window = surface.windows.first_where(other => other.id == upgrade.part) else continue
       fits_alone = has_space_with(surface, [Upgrade { ..upgrade, is_ticked: true }])
       if not fits_alone or not has_space_with(surface, upgrades[..at + 1]) {
+        area = upgrade.change.area_from(window.area)
         fail Misfit { window_name: window.name, area, is_alone: not fits_alone }
       }
     }
@@ -164,9 +182,7 @@ fn tried_area(window: Window, upgrades: [Upgrade]) -> Area {
 
   var area = window.area
   for upgrade in upgrades {
-    if upgrade.is_ticked and upgrade.part == window.id {
-      area = upgrade.change.new_area() else area
-    }
+    if upgrade.is_ticked and upgrade.part == window.id { area = upgrade.change.area_from(area) }
   }
 
   area
@@ -298,16 +314,15 @@ pub fn Upgrade.applied_to(self, take home: House) -> House {
 
   proof house.id_has_one_kind(home, @part)
   (room, part) = @target(home)
-  match part {
-    :surface(_) | :window(_, _) => {
-      if @change.new_area() is some(area) { home.set_window_area(@part, area) }
-      if @change.new_u_value() is some(u_value) { home.set_u_value(@part, u_value) }
+  proof if part is :radiator(radiator) { house.id_has_one_radiator(home, room, radiator) }
+  match own_values(room, part).changed_by(@change) {
+    :surface(u_value) => home.set_u_value(@part, u_value)
+    :window(opening) => {
+      home.set_window_area(@part, opening.area)
+      home.set_u_value(@part, opening.u_value)
     }
-    :radiator(radiator) => {
-      proof house.id_has_one_radiator(home, room, radiator)
-      home.set_rating(@part, @change.rating_from(radiator.rating))
-    }
-    :ventilation => home.set_ventilation(@part, @change.ventilation_from(room.ventilation))
+    :radiator(rating) => home.set_rating(@part, rating)
+    :ventilation(ventilation) => home.set_ventilation(@part, ventilation)
   }
 
   home

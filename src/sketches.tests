@@ -72,9 +72,10 @@ pub fn Sketch.tidied(take self) -> Sketch {
 }
 
 fn cut_to_fit(upgrade: Upgrade, surfaces: [Surface]) -> Upgrade {
-  drawn = upgrade.change.new_area() else return upgrade
+  if not upgrade.change.has_area() { return upgrade }
   for surface in surfaces {
     window = surface.windows.first_where(other => other.id == upgrade.part) else continue
+    drawn = upgrade.change.area_from(window.area)
     share = (surface.area.units - glass_units(surface)) / surface.windows.size
     area = SquareMeters.units(min(drawn.units, window.area.units + share))
     :resized(opening) = upgrade.change else return Upgrade { ..upgrade, change: :area(area) }

@@ -2,7 +2,7 @@
 import unicode
 import ./house { Beyond, Conditions, House, Rating, Room, Ventilation }
 import ./parts { Part, parts_of }
-import ./plan { Change, Misfit, Upgrade }
+import ./plan { Misfit, Upgrade, Values, own_values }
 import ./sheet { Row, Sheet }
 import ./units { FineTemperature, boiling, degrees_text, nearest_tenth, short, whole_watts }
 
@@ -101,26 +101,24 @@ pub fn change_text(home: House, upgrade: Upgrade) -> Text {
   proved require plan.is_for_a_part(upgrade, home)
 
   (room, part) = upgrade.target(home)
-  before = value_text(room, part, plan.unchanged(room, part))
-  after = value_text(room, part, upgrade.change)
-  values = "{before} → {after}"
-  if part is :window(_, window)
-      and upgrade.change.new_area() is some(area)
-      and area != window.area {
-    areas = "{short(window.area)} → {short(area)} m²"
-    return if after == before { areas } else { "{values}, {areas}" }
+  own = own_values(room, part)
+  tried = own.changed_by(upgrade.change)
+  values = "{values_text(own)} → {values_text(tried)}"
+  if own is :window(before) and tried is :window(after) and after.area != before.area {
+    areas = "{short(before.area)} → {short(after.area)} m²"
+    return if after.u_value == before.u_value { areas } else { "{values}, {areas}" }
   }
 
   values
 }
 
-// Describes the part as it would be with this change, apart from its area.
-fn value_text(room: Room, part: Part, change: Change) -> Text {
-  match part {
-    :surface(surface) => "U {short(change.new_u_value() else surface.u_value)}"
-    :window(_, window) => "U {short(change.new_u_value() else window.u_value)}"
-    :radiator(radiator) => rating_text(change.rating_from(radiator.rating))
-    :ventilation => ventilation_text(change.ventilation_from(room.ventilation))
+// A window's area is left out, since it's only mentioned if it changes.
+fn values_text(values: Values) -> Text {
+  match values {
+    :surface(u_value) => "U {short(u_value)}"
+    :window(opening) => "U {short(opening.u_value)}"
+    :radiator(rating) => rating_text(rating)
+    :ventilation(ventilation) => ventilation_text(ventilation)
   }
 }
 

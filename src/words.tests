@@ -8,7 +8,13 @@ test "each part has a description of its own, which leads to its row on a room's
   var described = Set<Text>()
   for id in home.ids() {
     (room, part) = parts.locate(home, id) else panic("that id is in the house")
-    text = part_text(home, Upgrade { part: id, change: plan.unchanged(room, part) })
+    change: plan.Change = match part {
+      :surface(_) | :window(_, _) => :u_value(1)
+      :radiator(_) => :watts(1000)
+      :ventilation => :recovery(80)
+    }
+
+    text = part_text(home, Upgrade { part: id, change })
     expect described.add(text)
 
     rest = text.strip_prefix("{room.name}: {part.name()}") else panic("{text} has the wrong names")
