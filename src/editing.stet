@@ -217,7 +217,7 @@ spec fn has_only_new_values(upgrade: Upgrade, home: House) -> Bool {
     (:surface(own), :u_value(u_value)) => u_value != own.u_value
     (:window(_, own), :u_value(u_value)) => u_value != own.u_value
     (:window(_, own), :area(area)) => area != own.area
-    (:window(_, own), :resized(both)) => both.u_value != own.u_value and both.area != own.area
+    (:window(_, own), :opening(both)) => both.u_value != own.u_value and both.area != own.area
     (:radiator(own), :watts(watts)) => watts != own.rating.watts
     (:radiator(own), :exponent(exponent)) => exponent != own.rating.exponent
     (:radiator(own), :rating(both)) =>
@@ -270,7 +270,7 @@ fn read_window_change(filled: Form, own: Opening) -> Change? {
   if u_value == own.u_value and area == own.area { return none }
   if area == own.area { return :u_value(u_value) }
   if u_value == own.u_value { return :area(area) }
-  :resized(Opening { u_value, area })
+  :opening(Opening { u_value, area })
 }
 
 fn read_rating_change(filled: Form, own: Rating) -> Change? {

@@ -179,7 +179,7 @@ fn upgraded(take sketch: Sketch, upgrades: [Upgrade]) -> Sketch {
       for edit window in wall.windows {
         if window.id == part and change is :u_value(value) { window.u_value = value }
         if window.id == part and change is :area(value) { window.area = value }
-        if window.id == part and change is :resized(value) {
+        if window.id == part and change is :opening(value) {
           (window.area, window.u_value) = (value.area, value.u_value)
         }
       }

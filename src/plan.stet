@@ -2,6 +2,7 @@
 // the house, and only ever applied to a copy.
 part proofs/plan
 
+import json { Json }
 import ./house { House, Id, Radiator, Rating, Room, Surface, Ventilation, Window }
 import ./parts { Part }
 import ./units { AirChanges, Area, Exponent, Percent, RatedWatts, UValue }
@@ -11,13 +12,16 @@ import ./units { AirChanges, Area, Exponent, Percent, RatedWatts, UValue }
 pub type Change =
   | u_value(UValue)
   | area(Area)
-  | resized(Opening)
+  | opening(Opening)
   | watts(RatedWatts)
   | exponent(Exponent)
   | rating(Rating)
   | air_changes(AirChanges)
   | recovery(Percent)
   | ventilation(Ventilation)
+
+// Saved files have always had this name for it.
+pub Change is Json { opening as "resized" }
 
 // Both values of a window or a door.
 pub data Opening { u_value: UValue, area: Area }
@@ -49,16 +53,16 @@ pub fn Values.changed_by(self, change: Change) -> Values {
 
 fn Change.u_value_from(self, own: UValue) -> UValue {
   match self {
-    :u_value(u_value) | :resized(Opening { u_value, .. }) => u_value
+    :u_value(u_value) | :opening(Opening { u_value, .. }) => u_value
     else => own
   }
 }
 
-pub fn Change.has_area(self) -> Bool { self is :area(_) | :resized(_) }
+pub fn Change.has_area(self) -> Bool { self is :area(_) | :opening(_) }
 
 pub fn Change.area_from(self, own: Area) -> Area {
   match self {
-    :area(area) | :resized(Opening { area, .. }) => area
+    :area(area) | :opening(Opening { area, .. }) => area
     else => own
   }
 }
@@ -87,7 +91,7 @@ pub data Upgrade { part: Id, change: Change, is_ticked: Bool = true }
 pub spec fn is_for_a_part(upgrade: Upgrade, home: House) -> Bool {
   match upgrade.change {
     :u_value(_) => house.has_surface_or_window(home.surfaces, upgrade.part)
-    :area(_) | :resized(_) => house.has_window(home.surfaces, upgrade.part)
+    :area(_) | :opening(_) => house.has_window(home.surfaces, upgrade.part)
     :watts(_) | :exponent(_) | :rating(_) => house.has_radiator(home.rooms, upgrade.part)
     :air_changes(_) | :recovery(_) | :ventilation(_) => house.has_room(home.rooms, upgrade.part)
   }
@@ -103,7 +107,7 @@ pub fn Upgrade.suits(self, home: House) -> Bool {
 
 table is_change_for(change: Change, part: Part) -> Bool {
   :u_value(_)                             | :surface(_) or :window(_, _) => true
-  :area(_) or :resized(_)                 | :window(_, _)                => true
+  :area(_) or :opening(_)                 | :window(_, _)                => true
   :watts(_) or :exponent(_) or :rating(_) | :radiator(_)                 => true
   :air_changes(_) or :recovery(_) or :ventilation(_) | :ventilation      => true
   _                                       | _                            => false
@@ -151,7 +155,7 @@ fn check_fit(home: House, upgrades: [Upgrade]) {
 
   // This never refuses a file from before upgrades could have a size.
   claim if fails {
-    any upgrade in upgrades { upgrade.change is :area(_) | :resized(_) }
+    any upgrade in upgrades { upgrade.change is :area(_) | :opening(_) }
   }
 
   for at, upgrade in upgrades {
@@ -381,7 +385,7 @@ spec fn is_window_with(after: Window, before: Window, upgrades: [Upgrade]) -> Bo
   u_value = match ticked_change(upgrades, before.id) {
     none | some(:area(_)) => before.u_value
     some(:u_value(tried)) => tried
-    some(:resized(both)) => both.u_value
+    some(:opening(both)) => both.u_value
     some(_) => return false
   }
 
@@ -393,11 +397,11 @@ spec fn area_with(upgrades: [Upgrade], window: Window) -> Area {
   sized = upgrades.last_where(
     upgrade => upgrade.is_ticked
       and upgrade.part == window.id
-      and upgrade.change is :area(_) | :resized(_)
+      and upgrade.change is :area(_) | :opening(_)
   )
   match sized?.change {
     some(:area(area)) => area
-    some(:resized(both)) => both.area
+    some(:opening(both)) => both.area
     else => window.area
   }
 }

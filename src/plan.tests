@@ -80,7 +80,7 @@ test "the last stacked trial is the house with all that's ticked" (picks: List<(
 }
 
 fn resized(part: Id, area: Area) -> Upgrade {
-  Upgrade { part, change: :resized(Opening { u_value: 1.2, area }) }
+  Upgrade { part, change: :opening(Opening { u_value: 1.2, area }) }
 }
 
 test "a window of another size is as if it had been entered, up to the whole of its wall" {

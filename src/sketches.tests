@@ -60,7 +60,7 @@ pub fn Sketch.tidied(take self) -> Sketch {
   @upgrades = @upgrades.filter_map(upgrade => {
     found = match upgrade.change {
       :u_value(_) => pick(u_value_ids, upgrade.part)
-      :area(_) | :resized(_) => pick(window_ids, upgrade.part)
+      :area(_) | :opening(_) => pick(window_ids, upgrade.part)
       :watts(_) | :exponent(_) | :rating(_) => pick(radiator_ids, upgrade.part)
       :air_changes(_) | :recovery(_) | :ventilation(_) => pick(room_ids, upgrade.part)
     }
@@ -78,8 +78,8 @@ fn cut_to_fit(upgrade: Upgrade, surfaces: [Surface]) -> Upgrade {
     drawn = upgrade.change.area_from(window.area)
     share = (surface.area.units - glass_units(surface)) / surface.windows.size
     area = SquareMeters.units(min(drawn.units, window.area.units + share))
-    :resized(opening) = upgrade.change else return Upgrade { ..upgrade, change: :area(area) }
-    return Upgrade { ..upgrade, change: :resized(Opening { ..opening, area }) }
+    :opening(opening) = upgrade.change else return Upgrade { ..upgrade, change: :area(area) }
+    return Upgrade { ..upgrade, change: :opening(Opening { ..opening, area }) }
   }
 
   panic("that upgrade is of a window")
@@ -203,7 +203,7 @@ fn draw_upgrade(edit rng: Rng) -> Upgrade {
 fn draw_resizing(edit rng: Rng) -> Upgrade {
   area = SquareMeters.units(20 + rng.below(600))
   opening = Opening { u_value: draw_u_value(edit rng), area }
-  change: Change = if rng.below(2) == 0 { :area(area) } else { :resized(opening) }
+  change: Change = if rng.below(2) == 0 { :area(area) } else { :opening(opening) }
   Upgrade { part: Id(rng.below(1000)), change, is_ticked: rng.below(4) > 0 }
 }
 

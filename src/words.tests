@@ -36,7 +36,7 @@ test "if the pump can't do it, the room that needs the most is named, with what 
 }
 
 fn doors_text(u_value: units.UValue, area: units.Area) -> Text {
-  upgrade = Upgrade { part: example.garden_doors, change: :resized(plan.Opening { u_value, area }) }
+  upgrade = Upgrade { part: example.garden_doors, change: :opening(plan.Opening { u_value, area }) }
   change_text(example.row_house(), upgrade)
 }
 

@@ -30,7 +30,7 @@ proof fn upgrades_stack(
 // An upgrade only changes how much window a wall has if it resizes one of that wall's windows.
 proof fn other_walls_stay(home: House, earlier: [Upgrade], next: Upgrade) {
   claim every surface in home.surfaces {
-    (next.change is :area(_) | :resized(_)
+    (next.change is :area(_) | :opening(_)
         and any window in surface.windows { window.id == next.part })
       or glass_with(earlier + [next], surface) == glass_with(earlier, surface)
   }

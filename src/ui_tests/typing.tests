@@ -21,7 +21,7 @@ pub fn keys_for_values(change: Change) -> Text {
   match change {
     :u_value(u_value) => "{u_value}\r"
     :area(area) => "\t{area}\r"
-    :resized(opening) => "{opening.u_value}\t{opening.area}\r"
+    :opening(opening) => "{opening.u_value}\t{opening.area}\r"
     :watts(watts) => "{watts}\r"
     :exponent(exponent) => "\t{exponent}\r"
     :rating(rating) => "{rating.watts}\t{rating.exponent}\r"
@@ -69,8 +69,8 @@ pub fn keys_for_house(sketch: Sketch) -> Text {
 pub fn as_accepted(upgrade: Upgrade, owner: Room, part: parts.Part) -> Upgrade {
   air = owner.ventilation
   change: Change = match (part, upgrade.change) {
-    (:window(_, own), :resized(both)) if both.area == own.area => :u_value(both.u_value)
-    (:window(_, own), :resized(both)) if both.u_value == own.u_value => :area(both.area)
+    (:window(_, own), :opening(both)) if both.area == own.area => :u_value(both.u_value)
+    (:window(_, own), :opening(both)) if both.u_value == own.u_value => :area(both.area)
     (:radiator(own), :rating(both)) if both.exponent == own.rating.exponent => :watts(both.watts)
     (:radiator(own), :rating(both)) if both.watts == own.rating.watts => :exponent(both.exponent)
     (_, :ventilation(both)) if both.recovery == air.recovery => :air_changes(both.air_changes)

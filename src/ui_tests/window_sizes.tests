@@ -17,7 +17,7 @@ fn left_of_wall(home: House, upgrades: [Upgrade]) -> Int {
   for upgrade in upgrades {
     window = wall.windows.first_where(other => other.id == upgrade.part) else continue
     if upgrade.change is :area(area) { left_over -= area.units - window.area.units }
-    if upgrade.change is :resized(tried) { left_over -= tried.area.units - window.area.units }
+    if upgrade.change is :opening(tried) { left_over -= tried.area.units - window.area.units }
   }
 
   left_over
