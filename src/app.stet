@@ -3,10 +3,12 @@
 import ./comparison { Comparison, compare }
 import ./editing { Editor, Subject }
 import ./example
+import ./fitting
 import ./house { House, Room }
 import ./parts { Part, parts_of }
-import ./plan { Plan, Upgrade }
+import ./plan { Plan }
 import ./sheet { Sheet, assess }
+import ./upgrading { Upgrade }
 import ./words
 
 pub type Page = rooms | room | upgrades
@@ -33,7 +35,7 @@ pub type App {
   pub save_problem: Text? = none,
 }
   // What's shown is never stale, and is for the entered house with just its ticked upgrades.
-  claim plan.is_with_upgrades(@tried, @plan.home, @plan.upgrades)
+  claim upgrading.is_with_upgrades(@tried, @plan.home, @plan.upgrades)
   claim @result == assess(@tried)
   claim @comparison == compare(@plan)
 
@@ -241,7 +243,7 @@ pub fn App.toggle_upgrade(edit self) {
 
 pub fn App.remove_upgrade(edit self) {
   claim @plan.home == old @plan.home
-  claim if plan.every_trial_fits(@plan.home, (old @plan).upgrades.without(@selected_upgrade)) {
+  claim if fitting.every_trial_fits(@plan.home, (old @plan).upgrades.without(@selected_upgrade)) {
     @plan.upgrades == (old @plan).upgrades.without(@selected_upgrade)
   } else {
     @plan == old @plan

@@ -1,7 +1,8 @@
 // What each upgrade would do by itself, and what it would do on top of the ticked ones before it.
 import ./house { House }
-import ./plan { Plan, Upgrade }
+import ./plan { Plan }
 import ./sheet { Sheet, assess }
+import ./upgrading { Upgrade }
 
 // `stacked` is none for an upgrade that isn't ticked.
 pub data Trial { alone: Sheet, stacked: Sheet? }
@@ -35,7 +36,7 @@ spec fn is_trial_of(current: Plan, at: Int, trial: Trial) -> Bool {
 
 spec fn is_result_with(found: Sheet, home: House, upgrades: [Upgrade]) -> Bool {
   any tried: House {
-    plan.is_with_upgrades(tried, home, upgrades) and found == assess(tried)
+    upgrading.is_with_upgrades(tried, home, upgrades) and found == assess(tried)
   }
 }
 

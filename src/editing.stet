@@ -1,11 +1,13 @@
 // The form for each thing in a house, and what filling it in does to the house.
+import ./fitting { Misfit }
 import ./form { Choice, Entry, Field, Form, Refusal }
 import ./house {
   Beyond, Conditions, House, Id, Pump, Radiator, Rating, Room, Surface, Ventilation, Window,
 }
 import ./parts { Part }
-import ./plan { Change, Misfit, Opening, Plan, Upgrade, Values, own_values }
+import ./plan { Plan }
 import ./units { UValue, short }
+import ./upgrading { Change, Opening, Upgrade, Values, own_values }
 import ./words
 
 // What a form is about. Something new already has its id.
@@ -240,7 +242,7 @@ fn Editor.refusal_for(self, misfit: Misfit) -> Refusal {
 
 fn read_change(filled: Form, current: Plan, id: Id) -> Change {
   claim if succeeds {
-    plan.is_for_a_part(Upgrade { part: id, change: result }, current.home)
+    upgrading.is_for_a_part(Upgrade { part: id, change: result }, current.home)
   }
 
   (room, part) = parts.locate(current.home, id) else panic("a form is about a part of the house")

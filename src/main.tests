@@ -8,8 +8,9 @@ import server/scenarios {
 import ./example { front_window, garden_doors }
 import ./house { House }
 import ./keys { better_glass, ctrl_c, down, unheated_hall, wider_better_doors }
-import ./plan { Plan, Upgrade }
+import ./plan { Plan }
 import ./saved { example_file, upgrade_entry, with_id }
+import ./upgrading { Upgrade }
 
 const folder = "home"
 const house_file = "{folder}/house.json"

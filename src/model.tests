@@ -4,9 +4,9 @@ import big { Integer }
 import ./app { App }
 import ./fixtures
 import ./house { Beyond, Id, Room, Surface }
-import ./plan { Upgrade }
 import ./sheet { Sheet, assess }
 import ./sketches { Sketch, lifelike, partly_unheated }
+import ./upgrading { Upgrade }
 
 // The temperature of each room that has one.
 type Temperatures = Map<Id, F64>

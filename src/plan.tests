@@ -1,7 +1,11 @@
 import ./comparison { compare }
 import ./example { front_window, living_floor, towel_radiator }
+import ./fitting { Misfit }
 import ./fixtures
+import ./house { Rating, Surface, Ventilation }
 import ./sheet { assess }
+import ./units { Area }
+import ./upgrading { Change, Opening }
 
 const better_glass = Upgrade { part: front_window, change: :u_value(1.2) }
 const triple_glass = Upgrade { part: front_window, change: :u_value(0.7) }

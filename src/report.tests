@@ -2,8 +2,8 @@ import ./comparison { compare }
 import ./example { front_door, front_window, towel_radiator }
 import ./fixtures { squeezed, squeezed_lines }
 import ./house { Id, Rating, Room, Ventilation }
-import ./plan { Upgrade }
 import ./saved
+import ./upgrading { Upgrade }
 
 fn text_for(take home: House) -> Text {
   var current = Plan.new(home)

@@ -3,7 +3,8 @@
 import json { Json }
 import unicode
 import ./house { Conditions, House, Id, Room, Surface }
-import ./plan { Plan, Upgrade }
+import ./plan { Plan }
+import ./upgrading { Upgrade }
 import ./words
 
 data Saved {

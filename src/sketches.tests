@@ -5,8 +5,9 @@ import ./fixtures { house_of }
 import ./house {
   Beyond, Conditions, Id, Pump, Radiator, Rating, Room, Surface, Ventilation, Window,
 }
-import ./plan { Change, Opening, Plan, Upgrade }
+import ./plan { Plan }
 import ./units { Celsius, CubicMeters, PerHour, Power, SquareMeters, Transmittance, UValue }
+import ./upgrading { Change, Opening, Upgrade }
 
 // A plan as plain lists, which keep no rules until they're tidied.
 pub data Sketch {

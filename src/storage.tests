@@ -2,13 +2,14 @@ import sim
 import system { FakeDisk }
 import ./example
 import ./sketches
+import ./upgrading
 
 with Fs, Disk, FileInfo, FileControl = FakeDisk.new()
 
 test "whatever the disk does, the file holds a whole house, and the next save works" {
   first = Plan.new(example.row_house())
   var second = copy first
-  second.put_upgrade(0, plan.Upgrade { part: example.front_window, change: :u_value(1.2) })
+  second.put_upgrade(0, upgrading.Upgrade { part: example.front_window, change: :u_value(1.2) })
   var third = copy second
   third.toggle_upgrade(0)
 

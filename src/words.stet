@@ -1,10 +1,11 @@
 // How the results are put into words.
 import unicode
+import ./fitting { Misfit }
 import ./house { Beyond, Conditions, House, Rating, Room, Ventilation }
 import ./parts { Part, parts_of }
-import ./plan { Misfit, Upgrade, Values, own_values }
 import ./sheet { Row, Sheet }
 import ./units { FineTemperature, boiling, degrees_text, nearest_tenth, short, whole_watts }
+import ./upgrading { Upgrade, Values, own_values }
 
 // A longer list of rooms ends in "and 3 more".
 const max_named_rooms = 3
@@ -82,7 +83,7 @@ pub fn signed(number: Int) -> Text {
 }
 
 pub fn part_text(home: House, upgrade: Upgrade) -> Text {
-  proved require plan.is_for_a_part(upgrade, home)
+  proved require upgrading.is_for_a_part(upgrade, home)
 
   (room, part) = upgrade.target(home)
   "{room.name}: {distinct_name(home, room, part)}"
@@ -98,7 +99,7 @@ fn distinct_name(home: House, room: Room, part: Part) -> Text {
 }
 
 pub fn change_text(home: House, upgrade: Upgrade) -> Text {
-  proved require plan.is_for_a_part(upgrade, home)
+  proved require upgrading.is_for_a_part(upgrade, home)
 
   (room, part) = upgrade.target(home)
   own = own_values(room, part)

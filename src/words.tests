@@ -8,7 +8,7 @@ test "each part has a description of its own, which leads to its row on a room's
   var described = Set<Text>()
   for id in home.ids() {
     (room, part) = parts.locate(home, id) else panic("that id is in the house")
-    change: plan.Change = match part {
+    change: upgrading.Change = match part {
       :surface(_) | :window(_, _) => :u_value(1)
       :radiator(_) => :watts(1000)
       :ventilation => :recovery(80)
@@ -36,7 +36,11 @@ test "if the pump can't do it, the room that needs the most is named, with what 
 }
 
 fn doors_text(u_value: units.UValue, area: units.Area) -> Text {
-  upgrade = Upgrade { part: example.garden_doors, change: :opening(plan.Opening { u_value, area }) }
+  upgrade = Upgrade {
+    part: example.garden_doors,
+    change: :opening(upgrading.Opening { u_value, area }),
+  }
+
   change_text(example.row_house(), upgrade)
 }
 

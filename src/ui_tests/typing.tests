@@ -2,8 +2,9 @@
 import ../house { House, Id, Room, Surface }
 import ../keys { down, escape, right, top }
 import ../parts
-import ../plan { Change, Plan, Upgrade }
+import ../plan { Plan }
 import ../sketches { Sketch }
+import ../upgrading { Change, Upgrade }
 
 // Starts on the table of rooms.
 fn keys_to_open(sketch: Sketch, id: Id) -> Text {

@@ -5,8 +5,9 @@ import ../house { House }
 import ../keys {
   down, escape, right, three_windows, top, unheated_hall, wider_better_doors, wider_doors,
 }
-import ../plan { Plan, Upgrade }
+import ../plan { Plan }
 import ../saved
+import ../upgrading { Upgrade }
 import ./user { User }
 
 // Returns the area that the windows leave of the first wall with these upgrades, which may be less
