@@ -129,6 +129,7 @@ pub fn Upgrade.applied_to(self, take home: House) -> House {
   proof house.id_has_one_kind(home, @part)
   (room, part) = @target(home)
   proof if part is :radiator(radiator) { house.id_has_one_radiator(home, room, radiator) }
+  proof if part is :window(wall, window) { house.id_has_one_window(home, wall, window) }
   match own_values(room, part).changed_by(@change) {
     :surface(u_value) => home.set_u_value(@part, u_value)
     :window(opening) => {

@@ -21,3 +21,14 @@ pub proof fn id_has_one_radiator(home: House, owner: Room, radiator: Radiator) {
 
   prove id_count(home.rooms, home.surfaces, radiator.id) <= 1
 }
+
+// Nor for two windows.
+pub proof fn id_has_one_window(home: House, wall: Surface, window: Window) {
+  require home.surfaces.has(wall), wall.windows.has(window)
+
+  claim every surface in home.surfaces {
+    every other in surface.windows { other.id != window.id or other == window }
+  }
+
+  prove id_count(home.rooms, home.surfaces, window.id) <= 1
+}
