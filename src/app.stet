@@ -1,10 +1,12 @@
 // The state of the interface, and what the user can do to it. This module knows nothing about the
 // screen or about files.
+part selection
+
 import ./comparison { Comparison, compare }
 import ./editing { Editor, Subject }
 import ./example
 import ./fitting
-import ./house { House, Room }
+import ./house { House, Id, Room }
 import ./parts { Part, parts_of }
 import ./plan { Plan }
 import ./sheet { Sheet, assess }
@@ -44,19 +46,16 @@ pub fn App.new(take first: Plan) -> App {
   App { result: assess(tried), comparison: compare(first), tried, plan: first }
 }
 
-// Every change goes through here, so that the results are never stale.
+// Every change goes through here, so that neither the results nor the selection are ever stale.
 fn App.set_plan(edit self, take next: Plan) {
   claim @plan == next and @past == old @past
 
+  @carry_selection_to(next.home)
   @tried = next.tried()
   @result = assess(@tried)
   @comparison = compare(next)
   @plan = next
   @has_changed = true
-  if @selected_room >= @tried.rooms.size {
-    @selected_room = max(@tried.rooms.size - 1, 0)
-    @page = :rooms
-  }
 }
 
 fn App.change(edit self, take next: Plan) {
@@ -89,41 +88,9 @@ pub fn App.undo(edit self) {
   }
 
   earlier = @past.pop() else return @notice.add("There's nothing to undo.")
-  @carry_selection_to(earlier.value)
+  @carry_selected_upgrade_back_to(earlier.value.upgrades)
   @set_plan(earlier.value)
   @notice = "Undone."
-}
-
-// A selection is a position, so it has to move if an undo puts something back above it. A part or
-// an upgrade that's gone leaves its position to the next one.
-fn App.carry_selection_to(edit self, earlier: Plan) {
-  if @page is :upgrades and @selected_upgrade < @plan.upgrades.size < earlier.upgrades.size {
-    @selected_upgrade =
-      position_before_deletion(@plan.upgrades, @selected_upgrade, earlier.upgrades)
-  }
-
-  room = @plan.home.rooms.get(@selected_room) else return
-  @selected_room = earlier.home.rooms.find_where(other => other.id == room.id) else {
-    @page = :rooms
-    return
-  }
-
-  part = parts_of(@plan.home, room).get(@selected_part) else return
-  restored = earlier.home.rooms[@selected_room]
-  @selected_part = parts_of(earlier.home, restored)
-      .find_where(other => other.id(restored) == part.id(room))
-    else return
-}
-
-// Upgrades have no ids, but a deletion leaves the others as they were, and in their order.
-fn position_before_deletion(kept: [Upgrade], at: Size, before: [Upgrade]) -> Size {
-  var passed = 0
-  for upgrade in kept[..at + 1] {
-    deleted = before[passed..].find(upgrade) else panic("a deletion adds no upgrade")
-    passed += deleted + 1
-  }
-
-  passed - 1
 }
 
 pub fn App.load_example(edit self) {
@@ -132,18 +99,6 @@ pub fn App.load_example(edit self) {
   // If the conditions were assigned here, a House's claims would have to be proved here too, and
   // every proof about a house would then assume that the calls in an App's claims return.
   @change_home(example.row_house(@plan.home.conditions))
-}
-
-pub fn App.room(self) -> Room { @plan.home.rooms[@selected_room] }
-
-pub fn App.part(self) -> Part { parts_of(@plan.home, @room())[@selected_part] }
-
-pub fn App.open_room(edit self) { (@page, @selected_part) = (:room, 0) }
-
-// Moves on to another room's page, going round at the ends.
-pub fn App.step_room(edit self, step: Int) {
-  @selected_room = (@selected_room + step).floor_mod(@plan.home.rooms.size)
-  @open_room()
 }
 
 // Makes the change and closes the form, or leaves it open with the reason why not.
@@ -169,20 +124,6 @@ pub fn App.accept_form(edit self) {
   @editor = none
   @change(changed)
   @select(subject)
-}
-
-fn App.select(edit self, subject: Subject) {
-  match subject {
-    :conditions => {}
-    :upgrade(at, _) => @selected_upgrade = at
-    :room(id) => @selected_room =
-      @plan.home.rooms.find_where(room => room.id == id) else panic("it was just put there")
-    :surface(id, _) | :window(id, _) | :radiator(id, _) => {
-      room = @room()
-      @selected_part = parts_of(@plan.home, room).find_where(part => part.id(room) == id)
-        else panic("it was just put there")
-    }
-  }
 }
 
 pub fn App.add_window(edit self) {
