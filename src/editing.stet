@@ -57,85 +57,75 @@ fn ventilation_entries(ventilation: Ventilation) -> List<Entry> {
 }
 
 pub fn new_surface(home: House, room: Room, id: Id) -> Editor {
-  sizes = [entry(:wall_area), entry(:wall_u)]
-  surface_editor(home, room, id, "New wall, floor or roof", "Wall", :outside, sizes)
+  Editor { subject: :surface(id, room.id), form: surface_form(home, room, none) }
 }
 
-fn surface_editor(
-  home: House,
-  room: Room,
-  id: Id,
-  title: Str,
-  name: Str,
-  beyond: Beyond,
-  sizes: [Entry],
-) -> Editor {
+pub fn new_window(surface: Surface, id: Id) -> Editor {
+  editor(:window(id, surface.id), "New window or door in {surface.name}", window_entries(none))
+}
+
+pub fn new_radiator(room: Room, id: Id) -> Editor {
+  editor(:radiator(id, room.id), "New radiator", radiator_entries(none))
+}
+
+pub fn edit_part(home: House, room: Room, part: Part) -> Editor {
+  match part {
+    :surface(surface) => Editor {
+      subject: :surface(surface.id, room.id),
+      form: surface_form(home, room, surface),
+    }
+    :window(surface, window) =>
+      editor(:window(window.id, surface.id), "Edit the window or door", window_entries(window))
+    :ventilation => edit_room(room)
+    :radiator(radiator) =>
+      editor(:radiator(radiator.id, room.id), "Edit the radiator", radiator_entries(radiator))
+  }
+}
+
+// This and the three below are given none for a new part, whose numbers start blank.
+fn surface_form(home: House, room: Room, surface: Surface?) -> Form {
+  beyond: Beyond = surface.map(stored => parts.far_side(stored, room)) else :outside
   unheated: units.AirTemperature = if beyond is :unheated(temperature) { temperature } else { 5 }
   var places: List<Beyond> = [:outside, :ground, :neighbors, :unheated(unheated)]
   for other in home.rooms {
     if other.id != room.id { places.push(:room(other.id)) }
   }
 
-  entries = [entry(:title, name), entry(:beyond), entry(:unheated, short(unheated))]
-  Editor {
-    subject: :surface(id, room.id),
-    form: Form {
-      title,
-      entries: entries[..] + sizes,
-      choices: places.map(place => Choice { beyond: place, name: words.beyond_name(home, place) }),
-      chosen: places.find(beyond) else panic("every place is listed"),
-    },
+  Form {
+    title: if surface is none { "New wall, floor or roof" } else { "Edit the surface" },
+    entries: [
+      entry(:title, surface?.name else "Wall"),
+      entry(:beyond),
+      entry(:unheated, short(unheated)),
+      entry(:wall_area, short_or_blank(surface?.area)),
+      entry(:wall_u, short_or_blank(surface?.u_value)),
+    ],
+    choices: places.map(place => Choice { beyond: place, name: words.beyond_name(home, place) }),
+    chosen: places.find(beyond) else panic("every place is listed"),
   }
 }
 
-pub fn new_window(surface: Surface, id: Id) -> Editor {
-  entries = [entry(:title, "Window"), entry(:window_area), entry(:window_u)]
-  editor(:window(id, surface.id), "New window or door in {surface.name}", entries)
-}
-
-pub fn new_radiator(room: Room, id: Id) -> Editor {
-  entries = [
-    entry(:title, "Radiator"),
-    entry(:watts),
-    entry(:exponent, short(house.usual_exponent)),
+fn window_entries(window: Window?) -> List<Entry> {
+  [
+    entry(:title, window?.name else "Window"),
+    entry(:window_area, short_or_blank(window?.area)),
+    entry(:window_u, short_or_blank(window?.u_value)),
   ]
-  editor(:radiator(id, room.id), "New radiator", entries)
 }
 
-pub fn edit_part(home: House, room: Room, part: Part) -> Editor {
-  match part {
-    :surface(surface) => {
-      sizes = [entry(:wall_area, short(surface.area)), entry(:wall_u, short(surface.u_value))]
-      surface_editor(
-        home,
-        room,
-        surface.id,
-        "Edit the surface",
-        surface.name,
-        parts.far_side(surface, room),
-        sizes,
-      )
-    }
-    :window(surface, window) => editor(:window(window.id, surface.id), "Edit the window or door", [
-      entry(:title, window.name),
-      entry(:window_area, short(window.area)),
-      entry(:window_u, short(window.u_value)),
-    ])
-    :ventilation => edit_room(room)
-    :radiator(radiator) => {
-      entries = [entry(:title, radiator.name)]
-      editor(
-        :radiator(radiator.id, room.id),
-        "Edit the radiator",
-        entries[..] + rating_entries(radiator.rating),
-      )
-    }
-  }
+fn radiator_entries(radiator: Radiator?) -> List<Entry> {
+  entries = [entry(:title, radiator?.name else "Radiator")]
+  entries[..] + rating_entries(radiator?.rating)
 }
 
-fn rating_entries(rating: Rating) -> List<Entry> {
-  [entry(:watts, "{rating.watts}"), entry(:exponent, short(rating.exponent))]
+fn rating_entries(rating: Rating?) -> List<Entry> {
+  [
+    entry(:watts, rating.map(rated => "{rated.watts}") else ""),
+    entry(:exponent, short(rating?.exponent else house.usual_exponent)),
+  ]
 }
+
+fn short_or_blank<D: Decimal>(value: D?) -> Text { short(value else return "") }
 
 pub fn new_upgrade(current: Plan, room: Room, part: Part) -> Editor {
   upgrade_editor(current.upgrades.size, room, part, own_values(room, part))
