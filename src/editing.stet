@@ -176,29 +176,18 @@ pub fn Editor.applied_to(self, take current: Plan) -> Plan {
     :conditions => home.conditions = read_conditions(@form)
     :room(id) => put_room(edit home, read_room(@form, home, id))
     :surface(id, room) => put_surface(edit home, read_surface(@form, home, id, room), :wall_area)
-    :window(id, surface_id) => {
-      var surface = copy home.surface(surface_id)
-      surface.put_window(Window {
-        id,
-        name: @form.name(),
-        area: @form.area(:window_area),
-        u_value: @form.u_value(:window_u),
-      })
-
-      put_surface(edit home, surface, :window_area)
-    }
-    :radiator(id, room_id) => {
-      var room = copy home.room(room_id)
-      room.put_radiator(Radiator { id, name: @form.name(), rating: read_rating(@form) })
-      put_room(edit home, room)
-    }
-    :upgrade(at, part) => {
-      upgrade = Upgrade { part, change: read_change(@form, current, part) }
-      current.put_upgrade(at, upgrade) catch misfit { fail @refusal_for(misfit) }
-    }
+    :window(id, surface) => put_window(edit home, surface, read_window(@form, id))
+    :radiator(id, room) => put_radiator(edit home, room, read_radiator(@form, id))
+    :upgrade(at, part) => return @upgraded(current, at, part)
   }
 
   current.set_home(home) catch misfit { fail @refusal_for(misfit) }
+  current
+}
+
+fn Editor.upgraded(self, take current: Plan, at: Size, part: Id) -> Plan {
+  upgrade = Upgrade { part, change: read_change(@form, current, part) }
+  current.put_upgrade(at, upgrade) catch misfit { fail @refusal_for(misfit) }
   current
 }
 
@@ -341,6 +330,23 @@ fn read_surface(filled: Form, home: House, id: Id, room: Id) -> Surface {
   entered
 }
 
+fn read_window(filled: Form, id: Id) -> Window {
+  Window {
+    id,
+    name: filled.name(),
+    area: filled.area(:window_area),
+    u_value: filled.u_value(:window_u),
+  }
+}
+
+fn read_radiator(filled: Form, id: Id) -> Radiator {
+  Radiator { id, name: filled.name(), rating: read_rating(filled) }
+}
+
+fn read_rating(filled: Form) -> Rating {
+  Rating { watts: filled.watts(), exponent: filled.exponent() }
+}
+
 fn put_room(edit home: House, take room: Room) {
   home.put_room(room) catch problem { fail Refusal { field: :title, message: problem.message } }
 }
@@ -351,6 +357,14 @@ fn put_surface(edit home: House, take surface: Surface, blamed: Field) {
   }
 }
 
-fn read_rating(filled: Form) -> Rating {
-  Rating { watts: filled.watts(), exponent: filled.exponent() }
+fn put_window(edit home: House, surface_id: Id, take window: Window) {
+  var surface = copy home.surface(surface_id)
+  surface.put_window(window)
+  put_surface(edit home, surface, :window_area)
+}
+
+fn put_radiator(edit home: House, room_id: Id, take radiator: Radiator) {
+  var room = copy home.room(room_id)
+  room.put_radiator(radiator)
+  put_room(edit home, room)
 }
