@@ -192,7 +192,6 @@ pub fn House.room(self, id: Id) -> read Room {
 
 pub fn House.is_all_heated(self) -> Bool { @rooms.all(room => room.is_heated()) }
 
-// Such a house needs no water, so none is recommended.
 pub fn House.is_all_unheated(self) -> Bool { @rooms.all(room => not room.is_heated()) }
 
 pub fn House.surface(self, id: Id) -> read Surface {

@@ -4,7 +4,7 @@ import big { Integer }
 import ./app { App }
 import ./fixtures
 import ./house { Beyond, Id, Room, Surface }
-import ./sheet { Sheet, assess }
+import ./sheet { Answer, Sheet, assess }
 import ./sketches { Sketch, lifelike, partly_unheated }
 import ./upgrading { Upgrade }
 
@@ -203,7 +203,15 @@ fn expect_sheet(result: Sheet, sketch: Sketch) {
   pump = sketch.conditions.pump
   inside = temperatures_in(sketch)
   water = lowest_for(sketch, inside, sketch.rooms, pump.hottest)
-  expect result.water == water
+  answer: Answer = if sketch.rooms.all(room => room.temperature is none) {
+    :no_heated_room
+  } else if water is some(lowest) {
+    :water(lowest)
+  } else {
+    :pump_too_cool
+  }
+
+  expect result.answer == answer
 
   too_cool = (water else pump.hottest + 1) - 1
   var next_need: Int = pump.coolest
@@ -275,11 +283,11 @@ test "radiators that each give a hair less than a whole number of microwatts mat
 test "the lifelike houses have every kind of answer, and upgrades that change it" {
   drawn = List.filled_by(200, seed => App.new(lifelike(u32(seed)).plan()))
   results = drawn.map(shown => shown.result)
-  expect results.count(result => result.water is not none and result.limits.size == 1) >= 80
-  expect results.count(result => result.water is none) >= 10
+  expect results.count(result => result.answer is :water(_) and result.limits.size == 1) >= 80
+  expect results.count(result => result.answer is :pump_too_cool) >= 10
   expect results.count(result => result.limits.is_empty()) >= 10
   expect results.count(result => result.limits.size > 1) >= 5
-  expect drawn.count(shown => shown.result.water != shown.comparison.as_it_stands.water) >= 40
+  expect drawn.count(shown => shown.result.answer != shown.comparison.as_it_stands.answer) >= 40
 }
 
 test "the unheated rooms border each other, are moved by upgrades, and aren't all settled" {

@@ -47,12 +47,12 @@ test "each kind of upgrade changes just its own part" {
 test "each upgrade passes the limit on to the next room" {
   current = plan_with([better_glass, larger_radiator])
   compared = compare(current)
-  expect compared.as_it_stands.water == 53 and compared.as_it_stands.limits == [0]
-  expect compared.trials[0].alone.water == 52 and compared.trials[0].alone.limits == [5]
+  expect compared.as_it_stands.answer == :water(53) and compared.as_it_stands.limits == [0]
+  expect compared.trials[0].alone.answer == :water(52) and compared.trials[0].alone.limits == [5]
 
   // By itself, the bathroom's radiator doesn't help, since the living room is the limit.
-  expect compared.trials[1].alone.water == 53
-  expect compared.with_ticked().water == 51 and compared.with_ticked().limits[0] == 3
+  expect compared.trials[1].alone.answer == :water(53)
+  expect compared.with_ticked().answer == :water(51) and compared.with_ticked().limits[0] == 3
 }
 
 test "ticking an upgrade unticks the other for the same part" {

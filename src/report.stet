@@ -63,7 +63,7 @@ fn outcome_row(home: House, name: Str, change: Str, result: Sheet) -> List<Text>
   [
     name,
     change,
-    words.answer_text(home, result),
+    words.answer_text(result),
     watts_text(result.loss),
     words.limits_text(home, result),
   ]

@@ -41,10 +41,10 @@ pub fn show(edit state: App) {
   keys(edit state)
 }
 
-fn summary_text(settled: Settled, room: Room, row: Row, water: WaterTemperature) -> Text {
+fn summary_text(settled: Settled, room: Room, row: Row, water: WaterTemperature?) -> Text {
   temperature = words.temperature_text(settled.inside(room))
-  if room.is_heated() {
-    balance = "loses {watts_text(row.loss)}, gets {watts_text(row.output)} at {water} °C"
+  if room.is_heated() and water is some(degrees) {
+    balance = "loses {watts_text(row.loss)}, gets {watts_text(row.output)} at {degrees} °C"
     " at {temperature} {balance}, and needs {words.needs_text(row)}."
   } else if settled.inside(room) is none {
     " at {temperature} is unheated, and no heat can get in or out to settle it."
@@ -82,7 +82,7 @@ fn cell_texts(
   settled: Settled,
   room: Room,
   part: Part,
-  water: WaterTemperature,
+  water: WaterTemperature?,
 ) -> List<Text> {
   match part {
     :surface(surface) => [
@@ -115,8 +115,8 @@ fn cell_texts(
       "",
       "",
       "",
-      if room.temperature is some(air) {
-        watts_text(radiator_output(radiator.rating, water, home.conditions.pump.drop, air))
+      if room.temperature is some(air) and water is some(degrees) {
+        watts_text(radiator_output(radiator.rating, degrees, home.conditions.pump.drop, air))
       } else {
         "off"
       },

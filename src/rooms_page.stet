@@ -14,8 +14,7 @@ const bar_width = 14
 pub fn show(edit state: App) {
   if state.tried.rooms.is_empty() { return welcome(edit state) }
 
-  water = state.result.shown_water(state.tried)
-  output_title = if state.tried.is_all_unheated() { "Gets" } else { "At {water} °C" }
+  output_title = state.result.shown_water(state.tried).map(water => "At {water} °C") else "Gets"
   columns = [
     ui.TableColumn { title: "", width: :fixed(1) },
     ui.TableColumn { title: "Room" },
@@ -62,7 +61,7 @@ fn cells(home: House, result: Sheet, at: Size) -> List<Run> {
   }
 
   row = result.rows[at]
-  alarm = if result.water is none { widgets.bad } else { widgets.tight }
+  alarm = if result.answer is :pump_too_cool { widgets.bad } else { widgets.tight }
   is_limit = result.limits.has(at)
   style = if is_limit { alarm } else { widgets.plain }
   [

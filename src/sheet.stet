@@ -15,9 +15,11 @@ pub data Row {
   needs: WaterTemperature?,
 }
 
+// The recommended water, or why there's none.
+pub type Answer = water(WaterTemperature) | pump_too_cool | no_heated_room
+
 pub data Sheet {
-  // If no room is heated, this is the pump's coolest, which isn't shown.
-  water: WaterTemperature?,
+  answer: Answer,
   // The positions of the rooms that hold the temperature up, the worst first.
   limits: List<Size>,
   // One for each room, in the house's order.
@@ -62,6 +64,15 @@ spec fn is_row_for(
 // For comparing rooms, one that no water can warm needs more than any other.
 spec fn need_of(row: Row) -> Int { row.needs else boiling + 1 }
 
+// What the whole house needs, on the same scale. Any water does for one with no heated room.
+spec fn house_need(answer: Answer, pump: Pump) -> Int {
+  match answer {
+    :water(water) => water
+    :pump_too_cool => pump.hottest + 1
+    :no_heated_room => pump.coolest
+  }
+}
+
 // A room that's warm stays so with warmer water. The prover can't follow the radiator curve that
 // far, so test/curve.stet tries it at every temperature and exponent.
 spec fn warmer_is_no_worse(home: House, settled: Settled, room: Room) -> Bool {
@@ -80,47 +91,56 @@ pub fn assess(home: House) -> Sheet {
   // Everything below is for the temperatures that this very house settles at.
   claim result.settled == settle(home)
 
+  // No water is recommended for a house that needs none, and no other house is taken for one.
+  claim (result.answer is :no_heated_room) == every room in home.rooms { room.temperature is none }
+
   // The pump can make the recommended water, and it keeps every heated room warm.
-  claim if result.water is some(water) {
+  claim if result.answer is :water(water) {
     pump.coolest <= water <= pump.hottest and is_all_warm(home, result.settled, water)
   }
 
   // Nothing cooler would do. If there's no answer, nothing that the pump can make would.
-  claim every cooler in pump.coolest..(result.water else pump.hottest + 1) {
+  claim every cooler in pump.coolest..house_need(result.answer, pump) {
     not is_all_warm(home, result.settled, cooler)
   }
 
   // The rooms that are named are exactly those that are too cold one degree lower, or at the pump's
   // hottest if there's no answer.
   claim every at in result.limits { at < home.rooms.size }
-  claim if result.water == some(pump.coolest) {
+  claim if house_need(result.answer, pump) == pump.coolest {
     result.limits.is_empty()
   } else {
     not result.limits.is_empty() and every at, room in home.rooms {
       result.limits.has(at)
-        == not is_warm(home, result.settled, room, (result.water else pump.hottest + 1) - 1)
+        == not is_warm(home, result.settled, room, house_need(result.answer, pump) - 1)
     }
   }
 
   // Each row has its own room's loss, output and need.
   claim result.rows.size == home.rooms.size
   claim every at, room in home.rooms {
-    is_row_for(home, result.settled, room, result.water else pump.hottest, result.rows[at])
+    is_row_for(
+      home,
+      result.settled,
+      room,
+      min(house_need(result.answer, pump), pump.hottest),
+      result.rows[at],
+    )
   }
 
   claim result.loss == home.rooms.sum(room => loss.exact_room_loss(home, result.settled, room))
 
   // No room needs more than the recommended water.
-  claim if result.water is some(water) {
-    every row in result.rows { need_of(row) <= water }
+  claim if result.answer is not :pump_too_cool {
+    every row in result.rows { need_of(row) <= house_need(result.answer, pump) }
   }
 
   // The rooms that are named are exactly those that need all of it, or more than the pump can make
   // if there's no answer. The one that needs the most comes first.
-  claim if result.water != some(pump.coolest) {
+  claim if house_need(result.answer, pump) != pump.coolest {
     every at, room in home.rooms {
       if warmer_is_no_worse(home, result.settled, room) {
-        result.limits.has(at) == (need_of(result.rows[at]) >= (result.water else pump.hottest + 1))
+        result.limits.has(at) == (need_of(result.rows[at]) >= house_need(result.answer, pump))
       }
     }
   }
@@ -148,7 +168,13 @@ pub fn assess(home: House) -> Sheet {
   }
 
   limits.sort_by(at => rows[at].urgency())
-  Sheet { water, limits, rows, loss: house_loss(home, settled), settled }
+  answer: Answer = match water {
+    none => :pump_too_cool
+    some(_) if home.is_all_unheated() => :no_heated_room
+    some(lowest) => :water(lowest)
+  }
+
+  Sheet { answer, limits, rows, loss: house_loss(home, settled), settled }
 }
 
 spec fn are_losses(home: House, settled: Settled, losses: [Microwatts]) -> Bool {
@@ -269,7 +295,7 @@ pub proof fn next_room_would_be_the_limit(home: House, found: Sheet, next: Size)
   require found == assess(home), found.next_limit(home.conditions.pump) == some(next)
 
   claim home.rooms[next].is_heated()
-  claim if found.water is some(water) {
+  claim if found.answer is :water(water) {
     found.rows[next].needs is some(needs)
       and home.conditions.pump.coolest < needs < water
       and is_warm(home, found.settled, home.rooms[next], needs)
@@ -278,7 +304,11 @@ pub proof fn next_room_would_be_the_limit(home: House, found: Sheet, next: Size)
   }
 }
 
-// Returns the water temperature that the rows' outputs are for.
-pub fn Sheet.shown_water(self, home: House) -> WaterTemperature {
-  @water else home.conditions.pump.hottest
+// Returns the water temperature that the rows' outputs are for, or none if no radiator is on.
+pub fn Sheet.shown_water(self, home: House) -> WaterTemperature? {
+  match @answer {
+    :water(water) => water
+    :pump_too_cool => home.conditions.pump.hottest
+    :no_heated_room => none
+  }
 }

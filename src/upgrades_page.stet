@@ -61,12 +61,15 @@ fn cells(state: App, at: Size) -> List<Run> {
 }
 
 fn outcome_cell(home: House, result: Sheet, before: Sheet) -> Run {
-  var answer = words.answer_text(home, result), style = widgets.plain
-  if result.water is some(water) {
-    if before.water is some(was) and water != was { answer.add(" ({words.signed(water - was)})") }
-    if before.water.map(was => water < was) else true { style = widgets.good }
-  } else {
-    style = widgets.bad
+  var answer = words.answer_text(result), style = widgets.plain
+  match (before.answer, result.answer) {
+    (:water(was), :water(water)) => {
+      if water != was { answer.add(" ({words.signed(water - was)})") }
+      if water < was { style = widgets.good }
+    }
+    (_, :water(_)) => style = widgets.good
+    (_, :pump_too_cool) => style = widgets.bad
+    (_, :no_heated_room) => {}
   }
 
   cell("{answer}\n{words.worst_limit_text(home, result)}", style)

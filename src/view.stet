@@ -70,18 +70,16 @@ fn header(state: App) {
   })
 
   if state.tried.rooms.is_empty() { return }
-  style = Style { bold: true, color: if state.result.water is none { :red } else { :green } }
+  style = Style {
+    bold: true,
+    color: if state.result.answer is :pump_too_cool { :red } else { :green },
+  }
+
   ui.text(words.verdict(state.tried, state.result), style: style)
   ui.text(words.outlook(state.tried, state.result))
 
   ticked = state.plan.upgrades.count(upgrade => upgrade.is_ticked)
   if ticked > 0 {
-    home = state.plan.home
-    var line = "* With {ticked.with_noun("upgrade", "upgrades")} ticked."
-    if not home.is_all_unheated() {
-      line.add(" As the house stands: {words.answer_text(home, state.comparison.as_it_stands)}.")
-    }
-
-    ui.label(line, style: widgets.good)
+    ui.label(words.ticked_text(ticked, state.comparison.as_it_stands), style: widgets.good)
   }
 }

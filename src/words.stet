@@ -16,10 +16,12 @@ const unheated_advice = `You can make it unheated, in "Kept at".`
 
 // If there's no answer, this adds what the worst room would need, so that two can still be
 // compared.
-pub fn answer_text(home: House, result: Sheet) -> Text {
-  if home.is_all_unheated() { return not_applicable }
-  if result.water is some(water) { return "{water} °C" }
-  "none ({needs_text(result.rows[result.limits[0]])})"
+pub fn answer_text(result: Sheet) -> Text {
+  match result.answer {
+    :water(water) => "{water} °C"
+    :pump_too_cool => "none ({needs_text(result.rows[result.limits[0]])})"
+    :no_heated_room => not_applicable
+  }
 }
 
 pub fn needs_text(row: Row) -> Text {
@@ -56,12 +58,16 @@ pub fn rating_text(rating: Rating) -> Text {
 }
 
 pub fn limits_text(home: House, result: Sheet) -> Text {
-  if home.is_all_unheated() { return not_applicable }
-  if result.limits.is_empty() { return "the pump's minimum" }
-  var names = result.limits.first_items(max_named_rooms).map(at => home.rooms[at].name)
-  if result.limits.size > max_named_rooms {
-    names.push("{result.limits.size - max_named_rooms} more")
+  match result.answer {
+    :water(_) if result.limits.is_empty() => "the pump's minimum"
+    :water(_) | :pump_too_cool => room_names(home, result.limits)
+    :no_heated_room => not_applicable
   }
+}
+
+fn room_names(home: House, positions: [Size]) -> Text {
+  var names = positions.first_items(max_named_rooms).map(at => home.rooms[at].name)
+  if positions.size > max_named_rooms { names.push("{positions.size - max_named_rooms} more") }
 
   last = names.pop() else panic("there's a limit")
   if names.is_empty() { last } else { "{names.join(", ")} and {last}" }
@@ -74,8 +80,18 @@ pub fn worst_limit_text(home: House, result: Sheet) -> Text {
 }
 
 pub fn outcome_text(home: House, result: Sheet) -> Text {
-  if home.is_all_unheated() { return "no room is heated" }
-  "{answer_text(home, result)}, held up by {limits_text(home, result)}"
+  match result.answer {
+    :water(_) | :pump_too_cool => "{answer_text(result)}, held up by {limits_text(home, result)}"
+    :no_heated_room => "no room is heated"
+  }
+}
+
+pub fn ticked_text(ticked: Size, as_it_stands: Sheet) -> Text {
+  line = "* With {ticked.with_noun("upgrade", "upgrades")} ticked."
+  match as_it_stands.answer {
+    :water(_) | :pump_too_cool => "{line} As the house stands: {answer_text(as_it_stands)}."
+    :no_heated_room => line
+  }
 }
 
 pub fn signed(number: Int) -> Text {
@@ -129,20 +145,25 @@ pub fn misfit_text(misfit: Misfit) -> Text {
   "{house.Problem.too_much_window.message} {upgrade} has to fit {trial}."
 }
 
+// The rooms that the water has to keep warm.
+pub fn every_room_text(home: House) -> Str {
+  if home.is_all_heated() { "every room" } else { "every heated room" }
+}
+
 pub fn verdict(home: House, result: Sheet) -> Text {
-  if home.is_all_unheated() { return "No room is heated." }
-  if result.water is some(water) {
-    rooms = if home.is_all_heated() { "every room" } else { "every heated room" }
-    "{water} °C water keeps {rooms} warm. Held up by {limits_text(home, result)}."
-  } else {
-    "None: the pump's {home.conditions.pump.hottest} °C isn't enough for {limits_text(home, result)}."
+  limits = limits_text(home, result)
+  match result.answer {
+    :water(water) => "{water} °C water keeps {every_room_text(home)} warm. Held up by {limits}."
+    :pump_too_cool =>
+      "None: the pump's {home.conditions.pump.hottest} °C isn't enough for {limits}."
+    :no_heated_room => "No room is heated."
   }
 }
 
 // Says what stands in the way of going lower, or of getting an answer at all.
 pub fn outlook(home: House, result: Sheet) -> Text {
   worst = result.limits.first() else return ""
-  if result.water is none {
+  if result.answer is :pump_too_cool {
     room = home.rooms[worst]
     if room.radiators.is_empty() { return "{room.name} has no radiator. {unheated_advice}" }
 

@@ -95,14 +95,14 @@ test "the screen has each room's own results, for a drawn house with its ticked 
   names = current.home.rooms.map(drawn => drawn.name)
   worst = result.limits.first().map(at => names[at]) else "the pump's minimum"
   expect screen.contains(
-    if result.water is some(water) {
+    if result.answer is :water(water) {
       "\n{water} °C water keeps every room warm. Held up by {worst}"
     } else {
       "\nNone: the pump's {current.home.conditions.pump.hottest} °C isn't enough for {worst}"
     }
   )
 
-  if result.water is not none and result.next_limit(current.home.conditions.pump) is some(next) {
+  if result.answer is :water(_) and result.next_limit(current.home.conditions.pump) is some(next) {
     expect screen.contains("Next is {names[next]}, at {result.rows[next].needs else -1} °C.")
   } else {
     expect not screen.contains("Next is")
@@ -120,7 +120,12 @@ test "the screen has each room's own results, for a drawn house with its ticked 
 test "the house's total and the top of each room's page have a drawn house's results" (seed: u32) {
   current = sketches.lifelike(seed).plan()
   result = sheet.assess(current.tried())
-  water = result.water else current.home.conditions.pump.hottest
+  water = if result.answer is :water(lowest) {
+    lowest
+  } else {
+    current.home.conditions.pump.hottest
+  }
+
   var user = User.with_plan(current)
   expect user.press("").contains("The whole house loses {whole_watts(result.loss)} W.")
 

@@ -29,9 +29,7 @@ test "an upgrade's form foretells the answer that accepting it gives" (seed: u32
   _ = user.press("\r")
   result = user.state.result
   worst = result.limits.first().map(at => sketch.rooms[at].name) else "the pump's minimum"
-  expect foretold.contains(
-    "With this: {words.answer_text(user.state.tried, result)}, held up by {worst}"
-  )
+  expect foretold.contains("With this: {words.answer_text(result)}, held up by {worst}")
 }
 
 test "editing a part that's being upgraded doesn't put the upgrade into the house" {
