@@ -1,11 +1,14 @@
 // The comparison of the upgrades as a page of text, to keep or to hand to an installer.
 import unicode
+import unicode/wrapping
 import ./comparison { Comparison }
 import ./house { Conditions, House }
 import ./plan { Plan }
 import ./sheet { Sheet }
 import ./units { degrees_text, watts_text }
 import ./words
+
+const legend_width = 80.0
 
 pub fn comparison_text(current: Plan, compared: Comparison) -> Text {
   home = current.home
@@ -43,20 +46,14 @@ fn introduction(conditions: Conditions) -> Text {
     """
 }
 
-fn legend(home: House) -> Str {
-  if home.is_all_heated() {
+fn legend(home: House) -> Text {
+  paragraph = """
+    "Water" is the lowest whole degree that keeps {words.every_room_text(home)} warm.
+    Where the pump can't make that, it says "none", and then what the coldest room would need.
     """
-      "Water" is the lowest whole degree that keeps every room warm. Where the pump
-      can't make that, it says "none", and then what the coldest room would need.
-
-      """
-  } else {
-    """
-      "Water" is the lowest whole degree that keeps every heated room warm. Where the
-      pump can't make that, it says "none", and then what the coldest room would need.
-
-      """
-  }
+  lines =
+    wrapping.at_spaces(paragraph.replace("\n", " "), legend_width, word => F64(word.char_count()))
+  lines.join("\n") + "\n"
 }
 
 fn outcome_row(home: House, name: Str, change: Str, result: Sheet) -> List<Text> {

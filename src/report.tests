@@ -66,7 +66,10 @@ fn lines_for(current: Plan) -> List<Text> {
 
 test "an unheated room is in a last table of its own, now and after" {
   lines = lines_for(plan_with_unheated([example.hall]))
-  expect lines[4].contains("keeps every heated room warm.")
+  expect lines[4]
+    == `"Water" is the lowest whole degree that keeps every heated room warm. Where the`
+  expect lines[5]
+    == `pump can't make that, it says "none", and then what the coldest room would need.`
   expect lines.has("As the house stands 54 °C 5204 W Living room")
   expect lines.has("Hall: Front door U 3.4 → U 1 53 °C 5108 W Living room")
 
