@@ -85,8 +85,13 @@ pub fn edit_part(home: House, room: Room, part: Part) -> Editor {
 // This and the three below are given none for a new part, whose numbers start blank.
 fn surface_form(home: House, room: Room, surface: Surface?) -> Form {
   beyond: Beyond = surface.map(stored => parts.far_side(stored, room)) else :outside
-  unheated: units.AirTemperature = if beyond is :unheated(temperature) { temperature } else { 5 }
-  var places: List<Beyond> = [:outside, :ground, :neighbors, :unheated(unheated)]
+  space_at: units.AirTemperature = if beyond is :unheated_space(temperature) {
+    temperature
+  } else {
+    5
+  }
+
+  var places: List<Beyond> = [:outside, :ground, :neighbors, :unheated_space(space_at)]
   for other in home.rooms {
     if other.id != room.id { places.push(:room(other.id)) }
   }
@@ -96,7 +101,7 @@ fn surface_form(home: House, room: Room, surface: Surface?) -> Form {
     entries: [
       entry(:title, surface?.name else "Wall"),
       entry(:beyond),
-      entry(:unheated, short(unheated)),
+      entry(:space_at, short(space_at)),
       entry(:wall_area, short_or_blank(surface?.area)),
       entry(:wall_u, short_or_blank(surface?.u_value)),
     ],

@@ -26,24 +26,24 @@ const rooms = [
 const surfaces = [
   facade(21, living, "Front wall", 9.4, window(51, "Front window", 5.2, 2.8)),
   facade(22, living, "Back wall", 8.3, window(52, "Garden doors", 4.6, 2.8)),
-  plain(23, living, "Floor", :unheated(5), 30, 0.9),
+  plain(23, living, "Floor", :unheated_space(5), 30, 0.9),
   plain(24, living, "Party wall", :neighbors, 22.4, 1.8),
   plain(25, living, "Hall wall", :room(hall), 11.2, 2.2),
   plain(26, living, "Bedroom floor", :room(bedroom), 17, 1.7),
   facade(27, kitchen, "Back wall", 5.7, window(53, "Kitchen window", 2.4, 2.8)),
-  plain(28, kitchen, "Floor", :unheated(5), 9, 0.9),
+  plain(28, kitchen, "Floor", :unheated_space(5), 9, 0.9),
   plain(29, kitchen, "Party wall", :neighbors, 10.6, 1.8),
   plain(30, kitchen, "Hall wall", :room(hall), 5.7, 2.2),
   facade(31, hall, "Front wall", 4.7, window(54, "Front door", 2.3, 3.4)),
-  plain(32, hall, "Floor", :unheated(5), 7.5, 0.9),
+  plain(32, hall, "Floor", :unheated_space(5), 7.5, 0.9),
   facade(33, bedroom, "Front wall", 13.5, window(55, "Bedroom window", 3.8, 2.8)),
-  plain(34, bedroom, "Ceiling", :unheated(4), 19, 0.6),
+  plain(34, bedroom, "Ceiling", :unheated_space(4), 19, 0.6),
   plain(35, bedroom, "Party walls", :neighbors, 17.6, 1.8),
   facade(36, study, "Back wall", 8, window(56, "Study window", 2.6, 2.8)),
-  plain(37, study, "Ceiling", :unheated(4), 13.6, 0.6),
+  plain(37, study, "Ceiling", :unheated_space(4), 13.6, 0.6),
   plain(38, study, "Party wall", :neighbors, 10.6, 1.8),
   facade(39, bathroom, "Back wall", 5.5, window(57, "Bathroom window", 0.8, 2.8)),
-  plain(40, bathroom, "Ceiling", :unheated(4), 5.6, 0.6),
+  plain(40, bathroom, "Ceiling", :unheated_space(4), 5.6, 0.6),
   plain(41, bathroom, "Study wall", :room(study), 6.4, 2.2),
   plain(42, bathroom, "Landing wall", :room(hall), 5.5, 2.2),
 ]

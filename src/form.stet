@@ -22,7 +22,7 @@ pub table Field | label: Str              | allowed: Str {
   air_changes   | "Air changes an hour"   | "0 to 50, in hundredths"
   recovery      | "Heat recovered, %"     | "a whole number from 0 to 100"
   beyond        | "Beyond it"             | "what lies beyond it"
-  unheated      | "Which is at, °C"       | air
+  space_at      | "Which is at, °C"       | air
   wall_area     | "Area, m²"              | area
   wall_u        | "U-value, W/m²K"        | u_values
   window_area   | "Area, m²"              | area
@@ -52,7 +52,7 @@ pub fn Form.step_choice(edit self, step: Int) {
 }
 
 pub fn Form.asks_for(self, field: Field) -> Bool {
-  field != :unheated or @choices[@chosen].beyond is :unheated(_)
+  field != :space_at or @choices[@chosen].beyond is :unheated_space(_)
 }
 
 fn Form.text(self, field: Field) -> Str {
@@ -109,8 +109,8 @@ pub fn Form.water_temperature(self, field: Field) -> WaterTemperature {
 pub fn Form.water_drop(self) -> WaterDrop { WaterDrop.of(@whole(:drop)) else fail invalid(:drop) }
 
 pub fn Form.beyond(self) -> Beyond {
-  if @asks_for(:unheated) {
-    :unheated(@air_temperature(:unheated))
+  if @asks_for(:space_at) {
+    :unheated_space(@air_temperature(:space_at))
   } else {
     @choices[@chosen].beyond
   }

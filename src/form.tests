@@ -5,7 +5,7 @@ fn reading(field: Field, typed: Str) -> Text {
   filled = Form { title: "", entries: [Entry { field, typed }] }
   {
     match field {
-      :temperature | :unheated | :outside | :ground | :neighbors =>
+      :temperature | :space_at | :outside | :ground | :neighbors =>
         short(filled.air_temperature(field))
       :volume => short(filled.volume())
       :air_changes => short(filled.air_changes())

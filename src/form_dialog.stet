@@ -89,7 +89,7 @@ table hint_for(field: Field) -> Str {
   :air_changes => "With drafts. Often 0.5, or 1 to 1.5 for a kitchen or bathroom."
   :recovery    => "0 unless the air passes through a heat recovery unit (WTW)."
   :beyond      => "Choose with ← and →. Enter a wall between two rooms just once."
-  :unheated    => "On the cold day. A crawl space or an attic is often about 5."
+  :space_at    => "On the cold day. A crawl space or an attic is often about 5."
   :wall_area   => "Windows and doors included. You can multiply, as in 5.4 x 2.6."
   :wall_u      => "Bare cavity 1.9, filled 0.55, inner wall 2.2. Or type Rc 3.5."
   :window_area => "Frame included. It's taken off the wall's area for you."

@@ -51,7 +51,12 @@ pub Room is Json { writes_null = true }
 
 pub fn Room.is_heated(self) -> Bool { @temperature is not none }
 
-pub type Beyond = outside | ground | neighbors | unheated(AirTemperature) | room(Id)
+// An unheated space, such as a crawl space, isn't a room, and stays at the temperature that was
+// entered for it. An unheated room finds its own temperature, and is a `room` like any other.
+pub type Beyond = outside | ground | neighbors | unheated_space(AirTemperature) | room(Id)
+
+// Saved files have always had this name for it.
+pub Beyond is Json { unheated_space as "unheated" }
 
 // A window or a door.
 pub data Window { id: Id, name: Text, area: Area, u_value: UValue }
@@ -250,7 +255,7 @@ pub fn House.temperature_of(self, beyond: Beyond) -> AirTemperature? {
     :outside => @conditions.outside
     :ground => @conditions.ground
     :neighbors => @conditions.neighbors
-    :unheated(temperature) => temperature
+    :unheated_space(temperature) => temperature
     :room(id) => @room(id).temperature
   }
 }
@@ -474,7 +479,7 @@ pub fn House.remove_room(edit self, id: Id) {
     match surface.seen_from(id) {
       none => surfaces.push(surface)
       some(:room(other)) => if vacated is some(temperature) {
-        surfaces.push(Surface { ..surface, room: other, beyond: :unheated(temperature) })
+        surfaces.push(Surface { ..surface, room: other, beyond: :unheated_space(temperature) })
       }
       some(_) => {}
     }

@@ -140,7 +140,7 @@ spec fn flow(home: House, settled: Settled, surface: Surface) -> Int {
     :outside => home.conditions.outside.units * 100_000_000
     :ground => home.conditions.ground.units * 100_000_000
     :neighbors => home.conditions.neighbors.units * 100_000_000
-    :unheated(temperature) => temperature.units * 100_000_000
+    :unheated_space(temperature) => temperature.units * 100_000_000
     :room(id) => room_temperature(home, settled, id)
   }
 

@@ -30,7 +30,7 @@ test "each surface loses to what lies beyond it" {
   expect losses(house_of([study], [wall(2, 1, :outside, 10, 0.5)])) == ["150 W"]
   expect losses(house_of([study], [wall(2, 1, :ground, 10, 0.5)])) == ["55 W"]
   expect losses(house_of([study], [wall(2, 1, :neighbors, 10, 0.5)])) == ["25 W"]
-  expect losses(house_of([study], [wall(2, 1, :unheated(2), 10, 0.5)])) == ["90 W"]
+  expect losses(house_of([study], [wall(2, 1, :unheated_space(2), 10, 0.5)])) == ["90 W"]
 }
 
 test "a window takes the place of its part of the wall" {

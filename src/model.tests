@@ -16,7 +16,7 @@ fn temperature_of(sketch: Sketch, inside: Temperatures, beyond: Beyond) -> F64? 
     :outside => F64(sketch.conditions.outside)
     :ground => F64(sketch.conditions.ground)
     :neighbors => F64(sketch.conditions.neighbors)
-    :unheated(temperature) => F64(temperature)
+    :unheated_space(temperature) => F64(temperature)
     :room(id) => inside.get(id)
   }
 }

@@ -122,7 +122,7 @@ spec fn exact_far_end(home: House, unheated: [Id], beyond: Beyond) -> Far? {
     :outside => :known(home.conditions.outside)
     :ground => :known(home.conditions.ground)
     :neighbors => :known(home.conditions.neighbors)
-    :unheated(temperature) => :known(temperature)
+    :unheated_space(temperature) => :known(temperature)
     :room(id) => far_room(home, unheated, id)
   }
 }

@@ -167,7 +167,7 @@ fn draw_surface(edit rng: Rng) -> Surface {
     0 => :outside
     1 => :ground
     2 => :neighbors
-    3 => :unheated(Celsius.units(-50 + rng.below(200)))
+    3 => :unheated_space(Celsius.units(-50 + rng.below(200)))
     else => :room(Id(rng.below(100)))
   }
 

@@ -42,7 +42,7 @@ pub fn beyond_name(home: House, beyond: Beyond) -> Text {
     :outside => "outside"
     :ground => "the ground"
     :neighbors => "the neighbors"
-    :unheated(_) => "unheated space"
+    :unheated_space(_) => "unheated space"
     :room(id) => home.room(id).name
   }
 }

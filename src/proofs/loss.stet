@@ -27,7 +27,7 @@ pub spec fn remains_of(surface: Surface, gone: Id, vacated: AirTemperature?) -> 
   match surface.seen_from(gone) {
     none => [surface]
     some(:room(other)) => if vacated is some(temperature) {
-      [Surface { ..surface, room: other, beyond: :unheated(temperature) }]
+      [Surface { ..surface, room: other, beyond: :unheated_space(temperature) }]
     } else {
       []
     }

@@ -37,7 +37,7 @@ fn keys_for_wall(sketch: Sketch, wall: Surface) -> Text {
     :outside => ""
     :ground => right.repeat(1)
     :neighbors => right.repeat(2)
-    :unheated(temperature) => "{right.repeat(3)}\t{temperature}"
+    :unheated_space(temperature) => "{right.repeat(3)}\t{temperature}"
     :room(id) =>
       right.repeat(4 + sketch.rooms.count(other => other.id < id and other.id != wall.room))
   }
