@@ -96,6 +96,8 @@ pub type House {
 }
   // No two rooms, radiators, surfaces or windows have the same id.
   claim every id: Id { id_count(@rooms, @surfaces, id) <= 1 }
+  // This follows from the claim above, but the proofs in loss, settling and upgrading need it in
+  // this form, to know that the room they find by an id is the only one that has it.
   claim has_unique_ids(@rooms)
   // Every room has a name of its own, so the answer always says which room it means.
   claim every room in @rooms { not is_blank(room.name) }
@@ -120,7 +122,7 @@ pub spec fn Surface.id_count(self, id: Id) -> Int {
   (if @id == id { 1 } else { 0 }) + @windows.count(window => window.id == id)
 }
 
-pub spec fn has_unique_ids(rooms: [Room]) -> Bool {
+spec fn has_unique_ids(rooms: [Room]) -> Bool {
   every i in 0..rooms.size {
     every j in 0..rooms.size { i == j or rooms[i].id != rooms[j].id }
   }
@@ -225,17 +227,13 @@ pub fn ids_of(rooms: [Room], surfaces: [Surface]) -> List<Id> {
 fn Room.ids(self) -> List<Id> {
   claim every id: Id { result.count_of(id) == @id_count(id) }
 
-  var ids: List<Id> = [@id]
-  for radiator in @radiators { ids.push(radiator.id) }
-  ids
+  ids_of([self], [])
 }
 
 fn Surface.ids(self) -> List<Id> {
   claim every id: Id { result.count_of(id) == @id_count(id) }
 
-  var ids: List<Id> = [@id]
-  for window in @windows { ids.push(window.id) }
-  ids
+  ids_of([], [self])
 }
 
 pub fn House.ids(self) -> List<Id> { ids_of(@rooms, @surfaces) }

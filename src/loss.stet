@@ -1,7 +1,7 @@
 // How much heat leaves each room on the cold day. A gain is a negative loss.
 part proofs/loss
 
-import ./house { Beyond, House, Id, Room, Surface, Window, has_room, has_unique_ids, windows_fit }
+import ./house { Beyond, House, Id, Room, Surface, Window, windows_fit }
 import ./settling { Settled }
 import ./units { AirTemperature, Microwatts, billionths_per_tenth, fine }
 

@@ -113,8 +113,10 @@ fn tidy_name(edit name: Text, kind: Str, id: Id) {
 }
 
 fn house_from(saved: Saved) -> House {
+  // `put_room` and `put_surface` can't catch this. They'd take a second room or surface with the
+  // same id for an edit of the first, and replace it.
   ids = house.ids_of(saved.rooms, saved.surfaces)
-  if Set.of(ids).size != ids.size { fail Invalid { reason: "Two things have the same id." } }
+  if Set.of(ids).size != ids.size { fail Invalid { reason: house.Problem.same_id.message } }
 
   var home = House.new()
   home.conditions = saved.conditions
