@@ -14,7 +14,6 @@ pub proof fn removal_keeps_temperatures(
 
   removal_keeps_unheated(before.rooms, gone)
   ids = unheated_ids(before)
-  prove not ids.has(gone)
   prove every room in unheated_rooms(before) {
     exact_links(after, ids, room) == exact_links(before, ids, room)
   } by {
