@@ -26,7 +26,7 @@ fn App.select(edit self, subject: Subject) {
 }
 
 // Keeps the same room and part selected in the house that's about to replace the plan's. One that's
-// gone leaves its position to the next, but no other room's page opens in place of a room's own.
+// gone leaves its position to the next. If that's the room, the rooms page shows.
 fn App.carry_selection_to(edit self, next: House) {
   // An empty house had no room to lose.
   if @plan.home.rooms.is_empty() and not next.rooms.is_empty() { return }
