@@ -379,15 +379,17 @@ fn Surface.set_u_value(edit self, id: Id, u_value: UValue) {
 }
 
 // The wall's whole size stays.
-pub fn House.set_window_area(edit self, id: Id, area: Area) {
+pub fn House.set_window_values(edit self, id: Id, area: Area, u_value: UValue) {
   proved require every surface in @surfaces { surface.has_space_for(id, area) }
 
   claim @rooms == old @rooms
     and @conditions == old @conditions
     and @surfaces.size == old @surfaces.size
-  claim every at, was in old @surfaces { @surfaces[at].is_with_window_area(was, id, area) }
+  claim every at, was in old @surfaces {
+    @surfaces[at].is_with_window_values(was, id, area, u_value)
+  }
 
-  for edit surface in @surfaces { surface.set_window_area(id, area) }
+  for edit surface in @surfaces { surface.set_window_values(id, area, u_value) }
 }
 
 pub spec fn Surface.has_space_for(self, id: Id, area: Area) -> Bool {
@@ -395,21 +397,27 @@ pub spec fn Surface.has_space_for(self, id: Id, area: Area) -> Bool {
     <= @area.units
 }
 
-spec fn Surface.is_with_window_area(self, before: Surface, id: Id, area: Area) -> Bool {
+spec fn Surface.is_with_window_values(
+  self,
+  before: Surface,
+  id: Id,
+  area: Area,
+  u_value: UValue,
+) -> Bool {
   self == Surface { ..before, windows: @windows }
     and @windows.size == before.windows.size
     and every at, was in before.windows {
-      @windows[at] == if was.id == id { Window { ..was, area } } else { was }
+      @windows[at] == if was.id == id { Window { ..was, area, u_value } } else { was }
     }
 }
 
-fn Surface.set_window_area(edit self, id: Id, area: Area) {
-  claim @is_with_window_area(old self, id, area)
+fn Surface.set_window_values(edit self, id: Id, area: Area, u_value: UValue) {
+  claim @is_with_window_values(old self, id, area, u_value)
   claim every other: Id { @id_count(other) == (old self).id_count(other) }
   claim windows_fit(self) == (old self).has_space_for(id, area)
 
   for edit window in @windows {
-    if window.id == id { window.area = area }
+    if window.id == id { (window.area, window.u_value) = (area, u_value) }
   }
 }
 

@@ -132,10 +132,7 @@ pub fn Upgrade.applied_to(self, take home: House) -> House {
   proof if part is :window(wall, window) { house.id_has_one_window(home, wall, window) }
   match own_values(room, part).changed_by(@change) {
     :surface(u_value) => home.set_u_value(@part, u_value)
-    :window(opening) => {
-      home.set_window_area(@part, opening.area)
-      home.set_u_value(@part, opening.u_value)
-    }
+    :window(opening) => home.set_window_values(@part, opening.area, opening.u_value)
     :radiator(rating) => home.set_rating(@part, rating)
     :ventilation(ventilation) => home.set_ventilation(@part, ventilation)
   }
